@@ -1,0 +1,26 @@
+// Parses a line into a request. README.md lists the commands.
+import ./bundles { BundleNumber, Shirts }
+import ./rejection { Rejection }
+
+pub type Request = command(Command)
+
+pub type Command = cut(bundle: BundleNumber, size: Shirts)
+
+const verbs: List<Text> = ["CUT"]
+
+pub fn parse(line: [u8]) -> Request {
+  text = line.utf8() else fail Rejection.unknown
+  match text.words().list()[..] {
+    ["CUT", bundle, size] => :command(:cut(parse_bundle(bundle), parse_shirts(size)))
+    [verb, ..] if verbs.has(verb) => fail Rejection.args
+    else => fail Rejection.unknown
+  }
+}
+
+fn parse_number(word: Str) -> Int { word.parse_digits(10) else fail Rejection.bad }
+
+fn parse_bundle(word: Str) -> BundleNumber {
+  BundleNumber.of(parse_number(word)) else fail Rejection.bad
+}
+
+fn parse_shirts(word: Str) -> Shirts { Shirts.of(parse_number(word)) else fail Rejection.bad }

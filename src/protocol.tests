@@ -1,0 +1,11 @@
+test "a malformed request is told what's wrong with it" {
+  expect parse(each("", "cut 1 20", "GET / HTTP/1.1")) fails :unknown
+  expect parse([0xff]) fails :unknown
+  expect parse(each("CUT", "CUT 1", "CUT 1 2 3")) fails :args
+  expect parse(each("CUT 0 1", "CUT 1000000000 1", "CUT 1 0", "CUT 1 1001", "CUT 1 -1")) fails :bad
+  expect parse("CUT 1 99999999999999999999") fails :bad
+}
+
+test "no line makes the parser panic" (line: List<u8>) {
+  _ = parse(line) catch _ { return }
+}

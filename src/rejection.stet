@@ -1,0 +1,7 @@
+// Why a request was rejected. The client gets "ERR" and the case's name.
+pub type Rejection =
+  | unknown  // There's no such command.
+  | args     // The command has the wrong number of arguments.
+  | bad      // An argument is malformed or out of range.
+  | exists   // That name or number is in use.
+  | full     // The line has as many of those as it can hold.
