@@ -1,11 +1,18 @@
 // These tests run the real main on a simulated network, disk and clock.
 import tasks
-import server/scenarios { checkpoint, power_loss, send_sigterm, start, write_bytes }
+import server/scenarios { checkpoint, power_loss, send_sigterm, start, wait, write_bytes }
 
 with scenarios
 
 fn with_server(scenario: fn()) {
-  scenarios.run(main, settings: ["--listen", "127.0.0.1:8090"], scenario)
+  settings = [
+    "--listen",
+    "127.0.0.1:8090",
+    "SUPERVISOR_TOKENS=sam:supervisor-token-for-tests",
+    "TERMINAL_TOKENS=line:terminal-token-for-tests",
+    "DISPLAY_TOKENS=wall:display-token-for-tests",
+  ]
+  scenarios.run(main, settings: settings, scenario)
 }
 
 // Sends a request on the named connection, which stays open. Returns the reply, which is empty if
@@ -14,17 +21,58 @@ fn send(connection: Str, request: Str) -> Text {
   write_bytes(connection, "{request}\n", 10s).bytes().utf8_lossy().trim_end()
 }
 
+fn sign_in(connection: Str, role: Str = "supervisor") {
+  expect send(connection, "LOGIN {role} {role}-token-for-tests") == "OK"
+}
+
+test "a client has to sign in first, with a token for the role that it asks for" {
+  with_server(() => {
+    first_line = each(
+      "CUT 1 20",
+      "LOGIN supervisor guess",
+      "LOGIN supervisor terminal-token-for-tests",
+      "LOGIN owner supervisor-token-for-tests",
+    )
+    reply = write_bytes("stranger", "{first_line}\nCUT 1 20\n", 1s)
+    expect reply.bytes() == "ERR denied\n"
+    expect reply.is_closed()
+
+    sign_in("sam")
+    expect send("sam", "CUT 1 20") == "OK"
+  })
+}
+
+test "a role limits what a client may do" {
+  with_server(() => {
+    sign_in("wall", "display")
+    sign_in("line", "terminal")
+    expect send("wall", "CUT 1 20") == "ERR denied"
+    expect send("line", "CUT 1 20") == "OK"
+  })
+}
+
+test "a terminal stays connected while it's silent" {
+  with_server(() => {
+    sign_in("line", "terminal")
+    wait(2h, jumps: 10)
+    expect send("line", "CUT 1 20") == "OK"
+  })
+}
+
 test "a bundle that was cut survives a power failure" {
   with_server(() => {
+    sign_in("before")
     expect send("before", "CUT 1 20") == "OK"
     power_loss()
     start([])
+    sign_in("after")
     expect send("after", "CUT 1 20") == "ERR exists"
   })
 }
 
 test "when two clients cut the same bundle at once, only one succeeds" {
   with_server(() => {
+    for i in 0..2 { sign_in("client-{i}") }
     replies = simulate(only: [], () => tasks.map_index(2, i => send("client-{i}", "CUT 1 20")))
     expect replies.sorted() == ["ERR exists", "OK"]
   })
@@ -32,6 +80,8 @@ test "when two clients cut the same bundle at once, only one succeeds" {
 
 test "a line that isn't a command closes the connection, and the lines after it aren't run" {
   with_server(() => {
+    sign_in("stranger")
+    sign_in("client")
     reply = write_bytes("stranger", "{each("HELLO", "CUT 1 ".repeat(100))}\nCUT 1 20\n", 1s)
     expect reply.bytes() == "ERR unknown\n"
     expect reply.is_closed()
@@ -41,7 +91,7 @@ test "a line that isn't a command closes the connection, and the lines after it 
 
 test "a shutdown doesn't wait for an idle client" {
   with_server(() => {
-    expect send("client", "CUT 1 20") == "OK"
+    sign_in("client")
     since = checkpoint()
     send_sigterm()
     expect since.exit_codes() == [0]

@@ -1,10 +1,23 @@
 // Parses a line into a request. README.md lists the commands.
+import ./access { Role }
 import ./bundles { BundleNumber, Shirts }
 import ./rejection { Rejection }
 
 pub type Request = command(Command)
 
 pub type Command = cut(bundle: BundleNumber, size: Shirts)
+
+pub fn Request.needed_role(self) -> Role {
+  match self {
+    :command(:cut(..)) => :terminal
+  }
+}
+
+// Reads a connection's first line, and returns the role that it asks for and its token.
+pub fn parse_login(line: [u8]) -> (Role, Text)? {
+  ["LOGIN", role, token] = (try line.utf8()).words().list() else return none
+  (try Role.from_name(role), token)
+}
 
 const verbs: List<Text> = ["CUT"]
 

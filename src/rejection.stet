@@ -3,5 +3,6 @@ pub type Rejection =
   | unknown  // There's no such command.
   | args     // The command has the wrong number of arguments.
   | bad      // An argument is malformed or out of range.
+  | denied   // The client hasn't signed in, or its role may not do that.
   | exists   // That name or number is in use.
   | full     // The line has as many of those as it can hold.

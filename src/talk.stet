@@ -4,6 +4,7 @@ import error
 import net
 import server/listener
 import server/rules
+import ./access { Client, Tokens }
 import ./commands
 import ./protocol { Request }
 import ./rejection { Rejection }
@@ -17,11 +18,16 @@ pub const options: listener.Options = listener.Options {
   files_per_connection: 0,
 }
 
-pub fn handle_connection(edit connection: listener.Connection) {
+pub fn handle_connection(edit connection: listener.Connection, tokens: Tokens) {
+  client = sign_in(edit connection, tokens) else return connection.send("ERR denied\n")
+  connection.send("OK\n")
+
+  // A terminal is silent for as long as a bundle takes. TCP keepalive drops a dead one.
+  connection.idle_timeout = forever
   loop {
     connection.mark_idle()  // A shutdown doesn't wait for a connection that is between requests.
     line = connection.read_line(max_line_size)
-    reply = respond(protocol.parse(line)) catch e {
+    reply = respond(client, protocol.parse(line)) catch e {
       match e {
         // The client may be speaking another protocol, so its later lines mustn't run as commands.
         Rejection(:unknown) => return connection.send("ERR unknown\n")
@@ -37,7 +43,14 @@ pub fn handle_connection(edit connection: listener.Connection) {
   }
 }
 
-fn respond(request: Request) -> Text {
+fn sign_in(edit connection: listener.Connection, tokens: Tokens) -> Client? {
+  connection.mark_idle()
+  (role, token) = try protocol.parse_login(connection.read_line(max_line_size))
+  tokens.sign_in(connection.socket, role, token)
+}
+
+fn respond(client: Client, request: Request) -> Text {
+  if not client.role.covers(request.needed_role()) { fail Rejection.denied }
   match request {
     :command(command) => {
       database.change(rules.no_caller(), (state, _) => commands.run(edit state, command))

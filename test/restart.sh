@@ -4,12 +4,15 @@
 set -e
 trap 'kill "$pid" 2> /dev/null || true' EXIT
 
-# Starts the server, and connects to it as file descriptor 3.
+export SUPERVISOR_TOKENS=sam:supervisor-token-for-tests
+
+# Starts the server, and signs in on file descriptor 3.
 start_server() {
   exec 4< <(exec "$PROGRAM" --listen "127.0.0.1:$PORT")
   pid=$!
   read -r -t 30 _ <&4
   exec 3<> "/dev/tcp/127.0.0.1/$PORT"
+  expect_reply 'LOGIN supervisor supervisor-token-for-tests' OK
 }
 
 # Sends the request $1, and exits with an error unless the reply is $2.
