@@ -21,6 +21,10 @@ fn send(connection: Str, request: Str) -> Text {
   write_bytes(connection, "{request}\n", 10s).bytes().utf8_lossy().trim_end()
 }
 
+fn run(connection: Str, requests: [Str]) {
+  for request in requests { expect send(connection, request) == "OK" }
+}
+
 fn sign_in(connection: Str, role: Str = "supervisor") {
   expect send(connection, "LOGIN {role} {role}-token-for-tests") == "OK"
 }
@@ -48,6 +52,20 @@ test "a role limits what a client may do" {
     sign_in("line", "terminal")
     expect send("wall", "CUT 1 20") == "ERR denied"
     expect send("line", "CUT 1 20") == "OK"
+    expect send("wall", "CREW") == "OK"
+    for request in ["OPERATOR ann hem", "MACHINE m1 hem", "MOVE ann m1", "REMOVE MACHINE m1"] {
+      expect send("line", request) == "ERR denied"
+    }
+  })
+}
+
+test "when two supervisors fill one machine at once, only one succeeds" {
+  with_server(() => {
+    sign_in("setup")
+    run("setup", ["MACHINE m1 hem", "OPERATOR o0 hem", "OPERATOR o1 hem", "IN o0", "IN o1"])
+    for i in 0..2 { sign_in("client-{i}") }
+    replies = simulate(only: [], () => tasks.map_index(2, i => send("client-{i}", "MOVE o{i} m1")))
+    expect replies.sorted() == ["ERR occupied", "OK"]
   })
 }
 

@@ -1,15 +1,35 @@
 // Parses a line into a request. README.md lists the commands.
 import ./access { Role }
 import ./bundles { BundleNumber, Shirts }
+import ./crew { Name }
 import ./rejection { Rejection }
+import ./stations { Station }
 
-pub type Request = command(Command)
+pub type Request = query(Query) | command(Command)
 
-pub type Command = cut(bundle: BundleNumber, size: Shirts)
+pub type Query = crew
+
+pub type Command =
+  | cut(bundle: BundleNumber, size: Shirts)
+  | set_skills(operator: Name, skills: List<Station>)
+  | remove_operator(operator: Name)
+  | clock_in(operator: Name)
+  | clock_out(operator: Name)
+  | move(operator: Name, machine: Name)
+  | add_machine(machine: Name, station: Station)
+  | remove_machine(machine: Name)
+  | mark_broken(machine: Name)
+  | mark_fixed(machine: Name)
 
 pub fn Request.needed_role(self) -> Role {
   match self {
-    :command(:cut(..)) => :terminal
+    :query(_) => :display
+    :command(command) => match command {
+      :cut(..) => :terminal
+      :clock_in(_) | :clock_out(_) | :mark_broken(_) | :mark_fixed(_) => :terminal
+      :set_skills(..) | :remove_operator(_) | :add_machine(..) | :remove_machine(_) => :supervisor
+      :move(..) => :supervisor
+    }
   }
 }
 
@@ -19,13 +39,32 @@ pub fn parse_login(line: [u8]) -> (Role, Text)? {
   (try Role.from_name(role), token)
 }
 
-const verbs: List<Text> = ["CUT"]
+fn is_verb(word: Str) -> Bool {
+  word is "CUT" | "OPERATOR" | "MACHINE" | "REMOVE" | "IN" | "OUT" | "MOVE" | "BROKEN" | "FIXED"
+    | "CREW"
+}
 
 pub fn parse(line: [u8]) -> Request {
   text = line.utf8() else fail Rejection.unknown
   match text.words().list()[..] {
-    ["CUT", bundle, size] => :command(:cut(parse_bundle(bundle), parse_shirts(size)))
-    [verb, ..] if verbs.has(verb) => fail Rejection.args
+    ["CREW"] => :query(:crew)
+    words => :command(parse_command(words))
+  }
+}
+
+fn parse_command(words: [Str]) -> Command {
+  match words {
+    ["CUT", bundle, size] => :cut(parse_bundle(bundle), parse_shirts(size))
+    ["OPERATOR", operator, _, ..] => :set_skills(parse_name(operator), parse_skills(words[2..]))
+    ["REMOVE", "OPERATOR", operator] => :remove_operator(parse_name(operator))
+    ["IN", operator] => :clock_in(parse_name(operator))
+    ["OUT", operator] => :clock_out(parse_name(operator))
+    ["MOVE", operator, machine] => :move(parse_name(operator), parse_name(machine))
+    ["MACHINE", machine, station] => :add_machine(parse_name(machine), parse_station(station))
+    ["REMOVE", "MACHINE", machine] => :remove_machine(parse_name(machine))
+    ["BROKEN", machine] => :mark_broken(parse_name(machine))
+    ["FIXED", machine] => :mark_fixed(parse_name(machine))
+    [verb, ..] if is_verb(verb) => fail Rejection.args
     else => fail Rejection.unknown
   }
 }
@@ -37,3 +76,13 @@ fn parse_bundle(word: Str) -> BundleNumber {
 }
 
 fn parse_shirts(word: Str) -> Shirts { Shirts.of(parse_number(word)) else fail Rejection.bad }
+
+fn parse_name(word: Str) -> Name { Name.of(word) else fail Rejection.bad }
+
+fn parse_station(word: Str) -> Station { Station.from_name(word) else fail Rejection.bad }
+
+// Returns each station once, in the line's order.
+fn parse_skills(words: [Str]) -> List<Station> {
+  named = words.map(word => parse_station(word))
+  Station.all.filter(station => named.has(station))
+}

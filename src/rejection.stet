@@ -1,8 +1,14 @@
 // Why a request was rejected. The client gets "ERR" and the case's name.
 pub type Rejection =
-  | unknown  // There's no such command.
-  | args     // The command has the wrong number of arguments.
-  | bad      // An argument is malformed or out of range.
-  | denied   // The client hasn't signed in, or its role may not do that.
-  | exists   // That name or number is in use.
-  | full     // The line has as many of those as it can hold.
+  | unknown    // There's no such command.
+  | args       // The command has the wrong number of arguments.
+  | bad        // An argument is malformed or out of range.
+  | denied     // The client hasn't signed in, or its role may not do that.
+  | exists     // That name or number is in use.
+  | full       // The line has as many of those as it can hold.
+  | missing    // There's no such operator, machine or bundle.
+  | away       // The operator hasn't clocked in.
+  | busy       // The operator is in the middle of something that has to end first.
+  | untrained  // The operator isn't trained for the machine's station.
+  | broken     // The machine is broken.
+  | occupied   // Someone is using the machine.

@@ -2,12 +2,14 @@
 import server/saved_state
 import server/store
 import ./bundles { Bundle, BundleNumber, Shirts }
+import ./crew { Crew }
 import ./rejection { Rejection }
 
 const max_open_bundles = 1_000
 
 pub type State {
   pub readonly open: store.Table<BundleNumber, Bundle> = store.Table(max_rows: max_open_bundles),
+  pub crew: Crew = Crew.new(),
 }
 
 pub State is store.Tables

@@ -7,6 +7,7 @@ import server/rules
 import ./access { Client, Tokens }
 import ./commands
 import ./protocol { Request }
+import ./queries
 import ./rejection { Rejection }
 import ./state { database }
 
@@ -52,6 +53,7 @@ fn sign_in(edit connection: listener.Connection, tokens: Tokens) -> Client? {
 fn respond(client: Client, request: Request) -> Text {
   if not client.role.covers(request.needed_role()) { fail Rejection.denied }
   match request {
+    :query(query) => (queries.run(database.state(), query) + ["OK"]).join("\n")
     :command(command) => {
       database.change(rules.no_caller(), (state, _) => commands.run(edit state, command))
       "OK"

@@ -1,0 +1,121 @@
+// The line's operators and machines, and who is at which. Other modules can't write these.
+import bytes { Bytes }
+import ./rejection { Rejection }
+import ./stations { Station }
+
+const max_operators = 200
+const max_machines = 200
+
+// The name of an operator or a machine. Replies use "-" for none, so a name can't begin with that.
+pub type Name = Text where is_name(it)
+
+fn is_name(text: Str) -> Bool {
+  1 <= text.size <= 32 and text[0] != '-' and text.bytes.all(c => c is 'a'..='z' | '0'..='9' | '-')
+}
+
+// A spare operator is on the floor, but has no machine.
+pub type Post = away | spare | at(machine: Name)
+
+pub data Operator { skills: List<Station>, post: Post = :away }
+pub data Machine { station: Station, is_broken: Bool = false }
+
+pub type Crew {
+  pub readonly operators: Map<Name, Operator> = Map(),
+  pub readonly machines: Map<Name, Machine> = Map(),
+}
+  // Whoever is at a machine is trained for its station, and the machine works.
+  claim every _, operator in @operators {
+    if operator.post is :at(name) {
+      @machines.get(name) is some(machine)
+        and not machine.is_broken
+        and operator.skills.has(machine.station)
+    }
+  }
+
+  // No machine has two operators.
+  // allow(slow-guard): there are at most 200 of them.
+  claim every one, first in @operators {
+    every other, second in @operators {
+      if first.post is :at(_) and first.post == second.post { one == other }
+    }
+  }
+
+pub Crew is Bytes
+
+pub fn Crew.new() -> Crew { Crew {} }
+
+pub fn Crew.operator(self, name: Name) -> Operator {
+  @operators.get(name) else fail Rejection.missing
+}
+
+pub fn Crew.machine(self, name: Name) -> Machine { @machines.get(name) else fail Rejection.missing }
+
+pub fn Crew.is_staffed(self, machine: Name) -> Bool {
+  @operators.any((_, operator) => operator.post == :at(machine))
+}
+
+// ## Operators
+
+// Adds an operator, or replaces the list of stations that one is trained for.
+pub fn Crew.set_skills(edit self, name: Name, take skills: List<Station>) {
+  post = @operators.get(name)?.post else :away
+  if post is :at(machine) and not skills.has(@machine(machine).station) { fail Rejection.busy }
+  if not @operators.has(name) and @operators.size >= max_operators { fail Rejection.full }
+  @operators[name] = Operator { skills, post }
+}
+
+pub fn Crew.remove_operator(edit self, name: Name) {
+  if @operator(name).post is not :away { fail Rejection.busy }
+  @operators.retain((other, _) => other != name)
+}
+
+pub fn Crew.clock_in(edit self, name: Name) {
+  edit operator = @operators.get(name) else fail Rejection.missing
+  if operator.post is :away { operator.post = :spare }
+}
+
+pub fn Crew.clock_out(edit self, name: Name) {
+  edit operator = @operators.get(name) else fail Rejection.missing
+  operator.post = :away
+}
+
+pub fn Crew.move(edit self, name: Name, to: Name) {
+  claim if succeeds { @operators.get(name)?.post == some(:at(to)) }
+
+  operator = @operator(name)
+  machine = @machine(to)
+  if operator.post == :at(to) { return }
+  if operator.post is :away { fail Rejection.away }
+  if not operator.skills.has(machine.station) { fail Rejection.untrained }
+  if machine.is_broken { fail Rejection.broken }
+  if @is_staffed(to) { fail Rejection.occupied }
+  @operators[name] = Operator { ..operator, post: :at(to) }
+}
+
+// ## Machines
+
+pub fn Crew.add_machine(edit self, name: Name, station: Station) {
+  if @machines.has(name) { fail Rejection.exists }
+  if @machines.size >= max_machines { fail Rejection.full }
+  @machines[name] = Machine { station }
+}
+
+pub fn Crew.remove_machine(edit self, name: Name) {
+  if not @machines.has(name) { fail Rejection.missing }
+  if @is_staffed(name) { fail Rejection.occupied }
+  @machines.retain((other, _) => other != name)
+}
+
+// The machine's operator becomes spare.
+pub fn Crew.mark_broken(edit self, name: Name) {
+  edit machine = @machines.get(name) else fail Rejection.missing
+  machine.is_broken = true
+  for _, edit operator in @operators {
+    if operator.post == :at(name) { operator.post = :spare }
+  }
+}
+
+pub fn Crew.mark_fixed(edit self, name: Name) {
+  edit machine = @machines.get(name) else fail Rejection.missing
+  machine.is_broken = false
+}
