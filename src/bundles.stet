@@ -1,6 +1,11 @@
 // One bundle of cut cloth, and the rules for moving it along the line. Other modules can't write
 // its fields.
+//
+// A bundle starts as two stacks, its bodies and its sleeves, which travel apart. Once they're
+// joined, the two stacks are always in the same place.
 import server/store
+import ./crew { Name }
+import ./rejection { Rejection }
 import ./stations { Station }
 
 const max_shirts = 1_000
@@ -9,19 +14,44 @@ pub type BundleNumber = Int where 1 <= it <= 999_999_999
 pub type Shirts = Int where 1 <= it <= max_shirts
 pub type Pieces = Int where 0 <= it <= 2 * max_shirts
 
-pub data Place { station: Station }
+// Who is sewing a stack.
+pub data Hand { operator: Name, machine: Name, since: Moment }
+
+// A stack that isn't in anyone's hand is waiting in the station's pile.
+pub data Place { station: Station, hand: Hand? = none }
 
 // A bundle's bodies, or its sleeves. `pieces` doesn't include those that were scrapped.
 pub data Stack { pieces: Pieces, scrapped: Pieces = 0, place: Place }
+
+pub type Stage = apart | joined | finished
 
 pub type Bundle {
   pub readonly size: Shirts,
   pub readonly bodies: Stack,
   pub readonly sleeves: Stack,
+  pub readonly stage: Stage = :apart,
 }
   // No piece is lost or made up. A shirt is cut as one body and two sleeves.
   claim @bodies.pieces + @bodies.scrapped == @size
   claim @sleeves.pieces + @sleeves.scrapped == 2 * @size
+
+  // Nothing gets past the join without being joined.
+  claim if @stage is :apart {
+    @bodies.place.station.receives(:bodies) and @sleeves.place.station.receives(:sleeves)
+  }
+
+  // Each shirt has two of this bundle's own sleeves, and they stay with it.
+  claim if @stage is :joined | :finished {
+    @sleeves.pieces == 2 * @bodies.pieces and @sleeves.place == @bodies.place
+  }
+
+  // At the join, an operator has both stacks or neither.
+  claim if @bodies.place.station is :join and @bodies.place.hand is not none {
+    @sleeves.place == @bodies.place
+  }
+  claim if @sleeves.place.station is :join and @sleeves.place.hand is not none {
+    @sleeves.place == @bodies.place
+  }
 
 pub Bundle is store.Row
 
@@ -30,5 +60,119 @@ pub fn Bundle.new(size: Shirts) -> Bundle {
     size,
     bodies: Stack { pieces: size, place: Place { station: :shoulder } },
     sleeves: Stack { pieces: 2 * size, place: Place { station: :cuff } },
+  }
+}
+
+// ## Where it is
+
+pub fn Bundle.is_open(self) -> Bool { @stage is :apart | :joined }
+
+// The places on the line that have some of this bundle, each listed once.
+pub fn Bundle.places(self) -> List<Place> {
+  if not @is_open() { return [] }
+  if @bodies.place == @sleeves.place { [@bodies.place] } else { [@bodies.place, @sleeves.place] }
+}
+
+pub fn Bundle.hands(self) -> List<Hand> { @places().filter_map(place => place.hand) }
+
+// Whether all that the station needs of this bundle is in its pile.
+pub fn Bundle.is_ready_at(self, station: Station) -> Bool {
+  @is_open() and match station.sews {
+    :bodies => @bodies.place.is_pile_of(station)
+    :sleeves => @sleeves.place.is_pile_of(station)
+    :shirts => @bodies.place.is_pile_of(station) and @sleeves.place.is_pile_of(station)
+  }
+}
+
+fn Place.is_pile_of(self, station: Station) -> Bool { @station == station and @hand is none }
+
+fn Bundle.place_held_by(self, operator: Name) -> Place {
+  if @is_open() and @bodies.place.hand?.operator == operator { return @bodies.place }
+  if @is_open() and @sleeves.place.hand?.operator == operator { return @sleeves.place }
+  fail Rejection.unheld
+}
+
+// ## Moving it
+
+pub fn Bundle.pick_up(edit self, station: Station, hand: Hand) {
+  // Work at the join only starts when this bundle's bodies and its sleeves are both waiting there.
+  claim if succeeds and station is :join {
+    (old @bodies.place).station is :join
+      and (old @bodies.place).hand is none
+      and (old @sleeves.place).station is :join
+      and (old @sleeves.place).hand is none
+  }
+
+  if not @is_ready_at(station) { fail Rejection.unready }
+  if @stage is :joined or station.sews is not :sleeves { @bodies.place.hand = hand }
+  if @stage is :joined or station.sews is not :bodies { @sleeves.place.hand = hand }
+}
+
+// Returns what the operator is sewing to the station's pile.
+pub fn Bundle.put_back(edit self, operator: Name) {
+  held = @place_held_by(operator)
+  move(edit @bodies, edit @sleeves, held, Place { ..held, hand: none })
+}
+
+// Passes what the operator is sewing on to the next station.
+pub fn Bundle.pass_on(edit self, operator: Name) {
+  held = @place_held_by(operator)
+  if held.station is :join {
+    // What's left over can't be used in another bundle, so it's scrap.
+    shirts = min(@bodies.pieces, @sleeves.pieces / 2)
+    @bodies.scrap(@bodies.pieces - shirts)
+    @sleeves.scrap(@sleeves.pieces - 2 * shirts)
+    @stage = :joined
+  }
+
+  next = held.station.next()
+  move(edit @bodies, edit @sleeves, held, Place { station: next else held.station })
+  if next is none { @stage = :finished }
+}
+
+// Moves whichever of the two stacks are at `from`.
+fn move(edit bodies: Stack, edit sleeves: Stack, from: Place, to: Place) {
+  if bodies.place == from { bodies.place = to }
+  if sleeves.place == from { sleeves.place = to }
+}
+
+fn Stack.scrap(edit self, count: Pieces) {
+  @pieces -= count
+  @scrapped += count
+}
+
+// ## Counting
+
+pub data Tally { waiting: Int = 0, sewing: Int = 0, finished: Int = 0, scrapped: Int = 0 }
+
+pub fn Tally.plus(self, other: Tally) -> Tally {
+  Tally {
+    waiting: @waiting + other.waiting,
+    sewing: @sewing + other.sewing,
+    finished: @finished + other.finished,
+    scrapped: @scrapped + other.scrapped,
+  }
+}
+
+pub fn Tally.total(self) -> Int { @waiting + @sewing + @finished + @scrapped }
+
+pub fn Bundle.pieces_cut(self) -> Int { 3 * @size }
+
+pub fn Bundle.tally(self) -> Tally {
+  // Every piece that was cut is counted exactly once.
+  claim result.waiting + result.sewing + result.finished + result.scrapped == 3 * @size
+  claim result.waiting >= 0 and result.sewing >= 0 and result.finished >= 0 and result.scrapped >= 0
+
+  @tally_of(@bodies).plus(@tally_of(@sleeves))
+}
+
+fn Bundle.tally_of(self, stack: Stack) -> Tally {
+  Stack { pieces, scrapped, place } = stack
+  if @stage is :finished {
+    Tally { finished: pieces, scrapped }
+  } else if place.hand is none {
+    Tally { waiting: pieces, scrapped }
+  } else {
+    Tally { sewing: pieces, scrapped }
   }
 }

@@ -1,19 +1,35 @@
 // The commands that write. Each one edits a draft of the State, which is discarded if the command
 // is rejected, so a command doesn't have to undo its earlier edits.
 import ./protocol { Command }
+import ./rejection { Rejection }
 import ./state { State }
 
-pub fn run(edit state: State, command: Command) {
+pub fn run(edit state: State, command: Command, now: Moment) {
   match command {
     :cut(number, size) => state.cut(number, size)
+    :pick_up(operator, number, sleeves) => state.pick_up(operator, number, sleeves, now)
+    :pass_on(operator, number) => state.edit_bundle(number, bundle => bundle.pass_on(operator))
+    :put_back(operator, number) => state.edit_bundle(number, bundle => bundle.put_back(operator))
     :set_skills(operator, skills) => state.crew.set_skills(operator, skills)
     :remove_operator(operator) => state.crew.remove_operator(operator)
     :clock_in(operator) => state.crew.clock_in(operator)
-    :clock_out(operator) => state.crew.clock_out(operator)
-    :move(operator, machine) => state.crew.move(operator, machine)
+    :clock_out(operator) => {
+      state.crew.clock_out(operator)
+      state.put_back_work(operator)
+    }
+    :move(operator, machine) => {
+      state.crew.move(operator, machine)
+      if state.sewing_on(machine) is some(other) and other != operator { fail Rejection.occupied }
+    }
     :add_machine(machine, station) => state.crew.add_machine(machine, station)
-    :remove_machine(machine) => state.crew.remove_machine(machine)
-    :mark_broken(machine) => state.crew.mark_broken(machine)
+    :remove_machine(machine) => {
+      state.crew.remove_machine(machine)
+      if state.sewing_on(machine) is not none { fail Rejection.occupied }
+    }
+    :mark_broken(machine) => {
+      state.crew.mark_broken(machine)
+      if state.sewing_on(machine) is some(operator) { state.put_back_work(operator) }
+    }
     :mark_fixed(machine) => state.crew.mark_fixed(machine)
   }
 }

@@ -4,14 +4,34 @@ import ./commands
 import ./protocol
 import ./queries
 import ./state { State }
+import ./stations { Station }
 
-pub type Floor { pub state: State = State.new() }
+pub type Floor { pub state: State = State.new(), pub now: Moment = Moment.epoch() }
 
 // Returns a line that has been sent these requests, all of which have to succeed.
 pub fn after(requests: [Str]) -> Floor {
   var floor = Floor {}
   floor.run(requests)
   floor
+}
+
+// Returns a line with one operator at each station. Both they and their machine are named after it.
+pub fn staffed() -> Floor {
+  var floor = Floor {}
+  for station in Station.all { floor.hire(station.name, station.name) }
+  floor
+}
+
+// Adds an operator, and a machine with the same name for them to sit at.
+pub fn Floor.hire(edit self, name: Str, station: Str) {
+  @run(["MACHINE {name} {station}", "OPERATOR {name} {station}", "IN {name}", "MOVE {name} {name}"])
+}
+
+// Has each of these operators sew the bundle in turn.
+pub fn Floor.sew(edit self, bundle: Int, operators: [Str]) {
+  for operator in operators {
+    @run(["TAKE {operator} {bundle} {bundle}", "DONE {operator} {bundle}"])
+  }
 }
 
 pub fn Floor.run(edit self, requests: [Str]) {
@@ -27,10 +47,11 @@ fn Floor.respond(edit self, request: Str) -> Text {
   match protocol.parse(request) {
     :query(query) => queries.run(@state, query).join("\n")
     :command(command) => {
-      var draft = copy @state, tx = saved_state.fake_tx("", Moment.epoch())
-      commands.run(edit draft, command)
+      var draft = copy @state, tx = saved_state.fake_tx("", @now)
+      commands.run(edit draft, command, @now)
       saved_state.run_rules(@state, draft, edit tx)
       expect tx.broken_rule is none
+      expect draft.open.is_index_valid()
       @state = draft
       "OK"
     }

@@ -7,10 +7,13 @@ import ./stations { Station }
 
 pub type Request = query(Query) | command(Command)
 
-pub type Query = crew
+pub type Query = crew | bundle(BundleNumber)
 
 pub type Command =
   | cut(bundle: BundleNumber, size: Shirts)
+  | pick_up(operator: Name, bundle: BundleNumber, sleeves: BundleNumber?)
+  | pass_on(operator: Name, bundle: BundleNumber)
+  | put_back(operator: Name, bundle: BundleNumber)
   | set_skills(operator: Name, skills: List<Station>)
   | remove_operator(operator: Name)
   | clock_in(operator: Name)
@@ -25,7 +28,7 @@ pub fn Request.needed_role(self) -> Role {
   match self {
     :query(_) => :display
     :command(command) => match command {
-      :cut(..) => :terminal
+      :cut(..) | :pick_up(..) | :pass_on(..) | :put_back(..) => :terminal
       :clock_in(_) | :clock_out(_) | :mark_broken(_) | :mark_fixed(_) => :terminal
       :set_skills(..) | :remove_operator(_) | :add_machine(..) | :remove_machine(_) => :supervisor
       :move(..) => :supervisor
@@ -41,13 +44,14 @@ pub fn parse_login(line: [u8]) -> (Role, Text)? {
 
 fn is_verb(word: Str) -> Bool {
   word is "CUT" | "OPERATOR" | "MACHINE" | "REMOVE" | "IN" | "OUT" | "MOVE" | "BROKEN" | "FIXED"
-    | "CREW"
+    | "CREW" | "BUNDLE" | "TAKE" | "DONE" | "PUTBACK"
 }
 
 pub fn parse(line: [u8]) -> Request {
   text = line.utf8() else fail Rejection.unknown
   match text.words().list()[..] {
     ["CREW"] => :query(:crew)
+    ["BUNDLE", bundle] => :query(:bundle(parse_bundle(bundle)))
     words => :command(parse_command(words))
   }
 }
@@ -55,6 +59,11 @@ pub fn parse(line: [u8]) -> Request {
 fn parse_command(words: [Str]) -> Command {
   match words {
     ["CUT", bundle, size] => :cut(parse_bundle(bundle), parse_shirts(size))
+    ["TAKE", operator, bundle] => :pick_up(parse_name(operator), parse_bundle(bundle), none)
+    ["TAKE", operator, bodies, sleeves] =>
+      :pick_up(parse_name(operator), parse_bundle(bodies), parse_bundle(sleeves))
+    ["DONE", operator, bundle] => :pass_on(parse_name(operator), parse_bundle(bundle))
+    ["PUTBACK", operator, bundle] => :put_back(parse_name(operator), parse_bundle(bundle))
     ["OPERATOR", operator, _, ..] => :set_skills(parse_name(operator), parse_skills(words[2..]))
     ["REMOVE", "OPERATOR", operator] => :remove_operator(parse_name(operator))
     ["IN", operator] => :clock_in(parse_name(operator))

@@ -1,4 +1,5 @@
 // The commands that only read.
+import ./bundles { Bundle, BundleNumber, Stack, Tally }
 import ./crew { Crew }
 import ./protocol { Query }
 import ./state { State }
@@ -7,6 +8,7 @@ import ./state { State }
 pub fn run(state: State, query: Query) -> List<Text> {
   match query {
     :crew => crew_lines(state.crew)
+    :bundle(number) => bundle_lines(number, state.bundle(number))
   }
 }
 
@@ -27,4 +29,29 @@ fn crew_lines(people: Crew) -> List<Text> {
   })
 
   operators + machines
+}
+
+fn bundle_lines(number: BundleNumber, bundle: Bundle) -> List<Text> {
+  var lines: List<Text> = [
+    "BUNDLE {number} size={bundle.size} stage={bundle.stage.name}",
+    pieces_line(bundle.pieces_cut(), bundle.tally()),
+  ]
+  match bundle.stage {
+    :apart => lines += [stack_line("bodies", bundle.bodies), stack_line("sleeves", bundle.sleeves)]
+    :joined => lines.push(stack_line("shirts", bundle.bodies))
+    :finished => {}
+  }
+
+  lines
+}
+
+fn stack_line(part: Str, stack: Stack) -> Text {
+  place = stack.place
+  operator: Text = if place.hand is some(hand) { hand.operator } else { "-" }
+  "STACK {part} count={stack.pieces} station={place.station.name} operator={operator}"
+}
+
+fn pieces_line(cut: Int, tally: Tally) -> Text {
+  Tally { waiting, sewing, finished, scrapped } = tally
+  "PIECES cut={cut} waiting={waiting} sewing={sewing} finished={finished} scrapped={scrapped}"
 }

@@ -12,3 +12,7 @@ pub type Rejection =
   | untrained  // The operator isn't trained for the machine's station.
   | broken     // The machine is broken.
   | occupied   // Someone is using the machine.
+  | unseated   // The operator has no machine.
+  | unready    // The bundle isn't waiting at the operator's station, or only half of it is.
+  | unheld     // The operator isn't sewing that bundle.
+  | unmatched  // The bodies' ticket and the sleeves' ticket aren't from the same bundle.

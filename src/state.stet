@@ -1,14 +1,30 @@
 // The saved data, and the rules that every change to it has to follow.
 import server/saved_state
 import server/store
-import ./bundles { Bundle, BundleNumber, Shirts }
-import ./crew { Crew }
+import ./bundles { Bundle, BundleNumber, Hand, Shirts }
+import ./crew { Crew, Name }
 import ./rejection { Rejection }
 
 const max_open_bundles = 1_000
 
+pub data ByHand { operator: store.Index<Text>, machine: store.Index<Text> }
+
+// No change may leave an operator or a machine with two bundles.
+pub ByHand is store.Indexes<BundleNumber, Bundle> {
+  fn add_keys(edit self, _number: BundleNumber, bundle: Bundle) {
+    for hand in bundle.hands() {
+      @operator.add_unique(hand.operator)
+      @machine.add_unique(hand.machine)
+    }
+  }
+}
+
 pub type State {
-  pub readonly open: store.Table<BundleNumber, Bundle> = store.Table(max_rows: max_open_bundles),
+  // The bundles that are on the line.
+  pub readonly open: store.Table<BundleNumber, Bundle, store.InMemory, ByHand> =
+    store.Table(max_rows: max_open_bundles),
+  // Those that have left it. They're kept so that a number never stands for two bundles.
+  closed: store.Table<BundleNumber, Bundle> = store.Table(),
   pub crew: Crew = Crew.new(),
 }
 
@@ -25,8 +41,65 @@ pub State is saved_state.Stored {
 
 // ## Bundles
 
+pub fn State.bundle(self, number: BundleNumber) -> Bundle {
+  @open.get(number) else @closed.get(number) else fail Rejection.missing
+}
+
+pub fn State.held_by(self, operator: Name) -> BundleNumber? {
+  @open.find(it => it.operator, operator).map(((number, _)) => number)
+}
+
+// The operator whose bundle is on the machine. They may have been moved since they picked it up.
+pub fn State.sewing_on(self, machine: Name) -> Name? {
+  (_, bundle) = try @open.find(it => it.machine, machine)
+  bundle.hands().first_where(hand => hand.machine == machine)?.operator
+}
+
 pub fn State.cut(edit self, number: BundleNumber, size: Shirts) {
-  if @open.has(number) { fail Rejection.exists }
+  if @open.has(number) or @closed.has(number) { fail Rejection.exists }
   if @open.size() >= max_open_bundles { fail Rejection.full }
   @open.insert(number, Bundle(size))
+}
+
+// Starts an operator on a bundle. `sleeves` is the number on the sleeves' ticket, if they gave it.
+pub fn State.pick_up(
+  edit self,
+  operator: Name,
+  number: BundleNumber,
+  sleeves: BundleNumber?,
+  now: Moment,
+) {
+  // Sleeves from another bundle are refused, and nobody joins a bundle without showing both
+  // tickets.
+  claim if succeeds and sleeves is some(ticket) { ticket == number }
+  claim if succeeds and sleeves is none and (old @open).get(number)?.stage == some(:apart) {
+    (old @crew).operators.get(operator)?.post is some(:at(machine))
+      and (old @crew).machines.get(machine)?.station != some(:join)
+  }
+
+  :at(machine) = @crew.operator(operator).post else fail Rejection.unseated
+  station = @crew.machine(machine).station
+  var bundle = @bundle(number)
+  if @held_by(operator) is not none { fail Rejection.busy }
+  needs_both_tickets = station is :join and bundle.stage is :apart
+  if (needs_both_tickets or sleeves is not none) and sleeves != number { fail Rejection.unmatched }
+  bundle.pick_up(station, Hand { operator, machine, since: now })
+  @open.put(number, bundle)
+}
+
+pub fn State.edit_bundle(edit self, number: BundleNumber, change: fn(edit Bundle) fails Rejection) {
+  var bundle = @bundle(number)
+  change(edit bundle)
+  if bundle.is_open() {
+    @open.put(number, bundle)
+  } else {
+    @open.remove(number)
+    @closed.insert(number, bundle)
+  }
+}
+
+// Returns whatever the operator is sewing to its pile.
+pub fn State.put_back_work(edit self, operator: Name) {
+  number = @held_by(operator) else return
+  @edit_bundle(number, bundle => bundle.put_back(operator))
 }

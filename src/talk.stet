@@ -55,7 +55,7 @@ fn respond(client: Client, request: Request) -> Text {
   match request {
     :query(query) => (queries.run(database.state(), query) + ["OK"]).join("\n")
     :command(command) => {
-      database.change(rules.no_caller(), (state, _) => commands.run(edit state, command))
+      database.change(rules.no_caller(), (state, tx) => commands.run(edit state, command, tx.now))
       "OK"
     }
   }

@@ -1,0 +1,80 @@
+import ./floor { Floor }
+
+// Returns a line that has bundles 1 and 2, of 20 shirts each.
+fn two_bundles() -> Floor {
+  var line = floor.staffed()
+  line.run(["CUT 1 20", "CUT 2 20"])
+  line
+}
+
+test "a bundle's pieces are followed from the cutting table to the end of the line" {
+  var line = two_bundles()
+  line.sew(1, ["shoulder"])
+  line.run(["TAKE cuff 1"])
+  expect line.send("BUNDLE 1") == """
+    BUNDLE 1 size=20 stage=apart
+    PIECES cut=60 waiting=20 sewing=40 finished=0 scrapped=0
+    STACK bodies count=20 station=neck operator=-
+    STACK sleeves count=40 station=cuff operator=cuff
+    """
+
+  line.run(["DONE cuff 1"])
+  line.sew(1, ["neck", "join"])
+  expect line.send("BUNDLE 1").ends_with("STACK shirts count=20 station=side operator=-")
+
+  line.sew(1, ["side", "hem", "check"])
+  expect line.send("BUNDLE 1")
+    == "BUNDLE 1 size=20 stage=finished\nPIECES cut=60 waiting=0 sewing=0 finished=60 scrapped=0"
+  expect line.send("TAKE check 1") == "ERR unready"
+  expect line.send("DONE check 1") == "ERR unheld"
+  expect line.send("CUT 1 20") == "ERR exists"
+}
+
+test "the join takes only bodies and sleeves with the same number" {
+  var line = two_bundles()
+  line.sew(1, ["shoulder", "neck"])
+  line.sew(2, ["cuff"])
+  expect line.send(each("TAKE join 1 2", "TAKE join 2 1")) == "ERR unmatched"
+  expect line.send(each("TAKE join 1 1", "TAKE join 2 2")) == "ERR unready"
+
+  line.sew(1, ["cuff"])
+  expect line.send(each("TAKE join 1 2", "TAKE join 1")) == "ERR unmatched"
+  line.run(["TAKE join 1 1"])
+}
+
+test "an operator sews one bundle at a time, from their own station's pile" {
+  var line = two_bundles()
+  line.hire("ann", "shoulder")
+  expect line.send("TAKE neck 1") == "ERR unready"
+  expect line.send(each("TAKE ann 3", "TAKE nobody 1", "DONE ann 3", "BUNDLE 3")) == "ERR missing"
+  line.run(["TAKE shoulder 1"])
+  expect line.send("TAKE shoulder 2") == "ERR busy"
+  expect line.send("TAKE ann 1") == "ERR unready"
+  expect line.send(each("DONE ann 1", "PUTBACK ann 1", "DONE shoulder 2")) == "ERR unheld"
+  line.run(["OUT ann"])
+  expect line.send("TAKE ann 2") == "ERR unseated"
+}
+
+test "a bundle goes back on its pile if it's put back, its operator leaves or its machine breaks" {
+  var line = two_bundles()
+  line.sew(1, ["shoulder", "neck", "cuff"])
+  waiting = line.send("BUNDLE 1")
+  line.run(["TAKE join 1 1", each("PUTBACK join 1", "OUT join", "BROKEN join")])
+  expect line.send("BUNDLE 1") == waiting
+}
+
+test "an operator who is moved keeps their old machine until they finish the bundle on it" {
+  var line = two_bundles()
+  line.hire("ann", "shoulder")
+  line.run(["MACHINE spare neck", "OPERATOR ann shoulder neck", "TAKE ann 1", "MOVE ann spare"])
+  expect line.send(each("MOVE shoulder ann", "REMOVE MACHINE ann")) == "ERR occupied"
+  line.run(["MOVE ann ann", "MOVE ann spare", "DONE ann 1", "MOVE shoulder ann", "TAKE ann 1"])
+}
+
+test "the line holds 1,000 bundles, and a finished one makes room" {
+  var line = floor.staffed()
+  for number in 1..=1_000 { line.state.cut(number, 1_000) }
+  expect line.send("CUT 1001 1") == "ERR full"
+  line.sew(1, Station.all.map(station => station.name))
+  line.run(["CUT 1001 1"])
+}
