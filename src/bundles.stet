@@ -6,7 +6,7 @@
 import server/store
 import ./crew { Name }
 import ./rejection { Rejection }
-import ./stations { Station }
+import ./stations { Part, Station }
 
 const max_shirts = 1_000
 
@@ -23,7 +23,7 @@ pub data Place { station: Station, hand: Hand? = none }
 // A bundle's bodies, or its sleeves. `pieces` doesn't include those that were scrapped.
 pub data Stack { pieces: Pieces, scrapped: Pieces = 0, place: Place }
 
-pub type Stage = apart | joined | finished
+pub type Stage = apart | joined | finished | written_off
 
 pub type Bundle {
   pub readonly size: Shirts,
@@ -43,6 +43,13 @@ pub type Bundle {
   // Each shirt has two of this bundle's own sleeves, and they stay with it.
   claim if @stage is :joined | :finished {
     @sleeves.pieces == 2 * @bodies.pieces and @sleeves.place == @bodies.place
+  }
+
+  // A bundle stays on the line only while it can make a shirt, and leaves nothing behind otherwise.
+  claim if @stage is :written_off {
+    @bodies.pieces == 0 and @sleeves.pieces == 0
+  } else {
+    @bodies.pieces >= 1 and @sleeves.pieces >= 2
   }
 
   // At the join, an operator has both stacks or neither.
@@ -134,6 +141,46 @@ pub fn Bundle.pass_on(edit self, operator: Name) {
 fn move(edit bodies: Stack, edit sleeves: Stack, from: Place, to: Place) {
   if bodies.place == from { bodies.place = to }
   if sleeves.place == from { sleeves.place = to }
+}
+
+// ## Scrap
+
+// Scraps `count` of the `had` bodies, sleeves or shirts that the operator has. If they send the
+// report twice, `had` is wrong the second time, so nothing more is scrapped.
+pub fn Bundle.scrap(edit self, operator: Name, part: Part, count: Pieces, had: Pieces) {
+  // Just the pieces that were named are scrapped, unless too few are left to make a shirt.
+  claim if succeeds and @is_open() {
+    @bodies.scrapped == old @bodies.scrapped + (if part is :sleeves { 0 } else { count })
+      and @sleeves.scrapped
+        == old @sleeves.scrapped + match part {
+          :bodies => 0
+          :sleeves => count
+          :shirts => 2 * count
+        }
+  }
+
+  held = @place_held_by(operator)
+  stack = if part is :sleeves { @sleeves } else { @bodies }
+  has_part = stack.place == held and (part is :shirts) == (@stage is :joined)
+  if not has_part or stack.pieces != had or count > had { fail Rejection.miscount }
+
+  (bodies, sleeves) = match part {
+    :bodies => (count, 0)
+    :sleeves => (0, count)
+    :shirts => (count, 2 * count)
+  }
+
+  if @bodies.pieces - bodies < 1 or @sleeves.pieces - sleeves < 2 { return @write_off() }
+  @bodies.scrap(bodies)
+  @sleeves.scrap(sleeves)
+}
+
+// Scraps all that's left of the bundle, wherever it is.
+pub fn Bundle.write_off(edit self) {
+  if not @is_open() { fail Rejection.closed }
+  @bodies.scrap(@bodies.pieces)
+  @sleeves.scrap(@sleeves.pieces)
+  @stage = :written_off
 }
 
 fn Stack.scrap(edit self, count: Pieces) {

@@ -78,3 +78,47 @@ test "the line holds 1,000 bundles, and a finished one makes room" {
   line.sew(1, Station.all.map(station => station.name))
   line.run(["CUT 1001 1"])
 }
+
+test "pieces that are left over at the join are scrapped" {
+  var line = two_bundles()
+  (bodies, sleeves) = each((3, 1), (1, 5), (3, 6))
+  line.run(["TAKE shoulder 1", "SCRAP shoulder 1 bodies {bodies} OF 20", "DONE shoulder 1"])
+  line.run(["TAKE cuff 1", "SCRAP cuff 1 sleeves {sleeves} OF 40", "DONE cuff 1"])
+  expect line.send("BUNDLE 1").contains("scrapped={bodies + sleeves}\n")
+
+  line.sew(1, ["neck", "join"])
+  expect line.send("BUNDLE 1").contains("waiting=51 sewing=0 finished=0 scrapped=9\n")
+
+  line.run(["TAKE side 1", "SCRAP side 1 shirts 2 OF 17", "DONE side 1"])
+  line.sew(1, ["hem", "check"])
+  expect line.send("BUNDLE 1").ends_with("waiting=0 sewing=0 finished=45 scrapped=15")
+}
+
+test "an operator can only scrap what they have, and a repeated report scraps no more" {
+  var line = two_bundles()
+  line.run(["TAKE shoulder 1", "TAKE cuff 1", "SCRAP shoulder 1 bodies 2 OF 20"])
+  scrap = each("bodies 2 OF 20", "bodies 19 OF 18", "sleeves 1 OF 40", "shirts 1 OF 18")
+  expect line.send("SCRAP shoulder 1 {scrap}") == "ERR miscount"
+  expect line.send("SCRAP shoulder 1 {each("bodies 0 OF 18", "collars 1 OF 18")}") == "ERR bad"
+  expect line.send("SCRAP neck 1 bodies 1 OF 18") == "ERR unheld"
+}
+
+test "joined pieces are only scrapped as whole shirts" {
+  var line = two_bundles()
+  line.sew(1, ["shoulder", "neck", "cuff"])
+  line.run(["TAKE join 1 1", "SCRAP join 1 sleeves 2 OF 40", "DONE join 1", "TAKE side 1"])
+  expect line.send("SCRAP side 1 {each("bodies 1 OF 19", "sleeves 2 OF 38")}") == "ERR miscount"
+}
+
+test "a bundle that can't make a shirt is written off, which frees those who were sewing it" {
+  var line = two_bundles()
+  line.run(["TAKE shoulder 1", "TAKE cuff 1"])
+  line.run([
+    each("SCRAP shoulder 1 bodies 20 OF 20", "SCRAP cuff 1 sleeves 39 OF 40", "WRITEOFF 1"),
+  ])
+  expect line.send("BUNDLE 1")
+    == "BUNDLE 1 size=20 stage=written_off\nPIECES cut=60 waiting=0 sewing=0 finished=0 scrapped=60"
+  expect line.send("DONE cuff 1") == "ERR unheld"
+  expect line.send("WRITEOFF 1") == "ERR closed"
+  line.run(["TAKE shoulder 2", "TAKE cuff 2"])
+}

@@ -10,6 +10,9 @@ pub fn run(edit state: State, command: Command, now: Moment) {
     :pick_up(operator, number, sleeves) => state.pick_up(operator, number, sleeves, now)
     :pass_on(operator, number) => state.edit_bundle(number, bundle => bundle.pass_on(operator))
     :put_back(operator, number) => state.edit_bundle(number, bundle => bundle.put_back(operator))
+    :scrap(operator, number, part, count, had) =>
+      state.edit_bundle(number, bundle => bundle.scrap(operator, part, count, had))
+    :write_off(number) => state.edit_bundle(number, bundle => bundle.write_off())
     :set_skills(operator, skills) => state.crew.set_skills(operator, skills)
     :remove_operator(operator) => state.crew.remove_operator(operator)
     :clock_in(operator) => state.crew.clock_in(operator)

@@ -53,7 +53,9 @@ test "a role limits what a client may do" {
     expect send("wall", "CUT 1 20") == "ERR denied"
     expect send("line", "CUT 1 20") == "OK"
     expect send("wall", "CREW") == "OK"
-    for request in ["OPERATOR ann hem", "MACHINE m1 hem", "MOVE ann m1", "REMOVE MACHINE m1"] {
+    for request in [
+      "OPERATOR ann hem", "MACHINE m1 hem", "MOVE ann m1", "REMOVE MACHINE m1", "WRITEOFF 1",
+    ] {
       expect send("line", request) == "ERR denied"
     }
   })

@@ -1,9 +1,9 @@
 // Parses a line into a request. README.md lists the commands.
 import ./access { Role }
-import ./bundles { BundleNumber, Shirts }
+import ./bundles { BundleNumber, Pieces, Shirts }
 import ./crew { Name }
 import ./rejection { Rejection }
-import ./stations { Station }
+import ./stations { Part, Station }
 
 pub type Request = query(Query) | command(Command)
 
@@ -14,6 +14,8 @@ pub type Command =
   | pick_up(operator: Name, bundle: BundleNumber, sleeves: BundleNumber?)
   | pass_on(operator: Name, bundle: BundleNumber)
   | put_back(operator: Name, bundle: BundleNumber)
+  | scrap(operator: Name, bundle: BundleNumber, part: Part, count: Pieces, had: Pieces)
+  | write_off(bundle: BundleNumber)
   | set_skills(operator: Name, skills: List<Station>)
   | remove_operator(operator: Name)
   | clock_in(operator: Name)
@@ -28,10 +30,10 @@ pub fn Request.needed_role(self) -> Role {
   match self {
     :query(_) => :display
     :command(command) => match command {
-      :cut(..) | :pick_up(..) | :pass_on(..) | :put_back(..) => :terminal
+      :cut(..) | :pick_up(..) | :pass_on(..) | :put_back(..) | :scrap(..) => :terminal
       :clock_in(_) | :clock_out(_) | :mark_broken(_) | :mark_fixed(_) => :terminal
       :set_skills(..) | :remove_operator(_) | :add_machine(..) | :remove_machine(_) => :supervisor
-      :move(..) => :supervisor
+      :move(..) | :write_off(_) => :supervisor
     }
   }
 }
@@ -44,7 +46,7 @@ pub fn parse_login(line: [u8]) -> (Role, Text)? {
 
 fn is_verb(word: Str) -> Bool {
   word is "CUT" | "OPERATOR" | "MACHINE" | "REMOVE" | "IN" | "OUT" | "MOVE" | "BROKEN" | "FIXED"
-    | "CREW" | "BUNDLE" | "TAKE" | "DONE" | "PUTBACK"
+    | "CREW" | "BUNDLE" | "TAKE" | "DONE" | "PUTBACK" | "SCRAP" | "WRITEOFF"
 }
 
 pub fn parse(line: [u8]) -> Request {
@@ -64,6 +66,14 @@ fn parse_command(words: [Str]) -> Command {
       :pick_up(parse_name(operator), parse_bundle(bodies), parse_bundle(sleeves))
     ["DONE", operator, bundle] => :pass_on(parse_name(operator), parse_bundle(bundle))
     ["PUTBACK", operator, bundle] => :put_back(parse_name(operator), parse_bundle(bundle))
+    ["SCRAP", operator, bundle, part, count, "OF", had] => :scrap(
+      parse_name(operator),
+      parse_bundle(bundle),
+      Part.from_name(part) else fail Rejection.bad,
+      parse_pieces(count),
+      parse_pieces(had),
+    )
+    ["WRITEOFF", bundle] => :write_off(parse_bundle(bundle))
     ["OPERATOR", operator, _, ..] => :set_skills(parse_name(operator), parse_skills(words[2..]))
     ["REMOVE", "OPERATOR", operator] => :remove_operator(parse_name(operator))
     ["IN", operator] => :clock_in(parse_name(operator))
@@ -85,6 +95,12 @@ fn parse_bundle(word: Str) -> BundleNumber {
 }
 
 fn parse_shirts(word: Str) -> Shirts { Shirts.of(parse_number(word)) else fail Rejection.bad }
+
+fn parse_pieces(word: Str) -> Pieces {
+  pieces = Pieces.of(parse_number(word)) else fail Rejection.bad
+  if pieces == 0 { fail Rejection.bad }
+  pieces
+}
 
 fn parse_name(word: Str) -> Name { Name.of(word) else fail Rejection.bad }
 

@@ -39,7 +39,7 @@ fn bundle_lines(number: BundleNumber, bundle: Bundle) -> List<Text> {
   match bundle.stage {
     :apart => lines += [stack_line("bodies", bundle.bodies), stack_line("sleeves", bundle.sleeves)]
     :joined => lines.push(stack_line("shirts", bundle.bodies))
-    :finished => {}
+    :finished | :written_off => {}
   }
 
   lines

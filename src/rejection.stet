@@ -16,3 +16,5 @@ pub type Rejection =
   | unready    // The bundle isn't waiting at the operator's station, or only half of it is.
   | unheld     // The operator isn't sewing that bundle.
   | unmatched  // The bodies' ticket and the sleeves' ticket aren't from the same bundle.
+  | miscount   // The operator doesn't have that many of those pieces.
+  | closed     // The bundle has left the line.
