@@ -17,8 +17,23 @@ pub type Pieces = Int where 0 <= it <= 2 * max_shirts
 // Who is sewing a stack.
 pub data Hand { operator: Name, machine: Name, since: Moment }
 
+// A stack that was sent back has this many shirts' worth to sew again, and then returns to the
+// station that found the fault.
+pub data Rework { shirts: Shirts, found_at: Station }
+
 // A stack that isn't in anyone's hand is waiting in the station's pile.
-pub data Place { station: Station, hand: Hand? = none }
+pub data Place { station: Station, hand: Hand? = none, rework: Rework? = none }
+
+// Where a stack goes once it's sewn, or none at the end of the line.
+fn Place.next_station(self) -> Station? { @rework?.found_at else @station.next() }
+
+// Whether it's a place for bodies or sleeves that haven't been joined.
+fn Place.suits_loose(self, part: Part) -> Bool {
+  match @rework {
+    some(rework) => @station.sews == part and rework.found_at.receives(part)
+    none => @station.receives(part)
+  }
+}
 
 // A bundle's bodies, or its sleeves. `pieces` doesn't include those that were scrapped.
 pub data Stack { pieces: Pieces, scrapped: Pieces = 0, place: Place }
@@ -37,7 +52,7 @@ pub type Bundle {
 
   // Nothing gets past the join without being joined.
   claim if @stage is :apart {
-    @bodies.place.station.receives(:bodies) and @sleeves.place.station.receives(:sleeves)
+    @bodies.place.suits_loose(:bodies) and @sleeves.place.suits_loose(:sleeves)
   }
 
   // Each shirt has two of this bundle's own sleeves, and they stay with it.
@@ -126,15 +141,29 @@ pub fn Bundle.pass_on(edit self, operator: Name) {
   held = @place_held_by(operator)
   if held.station is :join {
     // What's left over can't be used in another bundle, so it's scrap.
-    shirts = min(@bodies.pieces, @sleeves.pieces / 2)
+    shirts = @shirts_worth(:shirts)
     @bodies.scrap(@bodies.pieces - shirts)
     @sleeves.scrap(@sleeves.pieces - 2 * shirts)
     @stage = :joined
   }
 
-  next = held.station.next()
+  next = held.next_station()
   move(edit @bodies, edit @sleeves, held, Place { station: next else held.station })
   if next is none { @stage = :finished }
+}
+
+// Sends what the operator is sewing back to an earlier station, to have some of it sewn again.
+pub fn Bundle.send_back(edit self, operator: Name, to: Station, shirts: Shirts) {
+  held = @place_held_by(operator)
+  if held.rework is not none { fail Rejection.reworking }
+  if not to.leads_to(held.station) { fail Rejection.downstream }
+  if shirts > @shirts_worth(to.sews) { fail Rejection.miscount }
+
+  // If the fault is found at the join, the other stack waits there.
+  @put_back(operator)
+  place = Place { station: to, rework: Rework { shirts, found_at: held.station } }
+  if @stage is :joined or to.sews is :bodies { @bodies.place = place }
+  if @stage is :joined or to.sews is :sleeves { @sleeves.place = place }
 }
 
 // Moves whichever of the two stacks are at `from`.
@@ -202,6 +231,15 @@ pub fn Tally.plus(self, other: Tally) -> Tally {
 }
 
 pub fn Tally.total(self) -> Int { @waiting + @sewing + @finished + @scrapped }
+
+// How many shirts the bundle has that part for.
+pub fn Bundle.shirts_worth(self, part: Part) -> Int {
+  match part {
+    :bodies => @bodies.pieces
+    :sleeves => @sleeves.pieces / 2
+    :shirts => min(@bodies.pieces, @sleeves.pieces / 2)
+  }
+}
 
 pub fn Bundle.pieces_cut(self) -> Int { 3 * @size }
 

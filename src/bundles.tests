@@ -14,13 +14,13 @@ test "a bundle's pieces are followed from the cutting table to the end of the li
   expect line.send("BUNDLE 1") == """
     BUNDLE 1 size=20 stage=apart
     PIECES cut=60 waiting=20 sewing=40 finished=0 scrapped=0
-    STACK bodies count=20 station=neck operator=-
-    STACK sleeves count=40 station=cuff operator=cuff
+    STACK bodies count=20 station=neck operator=- rework=0
+    STACK sleeves count=40 station=cuff operator=cuff rework=0
     """
 
   line.run(["DONE cuff 1"])
   line.sew(1, ["neck", "join"])
-  expect line.send("BUNDLE 1").ends_with("STACK shirts count=20 station=side operator=-")
+  expect line.send("BUNDLE 1").ends_with("STACK shirts count=20 station=side operator=- rework=0")
 
   line.sew(1, ["side", "hem", "check"])
   expect line.send("BUNDLE 1")
@@ -121,4 +121,38 @@ test "a bundle that can't make a shirt is written off, which frees those who wer
   expect line.send("DONE cuff 1") == "ERR unheld"
   expect line.send("WRITEOFF 1") == "ERR closed"
   line.run(["TAKE shoulder 2", "TAKE cuff 2"])
+}
+
+test "shirts that are sent back for rework return straight to the station that found the fault" {
+  var line = two_bundles()
+  line.sew(1, ["shoulder", "neck", "cuff", "join", "side", "hem"])
+  to = each("shoulder", "neck", "cuff", "join", "side", "hem")
+  line.run(["TAKE check 1", "REWORK check 1 {to} 3"])
+  expect line.send("BUNDLE 1").ends_with("STACK shirts count=20 station={to} operator=- rework=3")
+
+  line.run(["TAKE {to} 1", "PUTBACK {to} 1", "TAKE {to} 1"])
+  expect line.send("REWORK {to} 1 shoulder 1") == "ERR reworking"
+  line.run(["DONE {to} 1"])
+  expect line.send("BUNDLE 1").ends_with("STACK shirts count=20 station=check operator=- rework=0")
+}
+
+test "when the join sends the sleeves back, the bodies wait for them" {
+  var line = two_bundles()
+  line.sew(1, ["shoulder", "neck", "cuff"])
+  line.run(["TAKE join 1 1", "REWORK join 1 cuff 2"])
+  expect line.send("BUNDLE 1").ends_with("""
+    STACK bodies count=20 station=join operator=- rework=0
+    STACK sleeves count=40 station=cuff operator=- rework=2
+    """)
+  expect line.send("TAKE join 1 1") == "ERR unready"
+  line.sew(1, ["cuff", "join"])
+}
+
+test "rework only goes back to a station that sewed those pieces" {
+  var line = two_bundles()
+  line.sew(1, ["shoulder"])
+  line.run(["TAKE neck 1"])
+  expect line.send("REWORK neck 1 {each("neck", "cuff", "join", "hem")} 1") == "ERR downstream"
+  expect line.send("REWORK neck 1 shoulder 21") == "ERR miscount"
+  line.run(["REWORK neck 1 shoulder 20"])
 }

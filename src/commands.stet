@@ -10,6 +10,8 @@ pub fn run(edit state: State, command: Command, now: Moment) {
     :pick_up(operator, number, sleeves) => state.pick_up(operator, number, sleeves, now)
     :pass_on(operator, number) => state.edit_bundle(number, bundle => bundle.pass_on(operator))
     :put_back(operator, number) => state.edit_bundle(number, bundle => bundle.put_back(operator))
+    :send_back(operator, number, to, shirts) =>
+      state.edit_bundle(number, bundle => bundle.send_back(operator, to, shirts))
     :scrap(operator, number, part, count, had) =>
       state.edit_bundle(number, bundle => bundle.scrap(operator, part, count, had))
     :write_off(number) => state.edit_bundle(number, bundle => bundle.write_off())

@@ -14,6 +14,7 @@ pub type Command =
   | pick_up(operator: Name, bundle: BundleNumber, sleeves: BundleNumber?)
   | pass_on(operator: Name, bundle: BundleNumber)
   | put_back(operator: Name, bundle: BundleNumber)
+  | send_back(operator: Name, bundle: BundleNumber, to: Station, shirts: Shirts)
   | scrap(operator: Name, bundle: BundleNumber, part: Part, count: Pieces, had: Pieces)
   | write_off(bundle: BundleNumber)
   | set_skills(operator: Name, skills: List<Station>)
@@ -30,7 +31,8 @@ pub fn Request.needed_role(self) -> Role {
   match self {
     :query(_) => :display
     :command(command) => match command {
-      :cut(..) | :pick_up(..) | :pass_on(..) | :put_back(..) | :scrap(..) => :terminal
+      :cut(..) | :pick_up(..) | :pass_on(..) | :put_back(..) => :terminal
+      :send_back(..) | :scrap(..) => :terminal
       :clock_in(_) | :clock_out(_) | :mark_broken(_) | :mark_fixed(_) => :terminal
       :set_skills(..) | :remove_operator(_) | :add_machine(..) | :remove_machine(_) => :supervisor
       :move(..) | :write_off(_) => :supervisor
@@ -46,7 +48,7 @@ pub fn parse_login(line: [u8]) -> (Role, Text)? {
 
 fn is_verb(word: Str) -> Bool {
   word is "CUT" | "OPERATOR" | "MACHINE" | "REMOVE" | "IN" | "OUT" | "MOVE" | "BROKEN" | "FIXED"
-    | "CREW" | "BUNDLE" | "TAKE" | "DONE" | "PUTBACK" | "SCRAP" | "WRITEOFF"
+    | "CREW" | "BUNDLE" | "TAKE" | "DONE" | "PUTBACK" | "REWORK" | "SCRAP" | "WRITEOFF"
 }
 
 pub fn parse(line: [u8]) -> Request {
@@ -66,6 +68,12 @@ fn parse_command(words: [Str]) -> Command {
       :pick_up(parse_name(operator), parse_bundle(bodies), parse_bundle(sleeves))
     ["DONE", operator, bundle] => :pass_on(parse_name(operator), parse_bundle(bundle))
     ["PUTBACK", operator, bundle] => :put_back(parse_name(operator), parse_bundle(bundle))
+    ["REWORK", operator, bundle, to, shirts] => :send_back(
+      parse_name(operator),
+      parse_bundle(bundle),
+      parse_station(to),
+      parse_shirts(shirts),
+    )
     ["SCRAP", operator, bundle, part, count, "OF", had] => :scrap(
       parse_name(operator),
       parse_bundle(bundle),

@@ -48,7 +48,8 @@ fn bundle_lines(number: BundleNumber, bundle: Bundle) -> List<Text> {
 fn stack_line(part: Str, stack: Stack) -> Text {
   place = stack.place
   operator: Text = if place.hand is some(hand) { hand.operator } else { "-" }
-  "STACK {part} count={stack.pieces} station={place.station.name} operator={operator}"
+  rework = place.rework?.shirts else 0
+  "STACK {part} count={stack.pieces} station={place.station.name} operator={operator} rework={rework}"
 }
 
 fn pieces_line(cut: Int, tally: Tally) -> Text {

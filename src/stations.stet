@@ -6,14 +6,14 @@
 
 pub type Part = bodies | sleeves | shirts
 
-pub table Station | sews: Part {
-  shoulder        | :bodies
-  neck            | :bodies
-  cuff            | :sleeves
-  join            | :shirts
-  side            | :shirts
-  hem             | :shirts
-  check           | :shirts
+pub table Station | sews: Part | step: Int {
+  shoulder        | :bodies    | 1
+  neck            | :bodies    | 2
+  cuff            | :sleeves   | 2
+  join            | :shirts    | 3
+  side            | :shirts    | 4
+  hem             | :shirts    | 5
+  check           | :shirts    | 6
 }
 
 pub fn Station.next(self) -> Station? {
@@ -29,3 +29,8 @@ pub fn Station.next(self) -> Station? {
 
 // Whether cloth that only has this part can be at the station.
 pub fn Station.receives(self, part: Part) -> Bool { self is :join or @sews == part }
+
+// Whether cloth that leaves this station goes on to reach the other one.
+pub fn Station.leads_to(self, other: Station) -> Bool {
+  @step < other.step and (other.sews is :shirts or other.sews == @sews)
+}
