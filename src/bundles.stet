@@ -106,6 +106,20 @@ pub fn Bundle.is_ready_at(self, station: Station) -> Bool {
   }
 }
 
+pub fn Bundle.is_being_sewn_at(self, station: Station) -> Bool {
+  @is_open() and @place_for(station).station == station and @place_for(station).hand is not none
+}
+
+// Whether this one of the bundle's stacks is at the join, and the other hasn't arrived.
+pub fn Bundle.awaits_mate(self, stack: Stack) -> Bool {
+  @stage is :apart and stack.place.station is :join and @bodies.place != @sleeves.place
+}
+
+// The place of the stack that the station works on.
+fn Bundle.place_for(self, station: Station) -> Place {
+  if station.sews is :sleeves { @sleeves.place } else { @bodies.place }
+}
+
 fn Place.is_pile_of(self, station: Station) -> Bool { @station == station and @hand is none }
 
 fn Bundle.place_held_by(self, operator: Name) -> Place {
@@ -233,12 +247,24 @@ pub fn Tally.plus(self, other: Tally) -> Tally {
 pub fn Tally.total(self) -> Int { @waiting + @sewing + @finished + @scrapped }
 
 // How many shirts the bundle has that part for.
-pub fn Bundle.shirts_worth(self, part: Part) -> Int {
+fn Bundle.shirts_worth(self, part: Part) -> Int {
   match part {
     :bodies => @bodies.pieces
     :sleeves => @sleeves.pieces / 2
     :shirts => min(@bodies.pieces, @sleeves.pieces / 2)
   }
+}
+
+// How much work the bundle is for a station that it has reached.
+pub fn Bundle.shirts_to_sew(self, station: Station) -> Int {
+  whole = @shirts_worth(station.sews)
+
+  // Some of the faulty pieces may have been scrapped since they were sent back.
+  if @place_for(station).rework is some(rework) { min(rework.shirts, whole) } else { whole }
+}
+
+pub fn Bundle.shirts_waiting_at(self, station: Station) -> Int {
+  if @is_ready_at(station) { @shirts_to_sew(station) } else { 0 }
 }
 
 pub fn Bundle.pieces_cut(self) -> Int { 3 * @size }

@@ -43,9 +43,14 @@ pub fn Floor.send(edit self, request: Str) -> Text {
   @respond(request) catch reason { "ERR {reason.name}" }
 }
 
+// Returns the lines of the board that begin with this.
+pub fn Floor.board(edit self, prefix: Str) -> Text {
+  @send("BOARD").lines().filter(line => line.starts_with(prefix)).join("\n")
+}
+
 fn Floor.respond(edit self, request: Str) -> Text {
   match protocol.parse(request) {
-    :query(query) => queries.run(@state, query).join("\n")
+    :query(query) => queries.run(@state, query, @now).join("\n")
     :command(command) => {
       var draft = copy @state, tx = saved_state.fake_tx("", @now)
       commands.run(edit draft, command, @now)

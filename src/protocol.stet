@@ -7,7 +7,7 @@ import ./stations { Part, Station }
 
 pub type Request = query(Query) | command(Command)
 
-pub type Query = crew | bundle(BundleNumber)
+pub type Query = board | crew | bundle(BundleNumber)
 
 pub type Command =
   | cut(bundle: BundleNumber, size: Shirts)
@@ -48,12 +48,13 @@ pub fn parse_login(line: [u8]) -> (Role, Text)? {
 
 fn is_verb(word: Str) -> Bool {
   word is "CUT" | "OPERATOR" | "MACHINE" | "REMOVE" | "IN" | "OUT" | "MOVE" | "BROKEN" | "FIXED"
-    | "CREW" | "BUNDLE" | "TAKE" | "DONE" | "PUTBACK" | "REWORK" | "SCRAP" | "WRITEOFF"
+    | "BOARD" | "CREW" | "BUNDLE" | "TAKE" | "DONE" | "PUTBACK" | "REWORK" | "SCRAP" | "WRITEOFF"
 }
 
 pub fn parse(line: [u8]) -> Request {
   text = line.utf8() else fail Rejection.unknown
   match text.words().list()[..] {
+    ["BOARD"] => :query(:board)
     ["CREW"] => :query(:crew)
     ["BUNDLE", bundle] => :query(:bundle(parse_bundle(bundle)))
     words => :command(parse_command(words))

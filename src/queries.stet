@@ -1,12 +1,14 @@
 // The commands that only read.
-import ./bundles { Bundle, BundleNumber, Stack, Tally }
+import ./board
+import ./bundles { Bundle, BundleNumber, Stack }
 import ./crew { Crew }
 import ./protocol { Query }
 import ./state { State }
 
 // Returns the lines of the reply, apart from its last.
-pub fn run(state: State, query: Query) -> List<Text> {
+pub fn run(state: State, query: Query, now: Moment) -> List<Text> {
   match query {
+    :board => board.lines(state, now)
     :crew => crew_lines(state.crew)
     :bundle(number) => bundle_lines(number, state.bundle(number))
   }
@@ -34,7 +36,7 @@ fn crew_lines(people: Crew) -> List<Text> {
 fn bundle_lines(number: BundleNumber, bundle: Bundle) -> List<Text> {
   var lines: List<Text> = [
     "BUNDLE {number} size={bundle.size} stage={bundle.stage.name}",
-    pieces_line(bundle.pieces_cut(), bundle.tally()),
+    board.pieces_line(bundle.pieces_cut(), bundle.tally()),
   ]
   match bundle.stage {
     :apart => lines += [stack_line("bodies", bundle.bodies), stack_line("sleeves", bundle.sleeves)]
@@ -50,9 +52,4 @@ fn stack_line(part: Str, stack: Stack) -> Text {
   operator: Text = if place.hand is some(hand) { hand.operator } else { "-" }
   rework = place.rework?.shirts else 0
   "STACK {part} count={stack.pieces} station={place.station.name} operator={operator} rework={rework}"
-}
-
-fn pieces_line(cut: Int, tally: Tally) -> Text {
-  Tally { waiting, sewing, finished, scrapped } = tally
-  "PIECES cut={cut} waiting={waiting} sewing={sewing} finished={finished} scrapped={scrapped}"
 }

@@ -1,7 +1,7 @@
 // The saved data, and the rules that every change to it has to follow.
 import server/saved_state
 import server/store
-import ./bundles { Bundle, BundleNumber, Hand, Shirts }
+import ./bundles { Bundle, BundleNumber, Hand, Shirts, Tally }
 import ./crew { Crew, Name }
 import ./rejection { Rejection }
 
@@ -25,6 +25,8 @@ pub type State {
     store.Table(max_rows: max_open_bundles),
   // Those that have left it. They're kept so that a number never stands for two bundles.
   closed: store.Table<BundleNumber, Bundle> = store.Table(),
+  closed_tally: Tally = Tally {},
+  pub readonly pieces_cut: Int = 0,
   pub crew: Crew = Crew.new(),
 }
 
@@ -36,13 +38,27 @@ pub fn State.new() -> State { State {} }
 
 pub State is saved_state.Stored {
   // This runs after every change, and nothing is saved if a rule is broken.
-  fn rules(_before: State, _after: State, edit _tx: saved_state.Tx) {}
+  fn rules(before: State, after: State, edit tx: saved_state.Tx) {
+    on_line = after.open.total_change(before.open, bundle => bundle.tally().total())
+    off_line = after.closed_tally.total() - before.closed_tally.total()
+    is_counted = on_line + off_line == after.pieces_cut - before.pieces_cut
+    tx.guard_rule("every piece that was cut is accounted for", is_counted)
+
+    is_fixed = after.closed.all_old_rows(before.closed, _ => false)
+    tx.guard_rule("a bundle that has left the line never changes", is_fixed)
+  }
 }
 
 // ## Bundles
 
 pub fn State.bundle(self, number: BundleNumber) -> Bundle {
   @open.get(number) else @closed.get(number) else fail Rejection.missing
+}
+
+pub fn State.tally(self) -> Tally {
+  var tally = @closed_tally
+  for row in @open.all() { tally = tally.plus(row.value().tally()) }
+  tally
 }
 
 pub fn State.held_by(self, operator: Name) -> BundleNumber? {
@@ -58,7 +74,9 @@ pub fn State.sewing_on(self, machine: Name) -> Name? {
 pub fn State.cut(edit self, number: BundleNumber, size: Shirts) {
   if @open.has(number) or @closed.has(number) { fail Rejection.exists }
   if @open.size() >= max_open_bundles { fail Rejection.full }
-  @open.insert(number, Bundle(size))
+  bundle = Bundle(size)
+  @pieces_cut += bundle.pieces_cut()
+  @open.insert(number, bundle)
 }
 
 // Starts an operator on a bundle. `sleeves` is the number on the sleeves' ticket, if they gave it.
@@ -94,6 +112,7 @@ pub fn State.edit_bundle(edit self, number: BundleNumber, change: fn(edit Bundle
     @open.put(number, bundle)
   } else {
     @open.remove(number)
+    @closed_tally = @closed_tally.plus(bundle.tally())
     @closed.insert(number, bundle)
   }
 }

@@ -53,7 +53,7 @@ fn sign_in(edit connection: listener.Connection, tokens: Tokens) -> Client? {
 fn respond(client: Client, request: Request) -> Text {
   if not client.role.covers(request.needed_role()) { fail Rejection.denied }
   match request {
-    :query(query) => (queries.run(database.state(), query) + ["OK"]).join("\n")
+    :query(query) => (queries.run(database.state(), query, Clock.now()) + ["OK"]).join("\n")
     :command(command) => {
       database.change(rules.no_caller(), (state, tx) => commands.run(edit state, command, tx.now))
       "OK"

@@ -1,0 +1,40 @@
+// Draws the board that supervisors and floor displays see. README.md describes its lines.
+import time
+import ./bundles { Bundle, BundleNumber, Tally }
+import ./state { State }
+import ./stations { Station }
+
+pub fn lines(state: State, now: Moment) -> List<Text> {
+  open = state.open.all().to_map()
+  var board: List<Text> = [
+    "BOARD at={time.format(now)}",
+    pieces_line(state.pieces_cut, state.tally()),
+  ]
+  for station in Station.all { board.push(pile_line(open, station)) }
+
+  bodies = numbers(open, bundle => bundle.awaits_mate(bundle.bodies))
+  sleeves = numbers(open, bundle => bundle.awaits_mate(bundle.sleeves))
+  board.push("UNMATCHED bodies={bodies} sleeves={sleeves}")
+  board
+}
+
+pub fn pieces_line(cut: Int, tally: Tally) -> Text {
+  Tally { waiting, sewing, finished, scrapped } = tally
+  "PIECES cut={cut} waiting={waiting} sewing={sewing} finished={finished} scrapped={scrapped}"
+}
+
+fn pile_line(open: Map<BundleNumber, Bundle>, station: Station) -> Text {
+  shirts = open.map((_, bundle) => bundle.shirts_waiting_at(station)).sum()
+  waiting = numbers(open, bundle => bundle.is_ready_at(station))
+  sewing = numbers(open, bundle => bundle.is_being_sewn_at(station))
+  "PILE {station.name} shirts={shirts} waiting={waiting} sewing={sewing}"
+}
+
+fn numbers(open: Map<BundleNumber, Bundle>, is_listed: fn(Bundle) -> Bool) -> Text {
+  var listed = List<Text>()
+  for number, bundle in open {
+    if is_listed(bundle) { listed.push("{number}") }
+  }
+
+  if listed.is_empty() { "-" } else { listed.join(",") }
+}
