@@ -1,5 +1,6 @@
 // Draws the board that supervisors and floor displays see. README.md describes its lines.
 import time
+import ./balance { Balance }
 import ./bundles { Bundle, BundleNumber, Tally }
 import ./state { State }
 import ./stations { Station }
@@ -15,6 +16,9 @@ pub fn lines(state: State, now: Moment) -> List<Text> {
   bodies = numbers(open, bundle => bundle.awaits_mate(bundle.bodies))
   sleeves = numbers(open, bundle => bundle.awaits_mate(bundle.sleeves))
   board.push("UNMATCHED bodies={bodies} sleeves={sleeves}")
+
+  line = state.balance(now)
+  for station in Station.all { board.push(station_line(line, station)) }
   board
 }
 
@@ -28,6 +32,12 @@ fn pile_line(open: Map<BundleNumber, Bundle>, station: Station) -> Text {
   waiting = numbers(open, bundle => bundle.is_ready_at(station))
   sewing = numbers(open, bundle => bundle.is_being_sewn_at(station))
   "PILE {station.name} shirts={shirts} waiting={waiting} sewing={sewing}"
+}
+
+fn station_line(line: Balance, station: Station) -> Text {
+  operators = line.crew.operators.count((name, _) => line.crew.station_of(name) == station)
+  slowest = if line.is_slowest(station) { "yes" } else { "no" }
+  "STATION {station.name} operators={operators} rate={line.rate(station)} slowest={slowest}"
 }
 
 fn numbers(open: Map<BundleNumber, Bundle>, is_listed: fn(Bundle) -> Bool) -> Text {

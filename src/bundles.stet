@@ -27,6 +27,13 @@ pub data Place { station: Station, hand: Hand? = none, rework: Rework? = none }
 // Where a stack goes once it's sewn, or none at the end of the line.
 fn Place.next_station(self) -> Station? { @rework?.found_at else @station.next() }
 
+// Whether a stack that's here has yet to be started at the station.
+fn Place.needs(self, station: Station) -> Bool {
+  if @is_pile_of(station) { return true }
+  next = @next_station() else return false
+  next == station or next.leads_to(station)
+}
+
 // Whether it's a place for bodies or sleeves that haven't been joined.
 fn Place.suits_loose(self, part: Part) -> Bool {
   match @rework {
@@ -97,6 +104,10 @@ pub fn Bundle.places(self) -> List<Place> {
 
 pub fn Bundle.hands(self) -> List<Hand> { @places().filter_map(place => place.hand) }
 
+pub fn Bundle.needs(self, station: Station) -> Bool {
+  @is_open() and (@bodies.place.needs(station) or @sleeves.place.needs(station))
+}
+
 // Whether all that the station needs of this bundle is in its pile.
 pub fn Bundle.is_ready_at(self, station: Station) -> Bool {
   @is_open() and match station.sews {
@@ -122,7 +133,7 @@ fn Bundle.place_for(self, station: Station) -> Place {
 
 fn Place.is_pile_of(self, station: Station) -> Bool { @station == station and @hand is none }
 
-fn Bundle.place_held_by(self, operator: Name) -> Place {
+pub fn Bundle.place_held_by(self, operator: Name) -> Place {
   if @is_open() and @bodies.place.hand?.operator == operator { return @bodies.place }
   if @is_open() and @sleeves.place.hand?.operator == operator { return @sleeves.place }
   fail Rejection.unheld

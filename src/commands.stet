@@ -8,7 +8,7 @@ pub fn run(edit state: State, command: Command, now: Moment) {
   match command {
     :cut(number, size) => state.cut(number, size)
     :pick_up(operator, number, sleeves) => state.pick_up(operator, number, sleeves, now)
-    :pass_on(operator, number) => state.edit_bundle(number, bundle => bundle.pass_on(operator))
+    :pass_on(operator, number) => state.pass_on(operator, number, now)
     :put_back(operator, number) => state.edit_bundle(number, bundle => bundle.put_back(operator))
     :send_back(operator, number, to, shirts) =>
       state.edit_bundle(number, bundle => bundle.send_back(operator, to, shirts))
@@ -16,7 +16,10 @@ pub fn run(edit state: State, command: Command, now: Moment) {
       state.edit_bundle(number, bundle => bundle.scrap(operator, part, count, had))
     :write_off(number) => state.edit_bundle(number, bundle => bundle.write_off())
     :set_skills(operator, skills) => state.crew.set_skills(operator, skills)
-    :remove_operator(operator) => state.crew.remove_operator(operator)
+    :remove_operator(operator) => {
+      state.crew.remove_operator(operator)
+      state.forget_timings(operator)
+    }
     :clock_in(operator) => state.crew.clock_in(operator)
     :clock_out(operator) => {
       state.crew.clock_out(operator)

@@ -50,6 +50,12 @@ pub fn Crew.operator(self, name: Name) -> Operator {
 
 pub fn Crew.machine(self, name: Name) -> Machine { @machines.get(name) else fail Rejection.missing }
 
+// Returns none unless the operator is at a machine.
+pub fn Crew.station_of(self, operator: Name) -> Station? {
+  :at(machine) = (try @operators.get(operator)).post else return none
+  @machines.get(machine)?.station
+}
+
 pub fn Crew.is_staffed(self, machine: Name) -> Bool {
   @operators.any((_, operator) => operator.post == :at(machine))
 }

@@ -34,6 +34,13 @@ pub fn Floor.sew(edit self, bundle: Int, operators: [Str]) {
   }
 }
 
+// Has the operator take this long over the bundle.
+pub fn Floor.sew_for(edit self, time: Duration, operator: Str, bundle: Int) {
+  @run(["TAKE {operator} {bundle} {bundle}"])
+  @now += time
+  @run(["DONE {operator} {bundle}"])
+}
+
 pub fn Floor.run(edit self, requests: [Str]) {
   for request in requests { expect (request, @send(request)[..]) == (request, "OK") }
 }

@@ -1,9 +1,12 @@
 // The saved data, and the rules that every change to it has to follow.
 import server/saved_state
 import server/store
-import ./bundles { Bundle, BundleNumber, Hand, Shirts, Tally }
+import ./balance { Balance }
+import ./bundles { Bundle, BundleNumber, Hand, Place, Shirts, Tally }
 import ./crew { Crew, Name }
 import ./rejection { Rejection }
+import ./speeds { History, Speed, Speeds }
+import ./stations { Station }
 
 const max_open_bundles = 1_000
 
@@ -28,6 +31,8 @@ pub type State {
   closed_tally: Tally = Tally {},
   pub readonly pieces_cut: Int = 0,
   pub crew: Crew = Crew.new(),
+  // The key is a station's name, and then an operator's.
+  histories: store.Table<(Text, Name), History> = store.Table(),
 }
 
 pub State is store.Tables
@@ -105,6 +110,19 @@ pub fn State.pick_up(
   @open.put(number, bundle)
 }
 
+// Passes a bundle on, and times the operator by it unless it was rework.
+pub fn State.pass_on(edit self, operator: Name, number: BundleNumber, now: Moment) {
+  before = @bundle(number)
+  Place { station, hand, rework } = before.place_held_by(operator)
+  if rework is none and hand is some(Hand { since, .. }) {
+    var history = @histories.get((station.name, operator)) else History {}
+    history.record(before.shirts_to_sew(station), since, now)
+    @histories.put((station.name, operator), history)
+  }
+
+  @edit_bundle(number, bundle => bundle.pass_on(operator))
+}
+
 pub fn State.edit_bundle(edit self, number: BundleNumber, change: fn(edit Bundle) fails Rejection) {
   var bundle = @bundle(number)
   change(edit bundle)
@@ -121,4 +139,21 @@ pub fn State.edit_bundle(edit self, number: BundleNumber, change: fn(edit Bundle
 pub fn State.put_back_work(edit self, operator: Name) {
   number = @held_by(operator) else return
   @edit_bundle(number, bundle => bundle.put_back(operator))
+}
+
+// ## Speeds
+
+pub fn State.forget_timings(edit self, operator: Name) {
+  for station in Station.all { @histories.remove((station.name, operator)) }
+}
+
+pub fn State.balance(self, now: Moment) -> Balance {
+  var own = Map<(Name, Station), Speed>()
+  for station in Station.all {
+    for row in @histories.all().under(station.name) {
+      if row.value().speed(now) is some(speed) { own[(row.key().1, station)] = speed }
+    }
+  }
+
+  Balance(@crew, Speeds(own), @open.all().values())
 }

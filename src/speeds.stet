@@ -1,0 +1,63 @@
+// How fast each operator sews, judging by the bundles that they finished lately.
+import ./crew { Name }
+import ./stations { Station }
+
+const timings_kept = 5
+const recent = 2h
+
+// In shirts an hour, from ten minutes a shirt to one second.
+pub type Speed = Int where 6 <= it <= 3_600
+
+pub data Timing { at: Moment, speed: Speed }
+
+// One operator's latest timings at one station, oldest first.
+pub data History { timings: List<Timing> = [] }
+
+// A timing that's outside Speed's range is left out. It's from a ticket that was scanned twice in a
+// row or left overnight, and not from sewing.
+pub fn History.record(edit self, shirts: Int, started: Moment, now: Moment) {
+  elapsed_ms = (now - started).ms()
+  if elapsed_ms <= 0 { return }
+  speed = Speed.of(shirts * 1h.ms() / elapsed_ms) else return
+  if @timings.size == timings_kept { _ = @timings.remove(0) }
+  @timings.push(Timing { at: now, speed })
+}
+
+// It's the median, so that one bundle that was held over a break doesn't count for much.
+pub fn History.speed(self, now: Moment) -> Speed? {
+  // If the clock was set back, a timing can be in the future.
+  median(@timings.filter(it => now - recent <= it.at <= now + recent).map(it => it.speed))
+}
+
+// Of two in the middle, this returns the slower.
+fn median(speeds: [Speed]) -> Speed? {
+  if speeds.is_empty() { none } else { speeds.sorted()[(speeds.size - 1) / 2] }
+}
+
+// The speeds to expect at one moment.
+pub type Speeds { own: Map<(Name, Station), Speed>, typical: Map<Station, Speed> }
+
+pub fn Speeds.new(take own: Map<(Name, Station), Speed>) -> Speeds {
+  var typical = Map<Station, Speed>()
+  for station in Station.all {
+    timed = own.filter_map(((_, at), speed) => if at == station { speed } else { none })
+    if median(timed) is some(speed) { typical[station] = speed }
+  }
+
+  Speeds { own, typical }
+}
+
+pub fn Speeds.expected(self, operator: Name, station: Station) -> Speed {
+  @own.get((operator, station)) else @typical.get(station) else standard(station)
+}
+
+// What a station is taken to do when nobody has been timed at it.
+table standard(station: Station) -> Speed {
+  :shoulder => 180
+  :neck     => 100
+  :cuff     => 130
+  :join     => 70
+  :side     => 80
+  :hem      => 120
+  :check    => 110
+}
