@@ -2,6 +2,7 @@
 import time
 import ./balance { Balance }
 import ./bundles { Bundle, BundleNumber, Tally }
+import ./forecast { Outlook }
 import ./state { State }
 import ./stations { Station }
 
@@ -19,6 +20,10 @@ pub fn lines(state: State, now: Moment) -> List<Text> {
 
   line = state.balance(now)
   for station in Station.all { board.push(station_line(line, station)) }
+
+  hour = forecast.project(open.values(), line.crew, line.speeds, now)
+  for station, outlook in hour.outlooks { board.push(forecast_line(station, outlook)) }
+  board.push("OUTPUT shirts={hour.shirts_finished}")
   board
 }
 
@@ -38,6 +43,11 @@ fn station_line(line: Balance, station: Station) -> Text {
   operators = line.crew.operators.count((name, _) => line.crew.station_of(name) == station)
   slowest = if line.is_slowest(station) { "yes" } else { "no" }
   "STATION {station.name} operators={operators} rate={line.rate(station)} slowest={slowest}"
+}
+
+fn forecast_line(station: Station, outlook: Outlook) -> Text {
+  minutes: Text = if outlook.dry_in is some(time) { "{time.seconds() / 60}" } else { "-" }
+  "FORECAST {station.name} dry_in={minutes} pile={outlook.pile}"
 }
 
 fn numbers(open: Map<BundleNumber, Bundle>, is_listed: fn(Bundle) -> Bool) -> Text {

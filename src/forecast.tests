@@ -1,0 +1,61 @@
+import ./floor { Floor }
+
+fn with_bundles(count: Int, size: Int) -> Floor {
+  var line = floor.staffed()
+  for number in 1..=count { line.run(["CUT {number} {size}"]) }
+  line
+}
+
+// At the standard speeds, 10 shirts take 3:20 at shoulder, 6:00 at neck, 4:37 at cuff, 8:34 at
+// join, 7:30 at side, 5:00 at hem and 5:27 at check. So the first bundle reaches the join at 9:20
+// and is finished at 35:52, and one follows every 8:34.
+test "an hour from an empty line, worked out by hand" {
+  var line = with_bundles(15, 10)
+  expect line.board("OUTPUT") == "OUTPUT shirts=30"
+  expect line.board("FORECAST") == """
+    FORECAST shoulder dry_in=50 pile=0
+    FORECAST neck dry_in=0 pile=50
+    FORECAST cuff dry_in=- pile=10
+    FORECAST join dry_in=0 pile=30
+    FORECAST side dry_in=0 pile=0
+    FORECAST hem dry_in=0 pile=0
+    FORECAST check dry_in=0 pile=0
+    """
+}
+
+test "the join runs dry beside a heap of bodies, if their sleeves aren't coming" {
+  var line = with_bundles(5, 35)
+  for number in 1..=5 { line.sew(number, ["shoulder", "neck"]) }
+  line.sew(1, ["cuff"])
+
+  // The join starts bundle 3 on the hour, when bundle 4 is waiting and 5 is still at the cuff.
+  expect line.board("FORECAST join") == "FORECAST join dry_in=- pile=35"
+
+  line.run(["OUT cuff"])
+  expect line.board("FORECAST join") == "FORECAST join dry_in=30 pile=0"
+  expect line.board("FORECAST cuff") == "FORECAST cuff dry_in=- pile=140"
+}
+
+test "the forecast uses recent speeds, and the time already spent on a bundle" {
+  var line = with_bundles(3, 20)
+  line.sew_for(20m, "shoulder", 1)
+  line.run(["TAKE shoulder 2"])
+  (elapsed, minutes) = each((0m, 40), (5m, 35), (30m, 20), (-10m, 40))
+  line.now += elapsed
+  expect line.board("FORECAST shoulder") == "FORECAST shoulder dry_in={minutes} pile=0"
+}
+
+test "rework takes only as long as the shirts that were sent back" {
+  var line = with_bundles(1, 100)
+  line.sew(1, ["shoulder", "neck", "cuff", "join", "side", "hem"])
+  line.run(["TAKE check 1", "REWORK check 1 hem 4"])
+  expect line.board("FORECAST hem") == "FORECAST hem dry_in=2 pile=0"
+  expect line.board("OUTPUT") == "OUTPUT shirts=100"
+}
+
+test "an operator who was moved finishes their bundle before they start at the new station" {
+  var line = with_bundles(2, 30)
+  line.run(["OUT cuff", "OPERATOR shoulder shoulder cuff", "TAKE shoulder 1", "MOVE shoulder cuff"])
+  expect line.board("FORECAST shoulder") == "FORECAST shoulder dry_in=- pile=30"
+  expect line.board("FORECAST cuff") == "FORECAST cuff dry_in=37 pile=0"
+}
