@@ -1,26 +1,32 @@
-// Compares the stations' speeds, to find the one that holds the line back.
+// Compares the stations' speeds, to find the one that holds the line back and a move that helps it.
 import ./bundles { Bundle }
-import ./crew { Crew }
+import ./crew { Crew, Name, Post }
 import ./speeds { Speeds }
 import ./stations { Station }
+
+// A move has to leave the operator's old station this much faster than the slowest was. Otherwise
+// it just shifts the trouble, and people would be sent back and forth.
+const margin_percent = 10
 
 // The line at one moment.
 pub type Balance {
   pub readonly crew: Crew,
   pub readonly speeds: Speeds,
-  rates: Map<Station, Int>,
-  needed: Set<Station>,  // The stations that some bundle has yet to be started at.
+  rates: Map<Station, Size>,
+  needed: Set<Station>,            // The stations that some bundle has yet to be started at.
+  pub readonly loaded: Set<Name>,  // The machines that have a bundle on them.
 }
 
 pub fn Balance.new(take people: Crew, take pace: Speeds, open: [Bundle]) -> Balance {
-  var rates = Map<Station, Int>()
+  var rates = Map<Station, Size>()
   for name, _ in people.operators {
     station = people.station_of(name) else continue
     rates.get_or_insert(station, 0) += pace.expected(name, station)
   }
 
   needed = Set.of(Station.all.filter(station => open.any(bundle => bundle.needs(station))))
-  Balance { crew: people, speeds: pace, rates, needed }
+  loaded = Set.of(open.flat_map(bundle => bundle.hands()).map(hand => hand.machine))
+  Balance { crew: people, speeds: pace, rates, needed, loaded }
 }
 
 // The shirts an hour that the station's operators can sew between them.
@@ -29,4 +35,95 @@ pub fn Balance.rate(self, station: Station) -> Int { @rates.get(station) else 0 
 // A station with no work to come holds nothing back, however slow it is. Several may tie.
 pub fn Balance.is_slowest(self, station: Station) -> Bool {
   @needed.has(station) and @needed.all(other => @rate(station) <= @rate(other))
+}
+
+// ## Moves
+
+pub data Move { operator: Name, from: Post, to: Name, station: Station }
+
+pub type Objection =
+  | operator  // The operator has moved or left, or isn't trained for the station.
+  | machine   // The machine is in use, broken or gone.
+  | balance   // The station isn't the slowest, or the operator's own station can't spare them.
+
+// Returns why a move shouldn't be suggested, or none if it's sound.
+pub fn Balance.objection(self, move: Move) -> Objection? {
+  claim if result is none { is_possible(self, move) and shifts_no_trouble(self, move) }
+
+  operator = @crew.operators.get(move.operator) else return :operator
+  if operator.post != move.from or operator.post is :away { return :operator }
+  if not operator.skills.has(move.station) { return :operator }
+  if not @is_free(move.to, move.station) { return :machine }
+  if not @is_slowest(move.station) { return :balance }
+  if @rate_left_by(move.operator) is some(left)
+      and 100 * left <= (100 + margin_percent) * @rate(move.station) {
+    return :balance
+  }
+
+  none
+}
+
+// Returns the sound move that leaves the slower of its two stations fastest.
+pub fn Balance.best_move(self) -> Move? {
+  claim if result is some(move) { @objection(move) is none }
+
+  var moves = List<Move>()
+  for station in Station.all {
+    if not @is_slowest(station) { continue }
+
+    // A station's machines are all alike, so one is enough.
+    to = @crew.machines.keys().first_where(name => @is_free(name, station)) else continue
+    for name, operator in @crew.operators {
+      moves.push(Move { operator: name, from: operator.post, to, station })
+    }
+  }
+
+  moves.filter(move => @objection(move) is none).max_by(move => @merit(move))
+}
+
+// Of two moves that help equally, the better is the one whose operator is missed less.
+fn Balance.merit(self, move: Move) -> (Int, Int) {
+  relieved = @rate(move.station) + @speeds.expected(move.operator, move.station)
+  left = @rate_left_by(move.operator) else Int.max_value()
+  (min(relieved, left), left)
+}
+
+fn Balance.is_free(self, name: Name, station: Station) -> Bool {
+  machine = @crew.machines.get(name) else return false
+  machine.station == station
+    and not machine.is_broken
+    and not @loaded.has(name)
+    and not @crew.is_staffed(name)
+}
+
+// The rate of the operator's station without them, or none if they have no work to come.
+fn Balance.rate_left_by(self, operator: Name) -> Int? {
+  station = try @crew.station_of(operator)
+  if not @needed.has(station) { return none }
+  @rate(station) - @speeds.expected(operator, station)
+}
+
+// The operator is in and is trained for the machine, which works and has nobody and nothing on it.
+pub spec fn is_possible(line: Balance, move: Move) -> Bool {
+  line.crew.operators.get(move.operator) is some(operator)
+    and line.crew.machines.get(move.to) is some(machine)
+    and operator.post is not :away
+    and operator.skills.has(machine.station)
+    and not machine.is_broken
+    and not line.loaded.has(move.to)
+    and every _, anyone in line.crew.operators { anyone.post != :at(move.to) }
+}
+
+// The move goes to a station that has work to come. Afterward no other such station is slower than
+// that one was, and the one that the operator leaves is still faster.
+pub spec fn shifts_no_trouble(line: Balance, move: Move) -> Bool {
+  line.crew.machines.get(move.to)?.station == move.station
+    and line.needed.has(move.station)
+    and every station in line.needed {
+      if line.crew.station_of(move.operator) == station {
+        line.rate(station) - line.speeds.expected(move.operator, station) > line.rate(move.station)
+      } else {
+        line.rate(station) >= line.rate(move.station)
+      }
+    }
 }
