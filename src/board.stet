@@ -5,6 +5,7 @@ import ./bundles { Bundle, BundleNumber, Tally }
 import ./forecast { Outlook }
 import ./state { State }
 import ./stations { Station }
+import ./suggestions { Suggestion, Suggestions }
 
 pub fn lines(state: State, now: Moment) -> List<Text> {
   open = state.open.all().to_map()
@@ -24,7 +25,7 @@ pub fn lines(state: State, now: Moment) -> List<Text> {
   hour = forecast.project(open.values(), line.crew, line.speeds, now)
   for station, outlook in hour.outlooks { board.push(forecast_line(station, outlook)) }
   board.push("OUTPUT shirts={hour.shirts_finished}")
-  board
+  board + suggestion_lines(state.suggestions)
 }
 
 pub fn pieces_line(cut: Int, tally: Tally) -> Text {
@@ -46,8 +47,25 @@ fn station_line(line: Balance, station: Station) -> Text {
 }
 
 fn forecast_line(station: Station, outlook: Outlook) -> Text {
-  minutes: Text = if outlook.dry_in is some(time) { "{time.seconds() / 60}" } else { "-" }
+  minutes: Text = if outlook.dry_in is some(wait) { "{wait.seconds() / 60}" } else { "-" }
   "FORECAST {station.name} dry_in={minutes} pile={outlook.pile}"
+}
+
+// The latest of each kind comes first.
+fn suggestion_lines(advice: Suggestions) -> List<Text> {
+  var listed = List<Text>()
+  if advice.open is some(suggestion) { listed.push("SUGGEST {describe(suggestion)}") }
+  for it in reverse advice.withdrawn {
+    listed.push("WITHDRAWN {describe(it.suggestion)} at={time.format(it.at)} why={it.reason.name}")
+  }
+
+  listed
+}
+
+fn describe(suggestion: Suggestion) -> Text {
+  move = suggestion.move
+  from: Text = if move.from is :at(machine) { machine } else { "-" }
+  "{suggestion.id} operator={move.operator} from={from} to={move.to} station={move.station.name}"
 }
 
 fn numbers(open: Map<BundleNumber, Bundle>, is_listed: fn(Bundle) -> Bool) -> Text {

@@ -40,4 +40,6 @@ pub fn run(edit state: State, command: Command, now: Moment) {
     }
     :mark_fixed(machine) => state.crew.mark_fixed(machine)
   }
+
+  state.review(now)
 }

@@ -1,12 +1,13 @@
 // The saved data, and the rules that every change to it has to follow.
 import server/saved_state
 import server/store
-import ./balance { Balance }
+import ./balance { Balance, Move }
 import ./bundles { Bundle, BundleNumber, Hand, Place, Shirts, Tally }
 import ./crew { Crew, Name }
 import ./rejection { Rejection }
 import ./speeds { History, Speed, Speeds }
 import ./stations { Station }
+import ./suggestions { Suggestions }
 
 const max_open_bundles = 1_000
 
@@ -31,6 +32,7 @@ pub type State {
   closed_tally: Tally = Tally {},
   pub readonly pieces_cut: Int = 0,
   pub crew: Crew = Crew.new(),
+  pub readonly suggestions: Suggestions = Suggestions.new(),
   // The key is a station's name, and then an operator's.
   histories: store.Table<(Text, Name), History> = store.Table(),
 }
@@ -51,7 +53,22 @@ pub State is saved_state.Stored {
 
     is_fixed = after.closed.all_old_rows(before.closed, _ => false)
     tx.guard_rule("a bundle that has left the line never changes", is_fixed)
+
+    is_possible = after.suggestions.open.map(it => after.is_possible(it.move)) else true
+    tx.guard_rule("a suggestion uses a trained operator and a free machine", is_possible)
   }
+}
+
+// This reads the tables and not a Balance, so that it also catches a change with no review after
+// it.
+fn State.is_possible(self, move: Move) -> Bool {
+  operator = @crew.operators.get(move.operator) else return false
+  machine = @crew.machines.get(move.to) else return false
+  operator.post is not :away
+    and operator.skills.has(machine.station)
+    and not machine.is_broken
+    and not @crew.is_staffed(move.to)
+    and @sewing_on(move.to) is none
 }
 
 // ## Bundles
@@ -157,3 +174,7 @@ pub fn State.balance(self, now: Moment) -> Balance {
 
   Balance(@crew, Speeds(own), @open.all().values())
 }
+
+// ## Suggestions
+
+pub fn State.review(edit self, now: Moment) { @suggestions.review(@balance(now), now) }

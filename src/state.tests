@@ -21,3 +21,15 @@ test "a bundle that has left the line can't be changed" {
   before = floor.after(["CUT 1 20", "WRITEOFF 1"]).state
   expect not is_allowed(before, state => state.closed.remove(1))
 }
+
+test "a change can't leave a suggestion that has become impossible" {
+  before = floor.after(["CUT 1 20", "MACHINE m1 hem", "OPERATOR ann hem", "IN ann"]).state
+  expect not is_allowed(before, state => state.crew.mark_broken("m1"))
+  expect not is_allowed(before, state => state.crew.clock_out("ann"))
+  expect not is_allowed(before, state => state.crew.set_skills("ann", [:neck]))
+  expect not is_allowed(before, state => state.crew.move("ann", "m1"))
+  expect is_allowed(before, state => {
+    state.crew.mark_broken("m1")
+    state.review(Moment.epoch())
+  })
+}

@@ -1,0 +1,56 @@
+// The move that's being suggested, and what became of the latest ones.
+import bytes { Bytes }
+import ./balance { Balance, Move, Objection }
+
+// The board shows this many of each ending, so that withdrawals can't crowd out what was taken.
+const endings_kept = 10
+
+pub data Suggestion { id: Int, move: Move }
+pub data Withdrawn { suggestion: Suggestion, at: Moment, reason: Objection }
+
+// One move is suggested at a time, since taking it changes which station is slowest.
+pub type Suggestions {
+  pub readonly open: Suggestion? = none,
+  pub readonly withdrawn: List<Withdrawn> = [],
+  last_id: Int = 0,
+}
+  // The open suggestion is the newest, and isn't one that has ended.
+  claim if @open is some(current) { current.id == @last_id }
+  claim every it in @withdrawn {
+    it.suggestion.id <= @last_id and it.suggestion.id != @open?.id
+  }
+
+  // An ID is never used again, so a suggestion that has ended can't come back.
+  claim every method {
+    @last_id >= old @last_id and (@open is none or @open == old @open or @last_id > old @last_id)
+  }
+
+pub Suggestions is Bytes
+
+pub fn Suggestions.new() -> Suggestions { Suggestions {} }
+
+// Withdraws the open suggestion if it's outdated, and makes one if there's none.
+pub fn Suggestions.review(edit self, line: Balance, now: Moment) {
+  claim if @open is some(current) {
+    balance.is_possible(line, current.move) and balance.shifts_no_trouble(line, current.move)
+  }
+
+  // A suggestion stays for exactly as long as it's sound.
+  claim if old @open is some(was) { (@open == was) == (line.objection(was.move) is none) }
+
+  if @open is some(suggestion) {
+    reason = line.objection(suggestion.move) else return
+    @withdrawn = latest(@withdrawn, Withdrawn { suggestion, at: now, reason })
+    @open = none
+  }
+
+  move = line.best_move() else return
+  @last_id += 1
+  @open = Suggestion { id: @last_id, move }
+}
+
+fn latest<T: Copy>(earlier: [T], take newest: T) -> List<T> {
+  var kept = copy earlier.last_items(endings_kept - 1)
+  kept.push(newest)
+  kept
+}

@@ -1,0 +1,56 @@
+import ./floor { Floor }
+
+const first_move = "1 operator=ann from=ann to=free station=join"
+
+// Returns a line that suggests moving Ann from the shoulder to the join.
+fn suggesting() -> Floor {
+  var line = floor.staffed()
+  line.hire("ann", "shoulder")
+  line.run(["CUT 1 20", "CUT 2 20", "MACHINE free join", "OPERATOR ann shoulder join"])
+  expect line.board("SUGGEST") == "SUGGEST {first_move}"
+  line
+}
+
+test "a suggestion is withdrawn by the change that outdates it, and the board says why" {
+  var line = suggesting()
+  (request, why) = each(
+    ("OUT ann", "operator"),
+    ("OPERATOR ann shoulder", "operator"),
+    ("BROKEN ann", "operator"),
+    ("BROKEN free", "machine"),
+    ("REMOVE MACHINE free", "machine"),
+    ("MOVE join free", "machine"),
+    ("OUT shoulder", "balance"),
+    ("OUT hem", "balance"),
+  )
+  line.run([request])
+  expect not line.board("SUGGEST").starts_with("SUGGEST 1 ")
+  expect line.board("WITHDRAWN") == "WITHDRAWN {first_move} at=1970-01-01T00:00:00.000Z why={why}"
+}
+
+test "a suggestion is withdrawn when its station speeds up, or the work runs out" {
+  var line = suggesting()
+  line.sew(1, ["shoulder", "neck", "cuff"])
+  if each(true, false) {
+    line.sew_for(10m, "join", 1)
+  } else {
+    line.run(["WRITEOFF 1", "WRITEOFF 2"])
+  }
+
+  expect line.board("SUGGEST") == ""
+  expect line.board("WITHDRAWN").ends_with("why=balance")
+}
+
+test "a sound suggestion stays while work goes on, even if a better one turns up" {
+  var line = suggesting()
+  line.run(["TAKE ann 1", "OPERATOR bo join", "IN bo"])
+  expect line.board("SUGGEST") == "SUGGEST {first_move}"
+}
+
+test "a move that becomes sound again is a new suggestion, and the board keeps ten old ones" {
+  var line = suggesting()
+  for _ in 0..12 { line.run(["BROKEN free", "FIXED free"]) }
+  expect line.board("SUGGEST").starts_with("SUGGEST 13 operator=ann")
+  ids = line.board("WITHDRAWN").lines().map(it => it.words().list()[1])
+  expect ids.join(" ") == "12 11 10 9 8 7 6 5 4 3"
+}
