@@ -55,6 +55,12 @@ fn forecast_line(station: Station, outlook: Outlook) -> Text {
 fn suggestion_lines(advice: Suggestions) -> List<Text> {
   var listed = List<Text>()
   if advice.open is some(suggestion) { listed.push("SUGGEST {describe(suggestion)}") }
+  for it in reverse advice.taken {
+    // The name is from the server's settings, so it may have a space in it.
+    name = it.supervisor.percent_encode()
+    listed.push("TAKEN {describe(it.suggestion)} at={time.format(it.at)} by={name}")
+  }
+
   for it in reverse advice.withdrawn {
     listed.push("WITHDRAWN {describe(it.suggestion)} at={time.format(it.at)} why={it.reason.name}")
   }

@@ -4,7 +4,7 @@ import ./protocol { Command }
 import ./rejection { Rejection }
 import ./state { State }
 
-pub fn run(edit state: State, command: Command, now: Moment) {
+pub fn run(edit state: State, command: Command, client_name: Str, now: Moment) {
   match command {
     :cut(number, size) => state.cut(number, size)
     :pick_up(operator, number, sleeves) => state.pick_up(operator, number, sleeves, now)
@@ -25,10 +25,8 @@ pub fn run(edit state: State, command: Command, now: Moment) {
       state.crew.clock_out(operator)
       state.put_back_work(operator)
     }
-    :move(operator, machine) => {
-      state.crew.move(operator, machine)
-      if state.sewing_on(machine) is some(other) and other != operator { fail Rejection.occupied }
-    }
+    :move(operator, machine) => state.move(operator, machine, client_name, now)
+    :accept(id) => state.accept(id, client_name, now)
     :add_machine(machine, station) => state.crew.add_machine(machine, station)
     :remove_machine(machine) => {
       state.crew.remove_machine(machine)

@@ -60,7 +60,7 @@ fn Floor.respond(edit self, request: Str) -> Text {
     :query(query) => queries.run(@state, query, @now).join("\n")
     :command(command) => {
       var draft = copy @state, tx = saved_state.fake_tx("", @now)
-      commands.run(edit draft, command, @now)
+      commands.run(edit draft, command, "sam", @now)
       saved_state.run_rules(@state, draft, edit tx)
       expect tx.broken_rule is none
       expect draft.open.is_index_valid()

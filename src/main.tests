@@ -55,6 +55,7 @@ test "a role limits what a client may do" {
     expect send("wall", "CREW") == "OK"
     for request in [
       "OPERATOR ann hem", "MACHINE m1 hem", "MOVE ann m1", "REMOVE MACHINE m1", "WRITEOFF 1",
+      "ACCEPT 1",
     ] {
       expect send("line", request) == "ERR denied"
     }
@@ -68,6 +69,33 @@ test "when two supervisors fill one machine at once, only one succeeds" {
     for i in 0..2 { sign_in("client-{i}") }
     replies = simulate(only: [], () => tasks.map_index(2, i => send("client-{i}", "MOVE o{i} m1")))
     expect replies.sorted() == ["ERR occupied", "OK"]
+  })
+}
+
+// These lead to suggestion 1, which puts Ann on m1.
+const spare_ann: List<Str> = ["CUT 1 20", "MACHINE m1 shoulder", "OPERATOR ann shoulder", "IN ann"]
+
+test "when two supervisors accept a suggestion at once, only one takes it" {
+  with_server(() => {
+    for i in 0..2 { sign_in("client-{i}") }
+    run("client-0", spare_ann)
+    replies = simulate(only: [], () => tasks.map_index(2, i => send("client-{i}", "ACCEPT 1")))
+    expect replies.sorted() == ["ERR taken", "OK"]
+  })
+}
+
+test "if a machine breaks as its suggestion is accepted, nobody ends up on it" {
+  with_server(() => {
+    sign_in("sam")
+    sign_in("line", "terminal")
+    run("sam", spare_ann)
+    (accepted, broken) = simulate(
+      only: [],
+      () => tasks.all(() => send("sam", "ACCEPT 1"), () => send("line", "BROKEN m1")),
+    )
+    expect broken == "OK"
+    expect send("sam", "CREW").starts_with("OPERATOR ann status=spare")
+    expect accepted == if send("sam", "BOARD").contains("TAKEN 1") { "OK" } else { "ERR outdated" }
   })
 }
 

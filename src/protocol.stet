@@ -22,6 +22,7 @@ pub type Command =
   | clock_in(operator: Name)
   | clock_out(operator: Name)
   | move(operator: Name, machine: Name)
+  | accept(suggestion: Int)
   | add_machine(machine: Name, station: Station)
   | remove_machine(machine: Name)
   | mark_broken(machine: Name)
@@ -35,7 +36,7 @@ pub fn Request.needed_role(self) -> Role {
       :send_back(..) | :scrap(..) => :terminal
       :clock_in(_) | :clock_out(_) | :mark_broken(_) | :mark_fixed(_) => :terminal
       :set_skills(..) | :remove_operator(_) | :add_machine(..) | :remove_machine(_) => :supervisor
-      :move(..) | :write_off(_) => :supervisor
+      :move(..) | :accept(_) | :write_off(_) => :supervisor
     }
   }
 }
@@ -49,6 +50,7 @@ pub fn parse_login(line: [u8]) -> (Role, Text)? {
 fn is_verb(word: Str) -> Bool {
   word is "CUT" | "OPERATOR" | "MACHINE" | "REMOVE" | "IN" | "OUT" | "MOVE" | "BROKEN" | "FIXED"
     | "BOARD" | "CREW" | "BUNDLE" | "TAKE" | "DONE" | "PUTBACK" | "REWORK" | "SCRAP" | "WRITEOFF"
+    | "ACCEPT"
 }
 
 pub fn parse(line: [u8]) -> Request {
@@ -88,6 +90,7 @@ fn parse_command(words: [Str]) -> Command {
     ["IN", operator] => :clock_in(parse_name(operator))
     ["OUT", operator] => :clock_out(parse_name(operator))
     ["MOVE", operator, machine] => :move(parse_name(operator), parse_name(machine))
+    ["ACCEPT", id] => :accept(parse_number(id))
     ["MACHINE", machine, station] => :add_machine(parse_name(machine), parse_station(station))
     ["REMOVE", "MACHINE", machine] => :remove_machine(parse_name(machine))
     ["BROKEN", machine] => :mark_broken(parse_name(machine))

@@ -6,7 +6,7 @@ pub type Rejection =
   | denied      // The client hasn't signed in, or its role may not do that.
   | exists      // That name or number is in use.
   | full        // The line has as many of those as it can hold.
-  | missing     // There's no such operator, machine or bundle.
+  | missing     // There's no such operator, machine, bundle or suggestion.
   | away        // The operator hasn't clocked in.
   | busy        // The operator is in the middle of something that has to end first.
   | untrained   // The operator isn't trained for the machine's station.
@@ -20,3 +20,5 @@ pub type Rejection =
   | closed      // The bundle has left the line.
   | downstream  // Rework can only go to a station that the pieces have been through.
   | reworking   // The pieces are already being reworked.
+  | taken       // The suggestion has been taken already.
+  | outdated    // The suggestion no longer stands.

@@ -175,6 +175,18 @@ pub fn State.balance(self, now: Moment) -> Balance {
   Balance(@crew, Speeds(own), @open.all().values())
 }
 
-// ## Suggestions
+// ## Moves and suggestions
 
 pub fn State.review(edit self, now: Moment) { @suggestions.review(@balance(now), now) }
+
+// An operator who is in the middle of a bundle finishes it on their old machine.
+pub fn State.move(edit self, operator: Name, to: Name, supervisor: Str, now: Moment) {
+  @crew.move(operator, to)
+  if @sewing_on(to) is some(other) and other != operator { fail Rejection.occupied }
+  @suggestions.record_move(operator, to, supervisor, now)
+}
+
+pub fn State.accept(edit self, id: Int, supervisor: Str, now: Moment) {
+  move = @suggestions.move_to_accept(id, @balance(now))
+  @move(move.operator, move.to, supervisor, now)
+}

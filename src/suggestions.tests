@@ -54,3 +54,30 @@ test "a move that becomes sound again is a new suggestion, and the board keeps t
   ids = line.board("WITHDRAWN").lines().map(it => it.words().list()[1])
   expect ids.join(" ") == "12 11 10 9 8 7 6 5 4 3"
 }
+
+test "a suggestion is taken once, by accepting it or by making the move" {
+  var line = suggesting()
+  line.run([each("ACCEPT 1", "MOVE ann free")])
+  expect line.send("CREW").contains("OPERATOR ann status=working machine=free")
+  expect line.board("STATION join") == "STATION join operators=2 rate=140 slowest=no"
+  expect line.board("TAKEN") == "TAKEN {first_move} at=1970-01-01T00:00:00.000Z by=sam"
+  expect line.board("WITHDRAWN") == ""
+  expect line.send("ACCEPT 1") == "ERR taken"
+}
+
+test "a suggestion that was withdrawn can't be taken, even if the move is sound again" {
+  var line = suggesting()
+  line.run(["BROKEN free", "FIXED free"])
+  expect line.send("ACCEPT 1") == "ERR outdated"
+  expect line.send(each("ACCEPT 0", "ACCEPT 3")) == "ERR missing"
+  line.run(["ACCEPT 2"])
+}
+
+test "a suggestion can't be taken once the speeds behind it are too old" {
+  var line = floor.staffed()
+  line.run(["CUT 1 20", "CUT 2 20", "MACHINE free cuff", "OPERATOR ann cuff", "IN ann"])
+  line.sew_for(30m, "cuff", 1)
+  expect line.board("SUGGEST") == "SUGGEST 1 operator=ann from=- to=free station=cuff"
+  line.now += 121m
+  expect line.send("ACCEPT 1") == "ERR outdated"
+}

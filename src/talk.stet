@@ -55,7 +55,10 @@ fn respond(client: Client, request: Request) -> Text {
   match request {
     :query(query) => (queries.run(database.state(), query, Clock.now()) + ["OK"]).join("\n")
     :command(command) => {
-      database.change(rules.no_caller(), (state, tx) => commands.run(edit state, command, tx.now))
+      database.change(
+        rules.no_caller(),
+        (state, tx) => commands.run(edit state, command, client.name, tx.now),
+      )
       "OK"
     }
   }
