@@ -58,6 +58,7 @@ pub fn Floor.board(edit self, prefix: Str) -> Text {
 fn Floor.respond(edit self, request: Str) -> Text {
   match protocol.parse(request) {
     :query(query) => queries.run(@state, query, @now).join("\n")
+    :watch => panic("WATCH needs a connection")
     :command(command) => {
       var draft = copy @state, tx = saved_state.fake_tx("", @now)
       commands.run(edit draft, command, "sam", @now)

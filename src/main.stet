@@ -9,6 +9,7 @@ import tasks
 import server/listener
 import server/saved_state
 import ./access
+import ./displays
 import ./state { database }
 import ./talk
 
@@ -25,6 +26,7 @@ fn run_listener(address: net.Address, tokens: access.Tokens) {
     port => Console.line("listening on {address.line_with_port(port)}"),
     connection => talk.handle_connection(edit connection, tokens),
     talk.send_goodbye,
+    background: displays.keep_drawing,
   )
   if not has_listened { tasks.quit(1) }
 }
@@ -36,7 +38,7 @@ fn main() {
   options = cli.read<Options>("balance-board")
   tokens = access.tokens_from_env()
   data: Path = options.data?.path() else "data"
-  with saved_state.Store = database.open_in(data) {
+  with saved_state.Store = database.open_in(data), displays.Screen = displays.new() {
     database.upkeep().run(() => run_listener(options.listen, tokens))
   }
 }

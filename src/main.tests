@@ -99,6 +99,69 @@ test "if a machine breaks as its suggestion is accepted, nobody ends up on it" {
   })
 }
 
+// Returns what has been sent to the connection, and what arrives in the next second.
+fn receive(connection: Str) -> Text {
+  wait(1s)
+  write_bytes(connection, "", 10ms).bytes().utf8_lossy()
+}
+
+fn watch(connection: Str) {
+  sign_in(connection, "display")
+  expect send(connection, "WATCH").starts_with("BOARD at=")
+}
+
+fn last_board(boards: Str) -> Text { boards.split_text("BOARD at=").last() else "" }
+
+test "every display is sent the piles, the forecast and the suggestions as they change" {
+  with_server(() => {
+    for display in ["east", "west"] { watch(display) }
+    sign_in("sam")
+    run("sam", spare_ann)
+    expect last_board(receive("east")).contains("\nSUGGEST 1 operator=ann from=- to=m1")
+
+    run("sam", ["ACCEPT 1"])
+    for display in ["east", "west"] {
+      shown = last_board(receive(display))
+      expect shown.contains("\nPILE shoulder shirts=20 waiting=1 sewing=-\n")
+      expect shown.contains("\nFORECAST shoulder dry_in=6 pile=0\n")
+      expect shown.contains("\nTAKEN 1 operator=ann") and shown.ends_with(" by=sam\nOK\n")
+      expect not shown.contains("SUGGEST")
+    }
+  })
+}
+
+test "a display hears from a quiet line every ten seconds" {
+  with_server(() => {
+    watch("wall")
+    wait(34s)
+    expect receive("wall").count("BOARD at=") == 3
+  })
+}
+
+test "a display that stops reading holds up nobody, and then skips to the latest board" {
+  with_server(() => {
+    watch("stuck")
+    sign_in("sam")
+    for number in 1..=100 {
+      run("sam", ["CUT {number} 1"])
+      wait(400ms)
+    }
+
+    boards = receive("stuck") + receive("stuck")
+    expect boards.count("BOARD at=") < 80
+    expect last_board(boards).contains("PIECES cut=300 ")
+  })
+}
+
+test "a display that sends anything after WATCH is disconnected" {
+  with_server(() => {
+    watch("wall")
+    reply = write_bytes("wall", each("CREW\n", "\n"), 1s)
+    expect reply.bytes() == "ERR unknown\n"
+    expect reply.is_closed()
+  })
+}
+
 test "a terminal stays connected while it's silent" {
   with_server(() => {
     sign_in("line", "terminal")
@@ -140,6 +203,7 @@ test "a line that isn't a command closes the connection, and the lines after it 
 test "a shutdown doesn't wait for an idle client" {
   with_server(() => {
     sign_in("client")
+    watch("wall")
     since = checkpoint()
     send_sigterm()
     expect since.exit_codes() == [0]

@@ -5,7 +5,7 @@ import ./crew { Name }
 import ./rejection { Rejection }
 import ./stations { Part, Station }
 
-pub type Request = query(Query) | command(Command)
+pub type Request = query(Query) | command(Command) | watch
 
 pub type Query = board | crew | bundle(BundleNumber)
 
@@ -30,7 +30,7 @@ pub type Command =
 
 pub fn Request.needed_role(self) -> Role {
   match self {
-    :query(_) => :display
+    :query(_) | :watch => :display
     :command(command) => match command {
       :cut(..) | :pick_up(..) | :pass_on(..) | :put_back(..) => :terminal
       :send_back(..) | :scrap(..) => :terminal
@@ -49,14 +49,15 @@ pub fn parse_login(line: [u8]) -> (Role, Text)? {
 
 fn is_verb(word: Str) -> Bool {
   word is "CUT" | "OPERATOR" | "MACHINE" | "REMOVE" | "IN" | "OUT" | "MOVE" | "BROKEN" | "FIXED"
-    | "BOARD" | "CREW" | "BUNDLE" | "TAKE" | "DONE" | "PUTBACK" | "REWORK" | "SCRAP" | "WRITEOFF"
-    | "ACCEPT"
+    | "BOARD" | "WATCH" | "CREW" | "BUNDLE" | "TAKE" | "DONE" | "PUTBACK" | "REWORK" | "SCRAP"
+    | "WRITEOFF" | "ACCEPT"
 }
 
 pub fn parse(line: [u8]) -> Request {
   text = line.utf8() else fail Rejection.unknown
   match text.words().list()[..] {
     ["BOARD"] => :query(:board)
+    ["WATCH"] => :watch
     ["CREW"] => :query(:crew)
     ["BUNDLE", bundle] => :query(:bundle(parse_bundle(bundle)))
     words => :command(parse_command(words))

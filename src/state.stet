@@ -32,6 +32,7 @@ pub type State {
   closed_tally: Tally = Tally {},
   pub readonly pieces_cut: Int = 0,
   pub crew: Crew = Crew.new(),
+  pub readonly revision: Int = 0,  // It counts the changes, so that displays can tell there's news.
   pub readonly suggestions: Suggestions = Suggestions.new(),
   // The key is a station's name, and then an operator's.
   histories: store.Table<(Text, Name), History> = store.Table(),
@@ -44,6 +45,10 @@ pub const database = saved_state.Database<State>.new()
 pub fn State.new() -> State { State {} }
 
 pub State is saved_state.Stored {
+  fn add_to_change(_before: State, edit after: State, edit _tx: saved_state.Tx) {
+    after.revision += 1
+  }
+
   // This runs after every change, and nothing is saved if a rule is broken.
   fn rules(before: State, after: State, edit tx: saved_state.Tx) {
     on_line = after.open.total_change(before.open, bundle => bundle.tally().total())

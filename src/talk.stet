@@ -6,6 +6,7 @@ import server/listener
 import server/rules
 import ./access { Client, Tokens }
 import ./commands
+import ./displays
 import ./protocol { Request }
 import ./queries
 import ./rejection { Rejection }
@@ -17,6 +18,7 @@ pub const options: listener.Options = listener.Options {
   request_read_timeout: 30s,
   shutdown_timeout: 4s,
   files_per_connection: 0,
+  memory_per_connection: 128 << 10,  // The board of a full line is about 30 KB.
 }
 
 pub fn handle_connection(edit connection: listener.Connection, tokens: Tokens) {
@@ -28,19 +30,18 @@ pub fn handle_connection(edit connection: listener.Connection, tokens: Tokens) {
   loop {
     connection.mark_idle()  // A shutdown doesn't wait for a connection that is between requests.
     line = connection.read_line(max_line_size)
-    reply = respond(client, protocol.parse(line)) catch e {
+    respond(edit connection, client, protocol.parse(line)) catch e {
       match e {
         // The client may be speaking another protocol, so its later lines mustn't run as commands.
         Rejection(:unknown) => return connection.send("ERR unknown\n")
-        Rejection(reason) => "ERR {reason.name}"
+        Rejection(reason) => connection.send("ERR {reason.name}\n")
         error.Error(failure) => {
           Log.line("can't save a change: {failure}")
           return connection.send("ERR down\n")
         }
+        listener.EndReason(reason) => fail reason
       }
     }
-
-    connection.send("{reply}\n")
   }
 }
 
@@ -50,16 +51,20 @@ fn sign_in(edit connection: listener.Connection, tokens: Tokens) -> Client? {
   tokens.sign_in(connection.socket, role, token)
 }
 
-fn respond(client: Client, request: Request) -> Text {
+fn respond(edit connection: listener.Connection, client: Client, request: Request) {
   if not client.role.covers(request.needed_role()) { fail Rejection.denied }
   match request {
-    :query(query) => (queries.run(database.state(), query, Clock.now()) + ["OK"]).join("\n")
+    :query(query) => {
+      lines = queries.run(database.state(), query, Clock.now())
+      connection.send((lines + ["OK\n"]).join("\n"))
+    }
+    :watch => displays.mirror(edit connection)
     :command(command) => {
       database.change(
         rules.no_caller(),
         (state, tx) => commands.run(edit state, command, client.name, tx.now),
       )
-      "OK"
+      connection.send("OK\n")
     }
   }
 }
