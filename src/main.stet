@@ -10,6 +10,7 @@ import server/listener
 import server/saved_state
 import ./access
 import ./displays
+import ./reviews
 import ./state { database }
 import ./talk
 
@@ -26,7 +27,7 @@ fn run_listener(address: net.Address, tokens: access.Tokens) {
     port => Console.line("listening on {address.line_with_port(port)}"),
     connection => talk.handle_connection(edit connection, tokens),
     talk.send_goodbye,
-    background: displays.keep_drawing,
+    background: () => { _ = tasks.all(displays.keep_drawing, reviews.keep_reviewing) },
   )
   if not has_listened { tasks.quit(1) }
 }

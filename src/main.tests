@@ -1,6 +1,8 @@
 // These tests run the real main on a simulated network, disk and clock.
 import tasks
-import server/scenarios { checkpoint, power_loss, send_sigterm, start, wait, write_bytes }
+import server/scenarios {
+  checkpoint, close, move_clock, power_loss, send_sigterm, set_disk_fault, start, wait, write_bytes,
+}
 
 with scenarios
 
@@ -130,6 +132,28 @@ test "every display is sent the piles, the forecast and the suggestions as they 
   })
 }
 
+test "a suggestion is withdrawn when its timings get old, though nobody reports anything" {
+  with_server(() => {
+    sign_in("sam")
+    for station in ["shoulder", "neck", "cuff", "join", "side", "hem", "check"] {
+      run("sam", ["MACHINE {station} {station}", "OPERATOR {station} {station}", "IN {station}"])
+      run("sam", ["MOVE {station} {station}"])
+    }
+
+    run("sam", ["CUT 1 20", "CUT 2 20", "MACHINE free cuff", "TAKE cuff 1"])
+    move_clock(30m)
+    run("sam", ["DONE cuff 1", "OPERATOR ann cuff", "IN ann"])
+    watch("wall")
+    wait(11s)
+    expect last_board(receive("wall")).contains("\nSUGGEST 1 operator=ann")
+
+    move_clock(2h)
+    wait(10s)
+    shown = last_board(receive("wall"))
+    expect shown.contains("\nWITHDRAWN 1 operator=ann") and not shown.contains("SUGGEST")
+  })
+}
+
 test "a display hears from a quiet line every ten seconds" {
   with_server(() => {
     watch("wall")
@@ -209,5 +233,104 @@ test "a shutdown doesn't wait for an idle client" {
     expect since.exit_codes() == [0]
     elapsed_ms = checkpoint().at - since.at
     expect elapsed_ms < 1000
+  })
+}
+
+test "a report that's cut off in the middle isn't run" {
+  with_server(() => {
+    sign_in("line", "terminal")
+    _ = write_bytes("line", "CUT 1 2", 1s)
+    close("line")
+    sign_in("sam")
+    expect send("sam", "BUNDLE 1") == "ERR missing"
+  })
+}
+
+test "a command that's rejected partway changes nothing" {
+  with_server(() => {
+    sign_in("sam")
+    run("sam", spare_ann)
+    run("sam", ["ACCEPT 1", "TAKE ann 1", "MACHINE m2 shoulder", "MOVE ann m2"])
+    before = send("sam", "CREW")
+    expect send("sam", "REMOVE MACHINE m1") == "ERR occupied"
+    expect send("sam", "CREW") == before
+  })
+}
+
+test "when two operators reach for one bundle at once, only one gets it" {
+  with_server(() => {
+    for name in ["a", "b"] {
+      sign_in(name)
+      run(name, ["MACHINE {name} cuff", "OPERATOR {name} cuff", "IN {name}", "MOVE {name} {name}"])
+    }
+
+    run("a", ["CUT 1 20"])
+    replies = simulate(only: [], () => tasks.map(["a", "b"], name => send(name, "TAKE {name} 1")))
+    expect replies.sorted() == ["ERR unready", "OK"]
+  })
+}
+
+test "a report that can't be saved isn't shown" {
+  with_server(() => {
+    watch("wall")
+    sign_in("line", "terminal")
+    set_disk_fault(:full)
+    expect send("line", "CUT 1 20") == "ERR down"
+    wait(10s)
+    expect last_board(receive("wall")).contains("PIECES cut=0 ")
+
+    set_disk_fault(:ok)
+    sign_in("again", "terminal")
+    run("again", ["CUT 1 20"])
+    expect last_board(receive("wall")).contains("PIECES cut=60 ")
+  })
+}
+
+test "the whole board survives a power failure" {
+  with_server(() => {
+    sign_in("before")
+    run("before", spare_ann)
+    run("before", ["ACCEPT 1", "CUT 2 20", "CUT 3 20", "WRITEOFF 3", "TAKE ann 1"])
+    move_clock(10m)
+    run("before", ["DONE ann 1", "MACHINE m2 cuff", "OPERATOR bo cuff", "IN bo"])
+    (_, board) = send("before", "BOARD").cut('\n')
+
+    power_loss()
+    start([])
+    sign_in("after")
+    expect send("after", "BOARD").cut('\n').1 == board
+    run("after", ["ACCEPT 2"])
+  })
+}
+
+// This runs many times, each with a different fault inside `simulate`: a crash, a power loss, a
+// full disk or a failed sync, at each write and sync in turn.
+test "whatever fails, a confirmed report is kept, and sending it again counts it once" {
+  with_server(() => {
+    sign_in("before")
+    run("before", spare_ann)
+    run("before", ["ACCEPT 1", "TAKE ann 1"])
+    report = "SCRAP ann 1 bodies 3 OF 20"
+    reply = simulate(() => send("before", report))
+
+    sign_in("after")
+    was_saved = send("after", "BUNDLE 1").contains("scrapped=3")
+    expect was_saved or reply != "OK"
+    expect send("after", report) == if was_saved { "ERR miscount" } else { "OK" }
+    expect send("after", "BOARD")
+      .contains("PIECES cut=60 waiting=40 sewing=17 finished=0 scrapped=3")
+  })
+}
+
+test "whatever fails, a move and its suggestion's ending are saved together" {
+  with_server(() => {
+    sign_in("before")
+    run("before", spare_ann)
+    reply = simulate(() => send("before", "ACCEPT 1"))
+
+    sign_in("after")
+    has_moved = send("after", "CREW").contains("machine=m1")
+    expect has_moved or reply != "OK"
+    expect send("after", "BOARD").contains(if has_moved { "\nTAKEN 1 " } else { "\nSUGGEST 1 " })
   })
 }

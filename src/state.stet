@@ -184,6 +184,12 @@ pub fn State.balance(self, now: Moment) -> Balance {
 
 pub fn State.review(edit self, now: Moment) { @suggestions.review(@balance(now), now) }
 
+pub fn State.needs_review(self, now: Moment) -> Bool {
+  var reviewed = copy @suggestions
+  reviewed.review(@balance(now), now)
+  reviewed.open != @suggestions.open
+}
+
 // An operator who is in the middle of a bundle finishes it on their old machine.
 pub fn State.move(edit self, operator: Name, to: Name, supervisor: Str, now: Moment) {
   @crew.move(operator, to)
