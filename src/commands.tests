@@ -1,0 +1,277 @@
+// Plays random shifts, and compares the board with a plain model that knows only which reports got
+// OK. The model fails the test if it's told of one that couldn't have happened.
+import random
+import ./floor { Floor }
+import ./stations
+
+const route: List<Str> = ["shoulder", "neck", "cuff", "join", "side", "hem", "check"]
+
+// Some bodies, sleeves or shirts that are tied together.
+data Lot { bundle: Int, part: Text, count: Int, at: Text, holder: Text = "", back_to: Text = "" }
+
+fn Lot.pieces(self) -> Int {
+  if @part == "shirts" { 3 * @count } else { @count }
+}
+
+type Model {
+  lots: List<Lot> = [],
+  bundles: Int = 0,
+  cut: Int = 0,
+  finished: Int = 0,
+  scrapped: Int = 0,
+}
+
+fn Model.pieces_line(self) -> Text {
+  waiting = @lots.filter(lot => lot.holder == "").sum(lot => lot.pieces())
+  sewing = @lots.filter(lot => lot.holder != "").sum(lot => lot.pieces())
+  expect waiting + sewing + @finished + @scrapped == @cut
+  "PIECES cut={@cut} waiting={waiting} sewing={sewing} finished={@finished} scrapped={@scrapped}"
+}
+
+fn Model.add_bundle(edit self, size: Int) {
+  @bundles += 1
+  @cut += 3 * size
+  @lots.push(Lot { bundle: @bundles, part: "bodies", count: size, at: "shoulder" })
+  @lots.push(Lot { bundle: @bundles, part: "sleeves", count: 2 * size, at: "cuff" })
+}
+
+fn Model.pick_up(edit self, operator: Str, station: Str, bundle: Int, sleeves: Int) {
+  expect not @lots.any(lot => lot.holder == operator)
+  for edit lot in @lots {
+    ticket = if lot.part == "sleeves" { sleeves } else { bundle }
+    if lot.bundle == ticket and lot.at == station and lot.holder == "" { lot.holder = operator }
+  }
+
+  held = @lots.filter(lot => lot.holder == operator)
+  expect held.all(lot => lot.bundle == bundle)
+  expect held.size == if station == "join" and held[0].part != "shirts" { 2 } else { 1 }
+}
+
+fn Model.pass_on(edit self, operator: Str) {
+  held = @lots.filter(lot => lot.holder == operator)
+  @lots.retain(lot => lot.holder != operator)
+  var lot = copy held[0]
+  if held is [one, other] {
+    (bodies, sleeves) = if one.part == "bodies" { (one, other) } else { (other, one) }
+    lot = Lot { ..lot, part: "shirts", count: min(bodies.count, sleeves.count / 2) }
+    @scrapped += bodies.count + sleeves.count - lot.pieces()
+  }
+
+  next: Text = match lot.at {
+    _ if lot.back_to != "" => lot.back_to
+    "neck" => "join"
+    else => route.get((route.find(lot.at) else panic("no such station")) + 1) else ""
+  }
+
+  if next == "" {
+    @finished += lot.pieces()
+  } else {
+    @lots.push(Lot { ..lot, at: next, holder: "", back_to: "" })
+  }
+}
+
+fn Model.put_back(edit self, operator: Str) {
+  for edit lot in @lots {
+    if lot.holder == operator { lot.holder = "" }
+  }
+}
+
+fn Model.send_back(edit self, operator: Str, to: Str) {
+  for edit lot in @lots {
+    if lot.holder != operator { continue }
+    if lot.part == "shirts" or (lot.part == "sleeves") == (to == "cuff") {
+      lot = Lot { ..lot, at: to, back_to: lot.at }
+    }
+  }
+
+  @put_back(operator)
+}
+
+fn Model.scrap_one(edit self, from: Lot) {
+  edit lot = @lots.first_where(it => it == from) else panic("no such lot")
+  lot.count -= 1
+  is_useless = lot.count < if lot.part == "sleeves" { 2 } else { 1 }
+  @scrapped += Lot { ..from, count: 1 }.pieces()
+  if is_useless {
+    @scrapped += @lots.filter(it => it.bundle == from.bundle).sum(it => it.pieces())
+    @lots.retain(it => it.bundle != from.bundle)
+  }
+}
+
+// ## Reading replies
+
+fn field(line: Str, key: Str) -> Text {
+  line.words().filter_map(word => word.strip_prefix("{key}=")).first()
+    else panic("no {key} in {line}")
+}
+
+fn number(line: Str, key: Str) -> Int {
+  field(line, key).to_int() else panic("{key} isn't a number")
+}
+
+fn line_of(reply: Str, kind: Str, name: Str) -> Text {
+  reply.lines().first_where(line => line.starts_with("{kind} {name} "))
+    else panic("no {kind} {name}")
+}
+
+// Returns "" for an operator who has no machine.
+fn station_of(edit line: Floor, operator: Str) -> Text {
+  crew = line.send("CREW")
+  machine = field(line_of(crew, "OPERATOR", operator), "machine")
+  if machine == "-" { "" } else { field(line_of(crew, "MACHINE", machine), "station") }
+}
+
+// ## A shift
+
+const people = 10
+
+// Each station has two machines, and each operator knows two or three stations.
+fn random_line(edit rng: random.Rng) -> Floor {
+  var line = floor.after([])
+  for i in 0..14 { line.run(["MACHINE m{i} {route[i % 7]}"]) }
+  for i in 0..people {
+    skills = "{route[i % 7]} {route[rng.below(7)]} {route[rng.below(7)]}"
+    line.run(["OPERATOR o{i} {skills}", "IN o{i}", "MOVE o{i} m{i}"])
+  }
+
+  line
+}
+
+fn report_work(edit line: Floor, edit model: Model, edit rng: random.Rng, operator: Str) {
+  held = rng.choice(model.lots.filter(lot => lot.holder == operator)) else {
+    station = station_of(edit line, operator)
+    pile = model.lots.filter(lot => lot.at == station).map(lot => lot.bundle)
+    (bundle, sleeves) = (rng.choice(pile) else 1, rng.choice(pile) else 1)
+    if line.send("TAKE {operator} {bundle} {sleeves}") == "OK" {
+      model.pick_up(operator, station, bundle, sleeves)
+    }
+
+    return
+  }
+
+  match rng.below(10) {
+    0 => {
+      line.run(["SCRAP {operator} {held.bundle} {held.part} 1 OF {held.count}"])
+      model.scrap_one(held)
+    }
+    1 | 2 => {
+      to = route[rng.below(7)]
+      if line.send("REWORK {operator} {held.bundle} {to} 1") == "OK" {
+        model.send_back(operator, to)
+      }
+    }
+    3 => {
+      line.run([
+        ["PUTBACK {operator} {held.bundle}", "OUT {operator}"][rng.below(2)],
+        "IN {operator}",
+      ])
+      model.put_back(operator)
+    }
+    else => {
+      line.run(["DONE {operator} {held.bundle}"])
+      model.pass_on(operator)
+    }
+  }
+}
+
+// Takes the suggestion on a copy of the line, and looks at what that does to the stations' rates.
+fn try_suggestion(take line: Floor, suggestion: Str) {
+  (operator, to) = (field(suggestion, "operator"), field(suggestion, "to"))
+  crew = line.send("CREW")
+  target = field(line_of(crew, "MACHINE", to), "station")
+  expect field(line_of(crew, "OPERATOR", operator), "skills").split(',').has(target)
+  expect not crew.contains(" machine={to} ")
+
+  before = line.board("STATION")
+  source = station_of(edit line, operator)
+  line.run(["ACCEPT {suggestion.words().list()[1]}"])
+  after = line.board("STATION")
+
+  slowest = line_of(before, "STATION", target)
+  expect field(slowest, "slowest") == "yes"
+  expect number(line_of(after, "STATION", target), "rate") > number(slowest, "rate")
+  if source != "" and field(line_of(after, "STATION", source), "slowest") == "yes" {
+    expect number(line_of(after, "STATION", source), "rate") > number(slowest, "rate")
+  }
+}
+
+test "a random shift agrees with the model, and its suggestions can be taken and help" (seed: u64) {
+  var rng = random.new(seed), model = Model {}
+  var line = random_line(edit rng)
+  for _ in 0..800 {
+    line.now += 1s * rng.below(30)
+    line.state.review(line.now)  // The server does this every few seconds.
+    operator = "o{rng.below(people)}"
+    match rng.below(40) {
+      0 => {
+        size = 1 + rng.below(4)
+        line.run(["CUT {model.bundles + 1} {size}"])
+        model.add_bundle(size)
+      }
+      1 | 2 => _ = line.send("MOVE {operator} m{rng.below(14)}")
+      3..=7 => _ = line.send("MOVE {operator} m{operator[1..]}")  // back to where they began
+      else => report_work(edit line, edit model, edit rng, operator)
+    }
+
+    board = line.send("BOARD").lines().map(it => copy it)
+    expect board[1] == model.pieces_line()
+    if board.first_where(it => it.starts_with("SUGGEST")) is some(suggestion)
+        and rng.below(3) == 0 {
+      try_suggestion(copy line, suggestion)
+      if rng.below(2) == 0 { line.run(["ACCEPT {suggestion.words().list()[1]}"]) }
+    }
+  }
+}
+
+// ## The forecast
+
+fn waiting_at(board: Str, station: Str) -> List<Int> {
+  field(line_of(board, "PILE", station), "waiting").split(',').filter_map(it => it.to_int())
+}
+
+test "an hour that's sewn at the expected speeds turns out as it was forecast" (seed: u64) {
+  var rng = random.new(seed)
+  var line = random_line(edit rng)
+  for bundle in 1..=rng.below(20) { line.run(["CUT {bundle} {1 + rng.below(15)}"]) }
+  for _ in 0..rng.below(150) {
+    (operator, bundle) = ("o{rng.below(people)}", 1 + rng.below(4))
+    if line.send("TAKE {operator} {bundle} {bundle}") != "OK" { continue }
+    line.now += 1s * rng.below(300)
+    line.run(["DONE {operator} {bundle}"])
+  }
+
+  (start, forecast, speeds) = (line.now, line.send("BOARD"), line.state.balance(line.now).speeds)
+  var jobs = Map<Text, (Int, Moment)>(), dry_in = Map<Text, Int>()
+  while line.now <= start + 1h {
+    for operator, (bundle, ends) in jobs {
+      if ends == line.now { line.run(["DONE {operator} {bundle}"]) }
+    }
+
+    jobs.retain((_, job) => job.1 > line.now)
+    for i in 0..people {
+      (operator, station) = ("o{i}", route[i % 7])
+      if jobs.has(operator) { continue }
+      bundle = waiting_at(line.board("PILE"), station).min() else {
+        _ = dry_in.get_or_insert(station, (line.now - start).seconds() / 60)
+        continue
+      }
+
+      line.run(["TAKE {operator} {bundle} {bundle}"])
+      shirts = number(line.send("BUNDLE {bundle}").lines()[0], "size")
+      speed = speeds.expected(operator, stations.Station.all[i % 7])
+      jobs[operator] = (bundle, line.now + 1h * shirts / speed)
+    }
+
+    line.now = jobs.values().map(job => job.1).min() else break
+  }
+
+  board = line.send("BOARD")
+  for station in route {
+    expected = line_of(forecast, "FORECAST", station)
+    expect field(expected, "dry_in").to_int() == dry_in.get(station)
+    expect field(expected, "pile") == field(line_of(board, "PILE", station), "shirts")
+  }
+
+  pieces = number(board.lines()[1], "finished") - number(forecast.lines()[1], "finished")
+  expect forecast.lines().has("OUTPUT shirts={pieces / 3}")
+}
