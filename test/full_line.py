@@ -1,0 +1,100 @@
+#!/usr/bin/env python3
+"""Runs the built server at its limits: 200 operators, 200 machines and 1,000 bundles, with 28
+terminals and 100 displays at once. The test runner sets PROGRAM and PORT."""
+import os
+import socket
+import subprocess
+import time
+from concurrent.futures import ThreadPoolExecutor
+
+PORT = int(os.environ["PORT"])
+TOKEN = "supervisor-token-for-tests"
+STATIONS = ["shoulder", "neck", "cuff", "join", "side", "hem", "check"]
+NAMES = [f"{i:032}" for i in range(200)]
+BUNDLES = range(999_999_000, 1_000_000_000)
+
+
+class Client:
+    def __init__(self):
+        self.socket = socket.create_connection(("127.0.0.1", PORT), timeout=60)
+        self.input = self.socket.makefile()
+        self.run(f"LOGIN supervisor {TOKEN}")
+
+    def read(self):
+        lines = []
+        for line in self.input:
+            assert not line.startswith("ERR"), line
+            if line == "OK\n":
+                return lines
+            lines.append(line.strip())
+        raise EOFError("the server closed the connection")
+
+    def run(self, request):
+        self.socket.sendall(f"{request}\n".encode())
+        return self.read()
+
+
+def timed(label, work):
+    started = time.monotonic()
+    result = work()
+    print(f"{label}: {time.monotonic() - started:.3f} s")
+    return result
+
+
+def set_up(boss):
+    for i, name in enumerate(NAMES):
+        boss.run(f"MACHINE {name} {STATIONS[i % 7]}")
+        boss.run(f"OPERATOR {name} {' '.join(STATIONS)}")
+        boss.run(f"IN {name}")
+        boss.run(f"MOVE {name} {name}")
+    for bundle in BUNDLES:
+        boss.run(f"CUT {bundle} 1")
+
+
+def sew(first):
+    """Takes a bundle down the line with seven operators, one from each station. A second a
+    shirt is the fastest timing that counts, which gives the forecast the most to do."""
+    terminal, bundle = Client(), BUNDLES[first]
+    for name in NAMES[first : first + 7]:
+        terminal.run(f"TAKE {name} {bundle} {bundle}")
+        time.sleep(1)
+        terminal.run(f"DONE {name} {bundle}")
+
+
+def watch(display, pieces):
+    board = display.run("WATCH")
+    deadline = time.monotonic() + 120
+    while board[1] != pieces:
+        assert time.monotonic() < deadline, board[1]
+        board = display.read()
+
+
+def check_full_line():
+    boss = Client()
+    timed("1,800 commands", lambda: set_up(boss))
+
+    teams = range(0, 196, 7)
+    finished = 3 * len(teams)
+    pieces = f"PIECES cut=3000 waiting={3000 - finished} sewing=0 finished={finished} scrapped=0"
+    with ThreadPoolExecutor(100 + len(teams)) as pool:
+        jobs = [pool.submit(watch, Client(), pieces) for _ in range(100)]
+        jobs += [pool.submit(sew, first) for first in teams]
+        timed("seven seconds of sewing", lambda: [job.result() for job in jobs])
+
+    board = timed("BOARD", lambda: boss.run("BOARD"))
+    assert board[1] == pieces, board[1]
+    assert f"OUTPUT shirts={1000 - len(teams)}" in board, board
+    assert len(timed("CREW", lambda: boss.run("CREW"))) == 400
+
+
+server = subprocess.Popen(
+    [os.environ["PROGRAM"], "--listen", f"127.0.0.1:{PORT}"],
+    env={**os.environ, "SUPERVISOR_TOKENS": f"sam:{TOKEN}"},
+    stdout=subprocess.PIPE,
+)
+try:
+    assert server.stdout.readline().startswith(b"listening")
+    check_full_line()
+finally:
+    server.terminate()
+    assert server.wait(30) == 0
