@@ -40,8 +40,10 @@ pub fn project(take open: List<Bundle>, people: Crew, pace: Speeds, now: Moment)
 // `bundle` is a position in `Run.bundles`.
 data Job { bundle: Size, ends: Moment }
 
-// An operator who was just moved may have a job from their old station.
-data Worker { name: Name, machine: Name, station: Station, job: Job? }
+data Seat { machine: Name, station: Station }
+
+// An operator who was just moved may have a job from their old machine, whatever their seat is now.
+data Worker { name: Name, seat: Seat?, job: Job? }
 
 type Run {
   start: Moment,
@@ -66,12 +68,14 @@ fn Run.new(take open: List<Bundle>, people: Crew, pace: Speeds, now: Moment) -> 
     }
   }
 
-  var workers = List<Worker>()
-  for name, operator in people.operators {
-    :at(machine) = operator.post else continue
-    station = people.machines[machine].station
-    workers.push(Worker { name, machine, station, job: jobs.get(name) })
-  }
+  workers = people.operators.map((name, operator) => {
+    seat: Seat? = match operator.post {
+      :at(machine) => Seat { machine, station: people.machines[machine].station }
+      :away | :spare => none
+    }
+
+    Worker { name, seat, job: jobs.get(name) }
+  })
 
   outlooks = Map.of(Station.all, station => (station, Outlook {}))
   Run { start: now, clock: now, bundles: open, workers, piles, outlooks }
@@ -95,16 +99,17 @@ fn Run.finish_jobs(edit self) {
 fn Run.start_jobs(edit self, pace: Speeds) {
   for edit worker in @workers {
     if worker.job is not none { continue }
-    at = @piles[worker.station].pop(is_lower) else {
-      edit outlook = @outlooks[worker.station]
+    seat = worker.seat else continue
+    at = @piles[seat.station].pop(is_lower) else {
+      edit outlook = @outlooks[seat.station]
       if outlook.dry_in is none { outlook.dry_in = @clock - @start }
       continue
     }
 
     edit bundle = @bundles[at]
-    hand = Hand { operator: worker.name, machine: worker.machine, since: @clock }
-    bundle.pick_up(worker.station, hand) catch _ { panic("a pile only has bundles that are ready") }
-    ends = @clock + sewing_time(bundle, worker.name, worker.station, pace)
+    hand = Hand { operator: worker.name, machine: seat.machine, since: @clock }
+    bundle.pick_up(seat.station, hand) catch _ { panic("a pile only has bundles that are ready") }
+    ends = @clock + sewing_time(bundle, worker.name, seat.station, pace)
     worker.job = Job { bundle: at, ends }
   }
 }

@@ -59,3 +59,10 @@ test "an operator who was moved finishes their bundle before they start at the n
   expect line.board("FORECAST shoulder") == "FORECAST shoulder dry_in=- pile=30"
   expect line.board("FORECAST cuff") == "FORECAST cuff dry_in=37 pile=0"
 }
+
+test "an operator finishes their bundle even if the machine that they were moved to breaks" {
+  var line = with_bundles(1, 30)
+  line.run(["MACHINE other shoulder", "TAKE shoulder 1", "MOVE shoulder other", "BROKEN other"])
+  line.run(["OUT neck"])
+  expect line.board("FORECAST neck") == "FORECAST neck dry_in=- pile=30"
+}
