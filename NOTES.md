@@ -12,6 +12,7 @@ SPEC.md is a short brief. These are the guesses that would cost the most if they
   return straight to the station that found the fault.
 - **When is a suggestion outdated?** As soon as it wouldn't be a sound thing to suggest any more.
   Age alone doesn't withdraw it, and nor does a better move turning up.
+- **Who reports for an operator?** Terminals are shared, so any terminal may report for anyone.
 
 ## Rules that must always hold
 1. Every piece that was cut is waiting, being sewn, finished or scrapped, and only one of those.
@@ -20,6 +21,47 @@ SPEC.md is a short brief. These are the guesses that would cost the most if they
    works and is free.
 4. A suggestion is withdrawn once it's outdated. Nobody can take one that was withdrawn, or take one
    twice.
-5. Following a suggestion never leaves another station as slow as the one that it relieves.
+5. Following a suggestion never just shifts the trouble: if the station that gives up an operator
+   has work to come, it stays faster than the slowest one was.
 6. No machine has two operators, and nobody is put on a machine that they aren't trained for.
 7. A report that was answered with OK is never lost, and a display only shows what has been saved.
+
+## Other rules
+Bundles
+- A bundle's number is never used again, even after it's finished or written off.
+- An operator sews one bundle at a time, and may take any that's in their pile.
+- Only the operator who has a bundle can scrap from it or send it back. Joined pieces are scrapped
+  as whole shirts.
+- A bundle that can't make one shirt any more is written off at once, even if someone is sewing its
+  other half.
+- Pieces that are being reworked can't be sent further back until that's done.
+
+People and machines
+- Clocking out gives up the machine. Clocking in makes an operator spare until they're moved.
+- A broken machine's operator becomes spare.
+- A bundle goes back on its pile if its operator clocks out or its machine breaks.
+- An operator who is moved finishes their bundle on the old machine, which isn't free until then.
+  They count toward the new station's rate at once.
+- An operator can't lose the skill for the machine that they're at.
+
+Speeds
+- An operator's speed at a station is the median of their last five bundles there, of those in the
+  last two hours. Failing that it's the median of the others' there, and then the station's
+  standard, which is in src/speeds.stet.
+- Rework isn't timed, nor is a bundle that took under a second or over ten minutes a shirt.
+- A station's rate is the sum of its operators' speeds, so one with nobody at it has a rate of 0.
+
+The forecast
+- It supposes that nothing more is cut, scrapped or sent back, that nobody moves, and that each
+  operator takes the lowest number in their pile.
+- A bundle that's overdue is taken to be finished now.
+- A station with nobody at it is never shown as running dry.
+
+Suggestions
+- There's one at a time, for the slowest station that some bundle has yet to be started at.
+- A station with work to come gives up an operator only if it stays over 10% faster than the slowest.
+- The best move leaves the slower of its two stations fastest. If moves tie, it's the one whose
+  operator is missed least.
+- A suggestion is reviewed in each command's own change, when it's accepted, and every 10 s. So one
+  that's outdated only because its timings got old can stay on the board for up to 10 s.
+- Making the suggested move with MOVE counts as taking it.

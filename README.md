@@ -1,3 +1,101 @@
 # Sewing Line Balance Board
 
-A TCP server that mirrors the bundles on a T-shirt line. SPEC.md says what it's for.
+A TCP server that mirrors the bundles on one T-shirt line. Operators report their work, and the
+server projects the next hour, shows which station will run dry, and suggests whom to move to the
+slowest one. Floor displays are sent the board as it changes.
+
+    bodies:   shoulder - neck \
+                               join - side - hem - check
+    sleeves:             cuff /
+
+## Running it
+    stet build
+    SUPERVISOR_TOKENS=sam:change-this-token tmp/main --listen 127.0.0.1:7000 --data data
+
+`SUPERVISOR_TOKENS`, and the optional `TERMINAL_TOKENS` and `DISPLAY_TOKENS`, each hold
+`name:token` pairs with commas between them. Make each token from 16 random bytes. Nothing is
+encrypted, so keep the server on the plant's own network.
+
+In another bash, this staffs the shoulder, cuts two bundles, and prints the board. It suggests
+putting Bo on the idle cuff machine, and the second board shows that taken.
+
+    exec 3<> /dev/tcp/127.0.0.1/7000
+    printf '%s\n' 'LOGIN supervisor change-this-token' \
+      'MACHINE m1 shoulder' 'OPERATOR ann shoulder' 'IN ann' 'MOVE ann m1' \
+      'MACHINE m2 cuff' 'OPERATOR bo cuff neck' 'IN bo' \
+      'CUT 1 20' 'CUT 2 20' 'TAKE ann 1' BOARD 'ACCEPT 1' BOARD >&3
+    timeout 1 cat <&3
+
+## The protocol
+A request is one line of words. The reply is `ERR word`, or else any lines of data and then `OK`.
+src/rejection.stet explains each word but `down`, which means that the server is full or couldn't
+save. The first line has to be `LOGIN role token`. Each role may also do what those above it may.
+
+| Role | Request | What it does |
+|-|-|-|
+| display | `BOARD` | Returns the board |
+| | `WATCH` | Sends the board now, within about half a second of each change, and every 10 s. Send nothing after it |
+| | `BUNDLE number`, `CREW` | Shows where a bundle's pieces are, or lists the operators and machines |
+| terminal | `CUT number shirts` | Starts a bundle, with a body and two sleeves for each shirt |
+| | `TAKE operator number` | Starts on a bundle from the pile at the operator's station |
+| | `TAKE operator number number` | The same at the join, with the bodies' ticket and the sleeves' |
+| | `DONE operator number` | Passes the bundle on |
+| | `PUTBACK operator number` | Returns it to the pile |
+| | `REWORK operator number station shirts` | Sends it to an earlier station, to have that many shirts' worth sewn again |
+| | `SCRAP operator number part count OF had` | Scraps `bodies`, `sleeves` or `shirts`, as in `SCRAP ann 1 bodies 2 OF 20` |
+| | `IN operator`, `OUT operator` | Clocks in or out |
+| | `BROKEN machine`, `FIXED machine` | Takes a machine out of use, or puts it back |
+| supervisor | `ACCEPT id` | Makes the suggested move |
+| | `MOVE operator machine` | Makes any move to a free machine that the operator is trained for |
+| | `WRITEOFF number` | Scraps all that's left of a bundle |
+| | `OPERATOR name station…` | Adds an operator, or replaces the stations that they're trained for |
+| | `MACHINE name station` | Adds a machine |
+| | `REMOVE OPERATOR name`, `REMOVE MACHINE name` | Removes an operator who is out, or a machine that isn't in use |
+
+`OK` means that the change is on disk. After `ERR down` or no reply, it may or may not be, and it's
+safe to send the same line again. The server closes the connection after `ERR down`, a failed
+`LOGIN`, or a line that isn't a request.
+
+A name is 1 to 32 lower-case letters, digits and hyphens, and doesn't begin with a hyphen. A bundle
+has a number from 1 to 999,999,999, and up to 1,000 shirts. The line holds 1,000 bundles at a time,
+200 operators and 200 machines.
+
+## The board
+`-` stands for none. There's a `PILE`, a `STATION` and a `FORECAST` line for each station.
+
+| Line | What it says |
+|-|-|
+| `BOARD at=` | When it was drawn, in UTC |
+| `PIECES cut= waiting= sewing= finished= scrapped=` | Where every piece that was ever cut is |
+| `PILE station shirts= waiting= sewing=` | The shirts' worth that's ready to sew, and the bundles that are waiting and being sewn |
+| `UNMATCHED bodies= sleeves=` | The bundles that have only that half at the join |
+| `STATION station operators= rate= slowest=` | Its shirts an hour, and whether it's the slowest of those with work to come |
+| `FORECAST station dry_in= pile=` | The minutes until one of its operators has nothing to sew, if that's within the hour, and its pile in an hour |
+| `OUTPUT shirts=` | The shirts that will be finished in the next hour |
+| `SUGGEST id operator= from= to= station=` | The move that's suggested now, if any, from one machine to another |
+| `TAKEN id … at= by=` | The last ten that were taken |
+| `WITHDRAWN id … at= why=` | The last ten that were withdrawn, because the `operator`, the `machine` or the line's `balance` changed |
+
+NOTES.md says how speeds, the forecast and suggestions are worked out.
+
+## What's proved
+- In each bundle, the pieces that are waiting, being sewn, finished and scrapped add up to those
+  that were cut. That a piece is under the right heading is only tested.
+- The join refuses tickets from two bundles, and starts only when both halves of the one bundle are
+  waiting there. No bundle passes it unjoined, and a joined one has two of its own sleeves for each
+  body.
+- No machine has two operators, and whoever is at one is trained for it and it isn't broken.
+- After a review, the open suggestion names an operator who is in and trained, and a working machine
+  that has nobody at it and no bundle on it. Its station is the slowest with work to come, and if
+  the operator's own station has work to come, it stays faster than that one was. Working out the
+  rates, the work to come and which machines have bundles is only tested.
+- A review withdraws a suggestion exactly when it's no longer sound, and only the open one can be
+  accepted, while it's sound. One that has ended is never open again.
+
+These are checked on every change, and nothing is saved if one fails: the whole line's pieces add
+up, a bundle that has left the line stays as it was, no operator or machine has two bundles, and the
+open suggestion uses a trained operator and a free machine.
+
+The rest is only tested. That includes that fair reports are accepted, that every command ends with
+a review, that a move is suggested when there is one, speeds, the forecast, rework's route, the
+board's text, sign-in, displays, and that confirmed reports survive crashes and a bad disk.
