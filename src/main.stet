@@ -14,6 +14,9 @@ import ./reviews
 import ./state { database }
 import ./talk
 
+// The data is only changed by a client's command, or by a timed review.
+claim never uses saved_state.Database.change except [talk.respond, reviews.keep_reviewing]
+
 data Options is cli.Cli {
   listen: net.Address,  // where clients connect
   data: cli.File?,      // the folder that holds the line's data (data by default)

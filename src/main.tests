@@ -48,6 +48,15 @@ test "a client has to sign in first, with a token for the role that it asks for"
   })
 }
 
+test "a token only signs in to its own role" {
+  with_server(() => {
+    (role, owner) =
+      (each("display", "terminal", "supervisor"), each("display", "terminal", "supervisor"))
+    reply = send("client", "LOGIN {role} {owner}-token-for-tests")
+    expect reply == if role == owner { "OK" } else { "ERR denied" }
+  })
+}
+
 test "a role limits what a client may do" {
   with_server(() => {
     sign_in("wall", "display")
@@ -60,6 +69,55 @@ test "a role limits what a client may do" {
       "ACCEPT 1",
     ] {
       expect send("line", request) == "ERR denied"
+    }
+  })
+}
+
+// Every command, in an order in which each succeeds, and the lowest role that may send it.
+const every_command: List<(Str, Str)> = [
+  ("MACHINE m1 shoulder", "supervisor"),
+  ("MACHINE m2 neck", "supervisor"),
+  ("OPERATOR ann shoulder neck", "supervisor"),
+  ("IN ann", "terminal"),
+  ("CUT 1 20", "terminal"),
+  ("ACCEPT 1", "supervisor"),
+  ("TAKE ann 1", "terminal"),
+  ("PUTBACK ann 1", "terminal"),
+  ("TAKE ann 1 1", "terminal"),
+  ("SCRAP ann 1 bodies 2 OF 20", "terminal"),
+  ("DONE ann 1", "terminal"),
+  ("MOVE ann m2", "supervisor"),
+  ("TAKE ann 1", "terminal"),
+  ("REWORK ann 1 shoulder 3", "terminal"),
+  ("WRITEOFF 1", "supervisor"),
+  ("BROKEN m1", "terminal"),
+  ("FIXED m1", "terminal"),
+  ("OUT ann", "terminal"),
+  ("REMOVE OPERATOR ann", "supervisor"),
+  ("REMOVE MACHINE m1", "supervisor"),
+]
+
+// Returns all that a display can read, apart from what moves with the clock.
+fn facts(connection: Str) -> List<Text> {
+  replies = ["BOARD", "CREW", "BUNDLE 1"].map(query => send(connection, query)).join("\n")
+  expect not replies.contains("ERR denied")
+  replies.lines().filter(line => not line.starts_with("BOARD")).map(line => copy line)
+}
+
+test "each command works for its own role and those above, and changes nothing for those below" {
+  with_server(() => {
+    for role in ["display", "terminal", "supervisor"] { sign_in(role, role) }
+    is_all_by_supervisor = each(false, true)
+    for (command, role) in every_command {
+      before = facts("display")
+      expect (command, send("display", command)[..]) == (command, "ERR denied")
+      if role == "supervisor" {
+        expect (command, send("terminal", command)[..]) == (command, "ERR denied")
+      }
+
+      expect facts("display") == before
+      run(if is_all_by_supervisor { "supervisor" } else { role }, [command])
+      expect facts("display") != before
     }
   })
 }

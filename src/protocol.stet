@@ -29,6 +29,8 @@ pub type Command =
   | mark_fixed(machine: Name)
 
 pub fn Request.needed_role(self) -> Role {
+  claim every role: Role { role.covers(result) == may_ask(role, self) }
+
   match self {
     :query(_) | :watch => :display
     :command(command) => match command {
@@ -38,6 +40,25 @@ pub fn Request.needed_role(self) -> Role {
       :set_skills(..) | :remove_operator(_) | :add_machine(..) | :remove_machine(_) => :supervisor
       :move(..) | :accept(_) | :write_off(_) => :supervisor
     }
+  }
+}
+
+// What each role may ask for. A new command is for supervisors alone until it's listed here.
+pub spec fn may_ask(role: Role, request: Request) -> Bool {
+  :command(command) = request else return true
+  match role {
+    :display => false
+    :terminal => command is :cut(..)
+      | :pick_up(..)
+      | :pass_on(..)
+      | :put_back(..)
+      | :send_back(..)
+      | :scrap(..)
+      | :clock_in(_)
+      | :clock_out(_)
+      | :mark_broken(_)
+      | :mark_fixed(_)
+    :supervisor => true
   }
 }
 

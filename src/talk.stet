@@ -4,6 +4,7 @@ import error
 import net
 import server/listener
 import server/rules
+import server/saved_state
 import ./access { Client, Tokens }
 import ./commands
 import ./displays
@@ -52,6 +53,17 @@ fn sign_in(edit connection: listener.Connection, tokens: Tokens) -> Client? {
 }
 
 fn respond(edit connection: listener.Connection, client: Client, request: Request) {
+  // Nothing is changed but by the command that was asked for, and only if the client's role may.
+  claim before saved_state.Database.change(_, _, _) { client.role is not :display }
+  claim before commands.run(_, command, _, _) {
+    request == :command(command) and protocol.may_ask(client.role, request)
+  }
+
+  // A command isn't answered until its change has been saved.
+  claim before listener.Connection.send(_, _) {
+    request is not :command(_) or saved_state.Database.change returned _
+  }
+
   if not client.role.covers(request.needed_role()) { fail Rejection.denied }
   match request {
     :query(query) => {
