@@ -266,8 +266,23 @@ fn Bundle.shirts_worth(self, part: Part) -> Int {
   }
 }
 
+// How many shirts' worth of what the station sews was cut, and hasn't been scrapped.
+pub spec fn shirts_left(bundle: Bundle, station: Station) -> Int {
+  bodies = bundle.size - bundle.bodies.scrapped
+  pairs = (2 * bundle.size - bundle.sleeves.scrapped) / 2
+  match station {
+    :shoulder | :neck => bodies
+    :cuff => pairs
+    :join | :side | :hem | :check => min(bodies, pairs)
+  }
+}
+
 // How much work the bundle is for a station that it has reached.
 pub fn Bundle.shirts_to_sew(self, station: Station) -> Int {
+  // Scrap is never work. The station has all that's left to sew, or as much of it as was sent back.
+  spec stack = if station is :cuff { @sleeves } else { @bodies }
+  claim result == min(shirts_left(self, station), stack.place.rework?.shirts else max_shirts)
+
   whole = @shirts_worth(station.sews)
 
   // Some of the faulty pieces may have been scrapped since they were sent back.

@@ -66,3 +66,23 @@ test "an operator finishes their bundle even if the machine that they were moved
   line.run(["OUT neck"])
   expect line.board("FORECAST neck") == "FORECAST neck dry_in=- pile=30"
 }
+
+test "shirts that were sent back and then scrapped aren't work to sew" {
+  var line = with_bundles(1, 20)
+  line.sew(1, ["shoulder", "neck", "cuff", "join", "side", "hem"])
+  line.run(["TAKE check 1", "REWORK check 1 hem 16", "TAKE hem 1"])
+  line.run(["SCRAP hem 1 shirts 14 OF 20"])
+  expect line.board("FORECAST hem") == "FORECAST hem dry_in=3 pile=0"
+  line.run(["PUTBACK hem 1"])
+  expect line.board("PILE hem") == "PILE hem shirts=6 waiting=1 sewing=-"
+  line.run(["OUT hem"])
+  expect line.board("FORECAST hem") == "FORECAST hem dry_in=- pile=6"
+}
+
+test "nor are sleeves that were sent back and then scrapped" {
+  var line = with_bundles(1, 20)
+  line.sew(1, ["shoulder", "neck", "cuff"])
+  line.run(["TAKE join 1 1", "REWORK join 1 cuff 16", "TAKE cuff 1"])
+  line.run(["SCRAP cuff 1 sleeves 29 OF 40", "PUTBACK cuff 1"])
+  expect line.board("PILE cuff") == "PILE cuff shirts=5 waiting=1 sewing=-"
+}

@@ -16,8 +16,16 @@ pub data History { timings: List<Timing> = [] }
 // A timing that's outside Speed's range is left out. It's from a ticket that was scanned twice in a
 // row or left overnight, and not from sewing.
 pub fn History.record(edit self, shirts: Int, started: Moment, now: Moment) {
+  require shirts >= 1
+  spec ms = (now - started).ms()
+  claim if 1_000 * shirts <= ms <= 600_000 * shirts {
+    @timings.last() is some(it) and it.at == now and it.speed == 3_600_000 * shirts / ms
+  } else {
+    @timings == old @timings
+  }
+
   elapsed_ms = (now - started).ms()
-  if elapsed_ms <= 0 { return }
+  if elapsed_ms < shirts * 1s.ms() { return }  // Rounding the speed down would let some through.
   speed = Speed.of(shirts * 1h.ms() / elapsed_ms) else return
   if @timings.size == timings_kept { _ = @timings.remove(0) }
   @timings.push(Timing { at: now, speed })
@@ -25,13 +33,26 @@ pub fn History.record(edit self, shirts: Int, started: Moment, now: Moment) {
 
 // It's the median, so that one bundle that was held over a break doesn't count for much.
 pub fn History.speed(self, now: Moment) -> Speed? {
+  // Only timings from within two hours count.
+  claim is_median(result, @timings.filter(it => now - 2h <= it.at <= now + 2h).map(it => it.speed))
+
   // If the clock was set back, a timing can be in the future.
   median(@timings.filter(it => now - recent <= it.at <= now + recent).map(it => it.speed))
 }
 
 // Of two in the middle, this returns the slower.
 fn median(speeds: [Speed]) -> Speed? {
+  claim is_median(result, speeds)
+
   if speeds.is_empty() { none } else { speeds.sorted()[(speeds.size - 1) / 2] }
+}
+
+// It's one of the speeds. Fewer than half of them are slower, and at most half are faster.
+spec fn is_median(found: Speed?, speeds: [Speed]) -> Bool {
+  middle = found else return speeds.size == 0
+  speeds.has(middle)
+    and 2 * speeds.count(it => it < middle) < speeds.size
+    and 2 * speeds.count(it => it > middle) <= speeds.size
 }
 
 // The speeds to expect at one moment.

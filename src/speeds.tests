@@ -51,3 +51,56 @@ test "rework isn't timed" {
   line.sew_for(5m, "shoulder", 1)
   expect shoulder_rate(line) == 120
 }
+
+test "an operator is timed by the shirts that are left after scrap" {
+  var line = floor.staffed()
+  line.run(["CUT 1 20", "TAKE shoulder 1", "SCRAP shoulder 1 bodies 5 OF 20"])
+  line.run(["TAKE cuff 1", "SCRAP cuff 1 sleeves 15 OF 40"])
+  line.now += 10m
+  line.run(["DONE shoulder 1", "DONE cuff 1"])
+  for operator in ["neck", "join", "side"] { line.sew_for(10m, operator, 1) }
+
+  // There are 15 bodies, and sleeves for 12 shirts.
+  rates =
+    [Station.shoulder, :neck, :cuff, :join, :side].map(it => line.state.balance(line.now).rate(it))
+  expect rates == [90, 90, 72, 72, 72]
+}
+
+test "a bundle that was put back is timed from when it was last taken" {
+  var line = floor.staffed()
+  line.run(["CUT 1 20", "TAKE shoulder 1"])
+  line.now += 30m
+  line.run(["PUTBACK shoulder 1"])
+  line.sew_for(10m, "shoulder", 1)
+  expect shoulder_rate(line) == 120
+}
+
+test "an operator who was moved is timed at the station where they sewed the bundle" {
+  var line = floor.staffed()
+  line.run(["CUT 1 20", "OUT hem", "OPERATOR shoulder shoulder hem", "TAKE shoulder 1"])
+  line.run(["MOVE shoulder hem"])
+  line.now += 20m
+  line.run(["DONE shoulder 1"])
+  expect line.board("STATION hem").starts_with("STATION hem operators=1 rate=120 ")
+  line.run(["MOVE shoulder shoulder"])
+  expect shoulder_rate(line) == 60
+}
+
+test "a newcomer is taken to sew at the median of the others, and only of those at that station" {
+  var line = timed([10m])
+  for (number, operator, time) in [(2, "ann", 5m), (3, "bo", 40m)] {
+    line.hire(operator, "shoulder")
+    line.run(["CUT {number} 20"])
+    line.sew_for(time, operator, number)
+  }
+
+  for number in 1..=3 { line.sew_for(1m, "cuff", number) }
+  line.hire("cy", "shoulder")
+  expect shoulder_rate(line) == 120 + 240 + 30 + 120
+}
+
+test "a timing that's just outside the limits is left out" {
+  var history = History {}
+  history.record(1_000, Moment.epoch(), Moment.epoch() + each(1_000s - 1ms, 10_000m + 1ms))
+  expect history.timings == []
+}

@@ -134,6 +134,16 @@ pub fn State.pick_up(
 
 // Passes a bundle on, and times the operator by it unless it was rework.
 pub fn State.pass_on(edit self, operator: Name, number: BundleNumber, now: Moment) {
+  // The operator is timed from when they took the bundle, by the shirts that are left after scrap.
+  claim before History.record(_, shirts, started, ended) {
+    (old self).bundle(number) returns bundle
+      and bundle.place_held_by(operator) returns held
+      and held.rework is none
+      and shirts == bundles.shirts_left(bundle, held.station)
+      and held.hand?.since == started
+      and ended == now
+  }
+
   before = @bundle(number)
   Place { station, hand, rework } = before.place_held_by(operator)
   if rework is none and hand is some(Hand { since, .. }) {
