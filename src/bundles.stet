@@ -82,9 +82,19 @@ pub type Bundle {
     @sleeves.place == @bodies.place
   }
 
+  // Scrap never comes back, and a bundle that has left the line stays as it was.
+  claim every method {
+    @size == old @size
+      and @bodies.scrapped >= old @bodies.scrapped
+      and @sleeves.scrapped >= old @sleeves.scrapped
+      and ((old self).is_open() or self == old self)
+  }
+
 pub Bundle is store.Row
 
 pub fn Bundle.new(size: Shirts) -> Bundle {
+  claim result.size == size and result.tally() == Tally { waiting: 3 * size }
+
   Bundle {
     size,
     bodies: Stack { pieces: size, place: Place { station: :shoulder } },
@@ -133,6 +143,11 @@ fn Bundle.place_for(self, station: Station) -> Place {
 
 fn Place.is_pile_of(self, station: Station) -> Bool { @station == station and @hand is none }
 
+pub spec fn Bundle.is_held_by(self, operator: Name) -> Bool {
+  @is_open()
+    and (@bodies.place.hand?.operator == operator or @sleeves.place.hand?.operator == operator)
+}
+
 pub fn Bundle.place_held_by(self, operator: Name) -> Place {
   if @is_open() and @bodies.place.hand?.operator == operator { return @bodies.place }
   if @is_open() and @sleeves.place.hand?.operator == operator { return @sleeves.place }
@@ -150,6 +165,14 @@ pub fn Bundle.pick_up(edit self, station: Station, hand: Hand) {
       and (old @sleeves.place).hand is none
   }
 
+  // A bundle that's ready can be taken. Its pieces go from waiting to being sewn, in that hand.
+  claim succeeds == (old self).is_ready_at(station)
+  claim if succeeds {
+    @hands().has(hand) and @tally().sewing > (old self).tally().sewing
+  }
+
+  claim has_same_outcome(self, old self)
+
   if not @is_ready_at(station) { fail Rejection.unready }
   if @stage is :joined or station.sews is not :sleeves { @bodies.place.hand = hand }
   if @stage is :joined or station.sews is not :bodies { @sleeves.place.hand = hand }
@@ -157,12 +180,26 @@ pub fn Bundle.pick_up(edit self, station: Station, hand: Hand) {
 
 // Returns what the operator is sewing to the station's pile.
 pub fn Bundle.put_back(edit self, operator: Name) {
+  claim succeeds == (old self).is_held_by(operator)
+  claim if succeeds { @tally().waiting > (old self).tally().waiting }
+  claim has_same_outcome(self, old self)
+
   held = @place_held_by(operator)
   move(edit @bodies, edit @sleeves, held, Place { ..held, hand: none })
 }
 
 // Passes what the operator is sewing on to the next station.
 pub fn Bundle.pass_on(edit self, operator: Name) {
+  claim succeeds == (old self).is_held_by(operator)
+  claim if (old self).place_held_by(operator) returns held {
+    // Shirts are finished when they leave the check, and only joined at the join.
+    (@stage is :finished) == (held.station is :check and held.rework is none)
+      and (@stage is :apart) == (old @stage is :apart and held.station is not :join)
+      // Nothing is scrapped but what can't make a shirt at the join.
+      and shirts_left(self, :join) == shirts_left(old self, :join)
+      and (held.station is :join or @tally().scrapped == (old self).tally().scrapped)
+  }
+
   held = @place_held_by(operator)
   if held.station is :join {
     // What's left over can't be used in another bundle, so it's scrap.
@@ -179,6 +216,10 @@ pub fn Bundle.pass_on(edit self, operator: Name) {
 
 // Sends what the operator is sewing back to an earlier station, to have some of it sewn again.
 pub fn Bundle.send_back(edit self, operator: Name, to: Station, shirts: Shirts) {
+  claim if succeeds { (old self).is_held_by(operator) and @is_ready_at(to) }
+  claim if succeeds { @shirts_to_sew(to) == shirts }
+  claim has_same_outcome(self, old self)
+
   held = @place_held_by(operator)
   if held.rework is not none { fail Rejection.reworking }
   if not to.leads_to(held.station) { fail Rejection.downstream }
@@ -189,6 +230,13 @@ pub fn Bundle.send_back(edit self, operator: Name, to: Station, shirts: Shirts) 
   place = Place { station: to, rework: Rework { shirts, found_at: held.station } }
   if @stage is :joined or to.sews is :bodies { @bodies.place = place }
   if @stage is :joined or to.sews is :sleeves { @sleeves.place = place }
+}
+
+// No piece has been joined, finished or scrapped in between.
+spec fn has_same_outcome(now: Bundle, was: Bundle) -> Bool {
+  now.stage == was.stage
+    and now.bodies.pieces == was.bodies.pieces
+    and now.sleeves.pieces == was.sleeves.pieces
 }
 
 // Moves whichever of the two stacks are at `from`.
@@ -213,6 +261,14 @@ pub fn Bundle.scrap(edit self, operator: Name, part: Part, count: Pieces, had: P
         }
   }
 
+  claim if succeeds { (old self).is_held_by(operator) }
+  claim if succeeds and not @is_open() {
+    @stage is :written_off and match part {
+      :bodies | :shirts => count == old @bodies.pieces
+      :sleeves => old @sleeves.pieces - count < 2
+    }
+  }
+
   held = @place_held_by(operator)
   stack = if part is :sleeves { @sleeves } else { @bodies }
   has_part = stack.place == held and (part is :shirts) == (@stage is :joined)
@@ -231,6 +287,9 @@ pub fn Bundle.scrap(edit self, operator: Name, part: Part, count: Pieces, had: P
 
 // Scraps all that's left of the bundle, wherever it is.
 pub fn Bundle.write_off(edit self) {
+  claim succeeds == (old self).is_open()
+  claim if succeeds { @tally() == Tally { scrapped: 3 * @size } }
+
   if not @is_open() { fail Rejection.closed }
   @bodies.scrap(@bodies.pieces)
   @sleeves.scrap(@sleeves.pieces)
@@ -300,7 +359,17 @@ pub fn Bundle.tally(self) -> Tally {
   claim result.waiting + result.sewing + result.finished + result.scrapped == 3 * @size
   claim result.waiting >= 0 and result.sewing >= 0 and result.finished >= 0 and result.scrapped >= 0
 
+  // Each is under the right heading. With the sum above, that also fixes how many are waiting.
+  claim result.scrapped == @bodies.scrapped + @sleeves.scrapped
+  claim result.finished == if @stage is :finished { 3 * @bodies.pieces } else { 0 }
+  claim result.sewing == if @is_open() { in_hand(@bodies) + in_hand(@sleeves) } else { 0 }
+  claim @is_open() or result.waiting == 0
+
   @tally_of(@bodies).plus(@tally_of(@sleeves))
+}
+
+spec fn in_hand(stack: Stack) -> Int {
+  if stack.place.hand is none { 0 } else { stack.pieces }
 }
 
 fn Bundle.tally_of(self, stack: Stack) -> Tally {
