@@ -352,7 +352,11 @@ pub fn Bundle.shirts_waiting_at(self, station: Station) -> Int {
   if @is_ready_at(station) { @shirts_to_sew(station) } else { 0 }
 }
 
-pub fn Bundle.pieces_cut(self) -> Int { 3 * @size }
+pub fn Bundle.pieces_cut(self) -> Int {
+  claim result == @bodies.pieces + @bodies.scrapped + @sleeves.pieces + @sleeves.scrapped
+
+  3 * @size
+}
 
 pub fn Bundle.tally(self) -> Tally {
   // Every piece that was cut is counted exactly once.

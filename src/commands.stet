@@ -5,6 +5,8 @@ import ./rejection { Rejection }
 import ./state { State }
 
 pub fn run(edit state: State, command: Command, client_name: Str, now: Moment) {
+  claim if succeeds { state.keeps_count(old state) }
+
   match command {
     :cut(number, size) => state.cut(number, size)
     :pick_up(operator, number, sleeves) => state.pick_up(operator, number, sleeves, now)

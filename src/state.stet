@@ -61,7 +61,50 @@ pub State is saved_state.Stored {
 
     is_possible = after.suggestions.open.map(it => after.is_possible(it.move)) else true
     tx.guard_rule("a suggestion uses a trained operator and a free machine", is_possible)
+
+    // These never run. They're proved for every change, including any that's added later.
+    if not tx.skips_proof {
+      proved require after.keeps_count(before)
+      proved require if before.adds_up() { is_counted and is_fixed }
+    }
   }
+}
+
+// The totals are those of all the bundles that were ever cut, each of which is in the right table.
+pub spec fn State.adds_up(self) -> Bool {
+  Tally { waiting, sewing, finished, scrapped } = @closed_tally
+  on_line = @pieces_cut - finished - scrapped
+
+  // The prover can't get either of these two sums from the other. The rules read the first, and
+  // `State.tally` the second.
+  on_line == @open.sum(it => it.pieces_cut())
+    and on_line == @open.entries().sum(row => row.1.pieces_cut())
+    and finished == @closed.sum(it => it.tally().finished)
+    and scrapped == @closed.sum(it => it.tally().scrapped)
+    and waiting == 0
+    and sewing == 0
+    and every number: BundleNumber {
+      (@open.row(number) is none or @closed.row(number) is none)
+        and @open.row(number)?.is_open() != false
+        and @closed.row(number)?.is_open() != true
+    }
+}
+
+pub proof fn new_state_adds_up() { claim State.new().adds_up() }
+
+// The totals still add up, no bundle has vanished or changed its size, and those that had left the
+// line are as they were.
+pub spec fn State.keeps_count(self, was: State) -> Bool {
+  if not was.adds_up() { return true }
+  @adds_up()
+    and @open.has_same_origin(was.open)
+    and @closed.has_same_origin(was.closed)
+    and every number: BundleNumber {
+      (was.closed.row(number) is none or @closed.row(number) == was.closed.row(number))
+        and if was.open.row(number) is some(bundle) {
+          (@open.row(number) else @closed.row(number))?.size == bundle.size
+        }
+    }
 }
 
 // This reads the tables and not a Balance, so that it also catches a change with no review after
@@ -83,10 +126,32 @@ pub fn State.bundle(self, number: BundleNumber) -> Bundle {
 }
 
 pub fn State.tally(self) -> Tally {
+  // The whole line's headings add up to what was cut, and each is the sum of the bundles' own.
+  claim if @adds_up() { counted(result) == @pieces_cut }
+
+  spec rows = @open.entries()
+  claim result.waiting == @closed_tally.waiting + rows.sum(row => row.1.tally().waiting)
+  claim result.sewing == @closed_tally.sewing + rows.sum(row => row.1.tally().sewing)
+  claim result.finished == @closed_tally.finished + rows.sum(row => row.1.tally().finished)
+  claim result.scrapped == @closed_tally.scrapped + rows.sum(row => row.1.tally().scrapped)
+
   var tally = @closed_tally
-  for row in @open.all() { tally = tally.plus(row.value().tally()) }
+  for at, (_, bundle) in @open.all().to_list() {
+    spec done = rows[..at]
+
+    invariant tally.waiting == @closed_tally.waiting + done.sum(row => row.1.tally().waiting)
+    invariant tally.sewing == @closed_tally.sewing + done.sum(row => row.1.tally().sewing)
+    invariant tally.finished == @closed_tally.finished + done.sum(row => row.1.tally().finished)
+    invariant tally.scrapped == @closed_tally.scrapped + done.sum(row => row.1.tally().scrapped)
+    invariant counted(tally) == counted(@closed_tally) + done.sum(row => row.1.pieces_cut())
+
+    tally = tally.plus(bundle.tally())
+  }
+
   tally
 }
+
+spec fn counted(it: Tally) -> Int { it.waiting + it.sewing + it.finished + it.scrapped }
 
 pub fn State.held_by(self, operator: Name) -> BundleNumber? {
   @open.find(it => it.operator, operator).map(((number, _)) => number)
@@ -99,6 +164,15 @@ pub fn State.sewing_on(self, machine: Name) -> Name? {
 }
 
 pub fn State.cut(edit self, number: BundleNumber, size: Shirts) {
+  // A number is only ever used once, and any new one is accepted while there's room.
+  spec is_new = (old @open).row(number) is none and (old @closed).row(number) is none
+  claim succeeds == (is_new and (old @open).size() < 1_000)
+  claim if succeeds {
+    @open.row(number) == Bundle(size) and @pieces_cut == old @pieces_cut + 3 * size
+  }
+
+  claim if succeeds { @keeps_count(old self) }
+
   if @open.has(number) or @closed.has(number) { fail Rejection.exists }
   if @open.size() >= max_open_bundles { fail Rejection.full }
   bundle = Bundle(size)
@@ -122,6 +196,8 @@ pub fn State.pick_up(
       and (old @crew).machines.get(machine)?.station != some(:join)
   }
 
+  claim if succeeds { @keeps_count(old self) }
+
   :at(machine) = @crew.operator(operator).post else fail Rejection.unseated
   station = @crew.machine(machine).station
   var bundle = @bundle(number)
@@ -143,6 +219,8 @@ pub fn State.pass_on(edit self, operator: Name, number: BundleNumber, now: Momen
       and held.hand?.since == started
       and ended == now
   }
+
+  claim if succeeds { @keeps_count(old self) }
 
   before = @bundle(number)
   Place { station, hand, rework } = before.place_held_by(operator)
@@ -169,6 +247,8 @@ pub fn State.edit_bundle(edit self, number: BundleNumber, change: fn(edit Bundle
 
 // Returns whatever the operator is sewing to its pile.
 pub fn State.put_back_work(edit self, operator: Name) {
+  claim if succeeds { @keeps_count(old self) }
+
   number = @held_by(operator) else return
   @edit_bundle(number, bundle => bundle.put_back(operator))
 }
@@ -192,7 +272,11 @@ pub fn State.balance(self, now: Moment) -> Balance {
 
 // ## Moves and suggestions
 
-pub fn State.review(edit self, now: Moment) { @suggestions.review(@balance(now), now) }
+pub fn State.review(edit self, now: Moment) {
+  claim identical(self, State { ..old self, suggestions: @suggestions })
+
+  @suggestions.review(@balance(now), now)
+}
 
 pub fn State.needs_review(self, now: Moment) -> Bool {
   var reviewed = copy @suggestions
