@@ -13,24 +13,70 @@ pub type Balance {
   pub readonly crew: Crew,
   pub readonly speeds: Speeds,
   rates: Map<Station, Size>,
-  needed: Set<Station>,            // The stations that some bundle has yet to be started at.
-  pub readonly loaded: Set<Name>,  // The machines that have a bundle on them.
+  pub readonly needed: Set<Station>,  // The stations that some bundle has yet to be started at.
+  pub readonly loaded: Set<Name>,     // The machines that have a bundle on them.
+}
+  claim every station: Station {
+    (@rates.get(station) else 0) == rate_of(@crew, @speeds, station)
+  }
+
+// A station's rate is the sum of the speeds of the operators who are at it.
+spec fn rate_of(people: Crew, pace: Speeds, station: Station) -> Int {
+  people.operators.entry_list().sum(it => share_of(people, pace, it.key, station))
+}
+
+spec fn share_of(people: Crew, pace: Speeds, operator: Name, station: Station) -> Int {
+  if people.station_of(operator) == station { pace.expected(operator, station) } else { 0 }
 }
 
 pub fn Balance.new(take people: Crew, take pace: Speeds, open: [Bundle]) -> Balance {
+  claim identical(result.crew, people) and identical(result.speeds, pace)
+  claim every station: Station {
+    result.needed.has(station) == any bundle in open { bundle.needs(station) }
+  }
+
+  claim every machine: Name {
+    result.loaded.has(machine) == any bundle in open { bundle.is_on(machine) }
+  }
+
   var rates = Map<Station, Size>()
   for name, _ in people.operators {
+    invariant every each: Station {
+      (rates.get(each) else 0) + _rest.entry_list().sum(it => share_of(people, pace, it.key, each))
+        == rate_of(people, pace, each)
+    }
+
     station = people.station_of(name) else continue
     rates.get_or_insert(station, 0) += pace.expected(name, station)
   }
 
   needed = Set.of(Station.all.filter(station => open.any(bundle => bundle.needs(station))))
-  loaded = Set.of(open.flat_map(bundle => bundle.hands()).map(hand => hand.machine))
-  Balance { crew: people, speeds: pace, rates, needed, loaded }
+  Balance { crew: people, speeds: pace, rates, needed, loaded: loaded_machines(open) }
+}
+
+fn loaded_machines(open: [Bundle]) -> Set<Name> {
+  claim every machine: Name {
+    result.has(machine) == any bundle in open { bundle.is_on(machine) }
+  }
+
+  var loaded = Set<Name>()
+  for at, bundle in open {
+    invariant every machine: Name {
+      loaded.has(machine) == any i in 0..at { open[i].is_on(machine) }
+    }
+
+    for hand in bundle.hands() { loaded.add(hand.machine) }
+  }
+
+  loaded
 }
 
 // The shirts an hour that the station's operators can sew between them.
-pub fn Balance.rate(self, station: Station) -> Int { @rates.get(station) else 0 }
+pub fn Balance.rate(self, station: Station) -> Int {
+  claim result == rate_of(@crew, @speeds, station)
+
+  @rates.get(station) else 0
+}
 
 // A station with no work to come holds nothing back, however slow it is. Several may tie.
 pub fn Balance.is_slowest(self, station: Station) -> Bool {

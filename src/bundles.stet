@@ -112,10 +112,40 @@ pub fn Bundle.places(self) -> List<Place> {
   if @bodies.place == @sleeves.place { [@bodies.place] } else { [@bodies.place, @sleeves.place] }
 }
 
-pub fn Bundle.hands(self) -> List<Hand> { @places().filter_map(place => place.hand) }
+pub fn Bundle.hands(self) -> List<Hand> {
+  claim every hand: Hand { result.has(hand) == @is_in(hand) }
+  claim every machine: Name {
+    @is_on(machine) == any hand in result { hand.machine == machine }
+  }
 
+  @places().filter_map(place => place.hand)
+}
+
+pub spec fn Bundle.is_in(self, hand: Hand) -> Bool {
+  @is_open() and (@bodies.place.hand == hand or @sleeves.place.hand == hand)
+}
+
+pub spec fn Bundle.is_on(self, machine: Name) -> Bool {
+  @is_open() and (@bodies.place.hand?.machine == machine or @sleeves.place.hand?.machine == machine)
+}
+
+// Whether some of the bundle has yet to be started at the station.
 pub fn Bundle.needs(self, station: Station) -> Bool {
+  claim result
+    == (@is_open()
+      and (is_bound_for(@bodies.place, station) or is_bound_for(@sleeves.place, station)))
+  claim if @is_ready_at(station) { result }
+
   @is_open() and (@bodies.place.needs(station) or @sleeves.place.needs(station))
+}
+
+// Rework skips the stations between the one that redoes it and the one that found the fault.
+spec fn is_bound_for(place: Place, station: Station) -> Bool {
+  if station == place.station and place.hand is none { return true }
+  match place.rework {
+    some(rework) => station == rework.found_at or stations.route_after(rework.found_at).has(station)
+    none => stations.route_after(place.station).has(station)
+  }
 }
 
 // Whether all that the station needs of this bundle is in its pile.
@@ -167,9 +197,7 @@ pub fn Bundle.pick_up(edit self, station: Station, hand: Hand) {
 
   // A bundle that's ready can be taken. Its pieces go from waiting to being sewn, in that hand.
   claim succeeds == (old self).is_ready_at(station)
-  claim if succeeds {
-    @hands().has(hand) and @tally().sewing > (old self).tally().sewing
-  }
+  claim if succeeds { @is_in(hand) and @tally().sewing > (old self).tally().sewing }
 
   claim has_same_outcome(self, old self)
 
@@ -191,6 +219,9 @@ pub fn Bundle.put_back(edit self, operator: Name) {
 // Passes what the operator is sewing on to the next station.
 pub fn Bundle.pass_on(edit self, operator: Name) {
   claim succeeds == (old self).is_held_by(operator)
+
+  // No station is skipped.
+  claim every station: Station { @needs(station) == (old self).needs(station) }
   claim if (old self).place_held_by(operator) returns held {
     // Shirts are finished when they leave the check, and only joined at the join.
     (@stage is :finished) == (held.station is :check and held.rework is none)

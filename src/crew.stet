@@ -52,6 +52,12 @@ pub fn Crew.machine(self, name: Name) -> Machine { @machines.get(name) else fail
 
 // Returns none unless the operator is at a machine.
 pub fn Crew.station_of(self, operator: Name) -> Station? {
+  claim if @operators.get(operator)?.post is some(:at(machine)) {
+    result is some(station) and @machines.get(machine)?.station == station
+  } else {
+    result is none
+  }
+
   :at(machine) = (try @operators.get(operator)).post else return none
   @machines.get(machine)?.station
 }

@@ -23,10 +23,14 @@ pub ByHand is store.Indexes<BundleNumber, Bundle> {
   }
 }
 
+pub type OpenBundles = store.Table<BundleNumber, Bundle, store.InMemory, ByHand>
+
+// The key is a station's name, and then an operator's.
+type Histories = store.Table<(Text, Name), History>
+
 pub type State {
   // The bundles that are on the line.
-  pub readonly open: store.Table<BundleNumber, Bundle, store.InMemory, ByHand> =
-    store.Table(max_rows: max_open_bundles),
+  pub readonly open: OpenBundles = store.Table(max_rows: max_open_bundles),
   // Those that have left it. They're kept so that a number never stands for two bundles.
   closed: store.Table<BundleNumber, Bundle> = store.Table(),
   closed_tally: Tally = Tally {},
@@ -34,8 +38,7 @@ pub type State {
   pub crew: Crew = Crew.new(),
   pub readonly revision: Int = 0,  // It counts the changes, so that displays can tell there's news.
   pub readonly suggestions: Suggestions = Suggestions.new(),
-  // The key is a station's name, and then an operator's.
-  histories: store.Table<(Text, Name), History> = store.Table(),
+  histories: Histories = store.Table(),
 }
 
 pub State is store.Tables
@@ -259,15 +262,30 @@ pub fn State.forget_timings(edit self, operator: Name) {
   for station in Station.all { @histories.remove((station.name, operator)) }
 }
 
-pub fn State.balance(self, now: Moment) -> Balance {
+pub fn State.balance(self, now: Moment) -> Balance { balance_of(@crew, @open, @histories, now) }
+
+// This is given only what it reads, so a proof knows that no other edit changes its result.
+fn balance_of(people: Crew, open: OpenBundles, histories: Histories, now: Moment) -> Balance {
+  // The work to come and the machines with bundles on them are those of the bundles on the line.
+  claim identical(result.crew, people)
+  claim every station: Station {
+    result.needed.has(station)
+      == any number: BundleNumber { open.row(number) is some(bundle) and bundle.needs(station) }
+  }
+
+  claim every machine: Name {
+    result.loaded.has(machine)
+      == any number: BundleNumber { open.row(number) is some(bundle) and bundle.is_on(machine) }
+  }
+
   var own = Map<(Name, Station), Speed>()
   for station in Station.all {
-    for row in @histories.all().under(station.name) {
+    for row in histories.all().under(station.name) {
       if row.value().speed(now) is some(speed) { own[(row.key().1, station)] = speed }
     }
   }
 
-  Balance(@crew, Speeds(own), @open.all().values())
+  Balance(people, Speeds(own), open.all().values())
 }
 
 // ## Moves and suggestions

@@ -17,6 +17,8 @@ pub table Station | sews: Part | step: Int {
 }
 
 pub fn Station.next(self) -> Station? {
+  claim result == route_after(self).first()
+
   match self {
     :shoulder => :neck
     :neck | :cuff => :join
@@ -32,5 +34,19 @@ pub fn Station.receives(self, part: Part) -> Bool { self is :join or @sews == pa
 
 // Whether cloth that leaves this station goes on to reach the other one.
 pub fn Station.leads_to(self, other: Station) -> Bool {
+  claim result == route_after(self).has(other)
+
   @step < other.step and (other.sews is :shirts or other.sews == @sews)
+}
+
+// The stations that cloth goes through once it has left this one.
+pub spec fn route_after(station: Station) -> [Station] {
+  match station {
+    :shoulder => [:neck, :join, :side, :hem, :check]
+    :neck | :cuff => [:join, :side, :hem, :check]
+    :join => [:side, :hem, :check]
+    :side => [:hem, :check]
+    :hem => [:check]
+    :check => []
+  }
 }
