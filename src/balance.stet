@@ -80,6 +80,8 @@ pub fn Balance.rate(self, station: Station) -> Int {
 
 // A station with no work to come holds nothing back, however slow it is. Several may tie.
 pub fn Balance.is_slowest(self, station: Station) -> Bool {
+  claim result == is_bottleneck(self, station)
+
   @needed.has(station) and @needed.all(other => @rate(station) <= @rate(other))
 }
 
@@ -95,6 +97,7 @@ pub type Objection =
 // Returns why a move shouldn't be suggested, or none if it's sound.
 pub fn Balance.objection(self, move: Move) -> Objection? {
   claim if result is none { is_possible(self, move) and shifts_no_trouble(self, move) }
+  claim (result is none) == is_sound(self, move)
 
   operator = @crew.operators.get(move.operator) else return :operator
   if operator.post != move.from or operator.post is :away { return :operator }
@@ -113,18 +116,41 @@ pub fn Balance.objection(self, move: Move) -> Objection? {
 pub fn Balance.best_move(self) -> Move? {
   claim if result is some(move) { @objection(move) is none }
 
-  var moves = List<Move>()
-  for station in Station.all {
-    if not @is_slowest(station) { continue }
+  // If any move at all is sound then one is found, and no sound move is better.
+  claim every other: Move {
+    if is_sound(self, other) { result is some(best) and not is_better(self, other, best) }
+  }
 
-    // A station's machines are all alike, so one is enough.
-    to = @crew.machines.keys().first_where(name => @is_free(name, station)) else continue
-    for name, operator in @crew.operators {
-      moves.push(Move { operator: name, from: operator.post, to, station })
+  var moves = List<Move>()
+  for at, station in Station.all {
+    invariant every other: Move {
+      if is_sound(self, other) and Int(other.station) < at { has_match(self, moves, other) }
     }
+
+    moves += @moves_to(station)
   }
 
   moves.filter(move => @objection(move) is none).max_by(move => @merit(move))
+}
+
+// Returns the moves to the station that are worth a look.
+fn Balance.moves_to(self, station: Station) -> List<Move> {
+  claim every other: Move {
+    if is_sound(self, other) and other.station == station { has_match(self, result, other) }
+  }
+
+  if not @is_slowest(station) { return [] }
+
+  // A station's machines are all alike, so one is enough.
+  to = @crew.machines.keys().first_where(name => @is_free(name, station)) else return []
+  @crew.operators.map((name, operator) => Move { operator: name, from: operator.post, to, station })
+}
+
+// One of the moves is sound, and takes the same operator to the same station.
+spec fn has_match(line: Balance, moves: [Move], move: Move) -> Bool {
+  any it in moves {
+    it.operator == move.operator and it.station == move.station and is_sound(line, it)
+  }
 }
 
 // Of two moves that help equally, the better is the one whose operator is missed less.
@@ -172,4 +198,47 @@ pub spec fn shifts_no_trouble(line: Balance, move: Move) -> Bool {
         line.rate(station) >= line.rate(move.station)
       }
     }
+}
+
+// It has work to come, and no station that does is slower.
+spec fn is_bottleneck(line: Balance, station: Station) -> Bool {
+  line.needed.has(station) and every other in line.needed { line.rate(other) >= line.rate(station) }
+}
+
+// All that a move needs to be suggested, and to stay on the board.
+pub spec fn is_sound(line: Balance, move: Move) -> Bool {
+  is_possible(line, move)
+    and line.crew.operators.get(move.operator)?.post == move.from
+    and line.crew.machines.get(move.to)?.station == move.station
+    and is_bottleneck(line, move.station)
+    and if left_behind(line, move.operator) is some(left) {
+      10 * left > 11 * line.rate(move.station)
+    }
+}
+
+// The rate that the operator's station would have without them, if it has work to come.
+spec fn left_behind(line: Balance, operator: Name) -> Int? {
+  station = try line.crew.station_of(operator)
+  if line.needed.has(station) {
+    line.rate(station) - line.speeds.expected(operator, station)
+  } else {
+    none
+  }
+}
+
+// The rate of the slower of the two stations after the move.
+spec fn rate_after(line: Balance, move: Move) -> Int {
+  relieved = line.rate(move.station) + line.speeds.expected(move.operator, move.station)
+  min(relieved, left_behind(line, move.operator) else relieved)
+}
+
+// It leaves the slower of its two stations faster, or else as fast and its operator is missed less.
+pub spec fn is_better(line: Balance, move: Move, other: Move) -> Bool {
+  if rate_after(line, move) != rate_after(line, other) {
+    return rate_after(line, move) > rate_after(line, other)
+  }
+
+  other_left = left_behind(line, other.operator) else return false
+  left = left_behind(line, move.operator) else return true
+  left > other_left
 }

@@ -36,10 +36,27 @@ pub Suggestions is Bytes
 
 pub fn Suggestions.new() -> Suggestions { Suggestions {} }
 
+// The open suggestion is sound. If there isn't one, it's because no move is.
+pub spec fn Suggestions.is_up_to_date(self, line: Balance) -> Bool {
+  match @open {
+    some(current) => balance.is_sound(line, current.move)
+    none => every move: Move { not balance.is_sound(line, move) }
+  }
+}
+
 // Withdraws the open suggestion if it's outdated, and makes one if there's none.
 pub fn Suggestions.review(edit self, line: Balance, now: Moment) {
   claim if @open is some(current) {
     balance.is_possible(line, current.move) and balance.shifts_no_trouble(line, current.move)
+  }
+
+  claim @is_up_to_date(line)
+
+  // A new suggestion is the best move that there is.
+  claim if @open is some(current) and @open != old @open {
+    every other: Move {
+      not balance.is_sound(line, other) or not balance.is_better(line, other, current.move)
+    }
   }
 
   // A suggestion stays for exactly as long as it's sound.
