@@ -6,6 +6,7 @@ import ./state { State }
 
 pub fn run(edit state: State, command: Command, client_name: Str, now: Moment) {
   claim if succeeds { state.keeps_count(old state) }
+  claim if succeeds { state.is_reviewed(now) }
 
   match command {
     :cut(number, size) => state.cut(number, size)

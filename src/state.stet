@@ -69,6 +69,8 @@ pub State is saved_state.Stored {
     if not tx.skips_proof {
       proved require after.keeps_count(before)
       proved require if before.adds_up() { is_counted and is_fixed }
+      proved require if after.suggestions.open is some(it) { after.can_be_made(it.move) }
+      proved require after.is_reviewed(tx.now)
     }
   }
 }
@@ -107,6 +109,19 @@ pub spec fn State.keeps_count(self, was: State) -> Bool {
         and if was.open.row(number) is some(bundle) {
           (@open.row(number) else @closed.row(number))?.size == bundle.size
         }
+    }
+}
+
+// The operator is in and is trained for the machine, which works and has nobody and nothing on it.
+spec fn State.can_be_made(self, move: Move) -> Bool {
+  @crew.operators.get(move.operator) is some(operator)
+    and @crew.machines.get(move.to) is some(machine)
+    and operator.post is not :away
+    and operator.skills.has(machine.station)
+    and not machine.is_broken
+    and (every _, anyone in @crew.operators { anyone.post != :at(move.to) })
+    and every number: BundleNumber {
+      if @open.row(number) is some(it) { not it.is_on(move.to) }
     }
 }
 
@@ -290,8 +305,15 @@ fn balance_of(people: Crew, open: OpenBundles, histories: Histories, now: Moment
 
 // ## Moves and suggestions
 
+// The suggestion is up to date with the crew, the bundles and the timings as they are now.
+pub spec fn State.is_reviewed(self, now: Moment) -> Bool {
+  balance_of(@crew, @open, @histories, now) returns _
+    and @suggestions.is_up_to_date(balance_of(@crew, @open, @histories, now))
+}
+
 pub fn State.review(edit self, now: Moment) {
   claim identical(self, State { ..old self, suggestions: @suggestions })
+  claim @is_reviewed(now)
 
   @suggestions.review(@balance(now), now)
 }
@@ -310,6 +332,16 @@ pub fn State.move(edit self, operator: Name, to: Name, supervisor: Str, now: Mom
 }
 
 pub fn State.accept(edit self, id: Int, supervisor: Str, now: Moment) {
+  // It makes the open suggestion's own move, and marks that suggestion as taken.
+  claim if succeeds {
+    old @suggestions.open is some(was)
+      and was.id == id
+      and (old self).can_be_made(was.move)
+      and @crew.operators.get(was.move.operator)?.post == some(:at(was.move.to))
+      and @suggestions.open is none
+      and @suggestions.taken.last()?.suggestion == was
+  }
+
   move = @suggestions.move_to_accept(id, @balance(now))
   @move(move.operator, move.to, supervisor, now)
 }

@@ -52,6 +52,10 @@ pub fn Suggestions.review(edit self, line: Balance, now: Moment) {
 
   claim @is_up_to_date(line)
 
+  // One that's withdrawn is shown as withdrawn, and none is shown as taken that wasn't.
+  claim if old @open is some(was) and @open != was { @withdrawn.last()?.suggestion == was }
+  claim @taken == old @taken
+
   // A new suggestion is the best move that there is.
   claim if @open is some(current) and @open != old @open {
     every other: Move {
