@@ -125,6 +125,18 @@ pub spec fn Bundle.is_in(self, hand: Hand) -> Bool {
   @is_open() and (@bodies.place.hand == hand or @sleeves.place.hand == hand)
 }
 
+pub spec fn Bundle.is_sewn_in(self, place: Place) -> Bool {
+  @is_open() and place.hand is not none and (@bodies.place == place or @sleeves.place == place)
+}
+
+// It could be that open bundle, after a report that starts nobody on it.
+pub spec fn Bundle.comes_after(self, was: Bundle) -> Bool {
+  was.is_open()
+    and @size == was.size
+    and (not @is_sewn_in(@bodies.place) or was.is_sewn_in(@bodies.place))
+    and (not @is_sewn_in(@sleeves.place) or was.is_sewn_in(@sleeves.place))
+}
+
 pub spec fn Bundle.is_on(self, machine: Name) -> Bool {
   @is_open() and (@bodies.place.hand?.machine == machine or @sleeves.place.hand?.machine == machine)
 }
@@ -208,6 +220,7 @@ pub fn Bundle.pick_up(edit self, station: Station, hand: Hand) {
 
 // Returns what the operator is sewing to the station's pile.
 pub fn Bundle.put_back(edit self, operator: Name) {
+  claim if succeeds { @comes_after(old self) }
   claim succeeds == (old self).is_held_by(operator)
   claim if succeeds { @tally().waiting > (old self).tally().waiting }
   claim has_same_outcome(self, old self)
@@ -218,6 +231,7 @@ pub fn Bundle.put_back(edit self, operator: Name) {
 
 // Passes what the operator is sewing on to the next station.
 pub fn Bundle.pass_on(edit self, operator: Name) {
+  claim if succeeds { @comes_after(old self) }
   claim succeeds == (old self).is_held_by(operator)
 
   // No station is skipped.
@@ -247,6 +261,7 @@ pub fn Bundle.pass_on(edit self, operator: Name) {
 
 // Sends what the operator is sewing back to an earlier station, to have some of it sewn again.
 pub fn Bundle.send_back(edit self, operator: Name, to: Station, shirts: Shirts) {
+  claim if succeeds { @comes_after(old self) }
   claim if succeeds { (old self).is_held_by(operator) and @is_ready_at(to) }
   claim if succeeds { @shirts_to_sew(to) == shirts }
   claim has_same_outcome(self, old self)
@@ -281,6 +296,8 @@ fn move(edit bodies: Stack, edit sleeves: Stack, from: Place, to: Place) {
 // Scraps `count` of the `had` bodies, sleeves or shirts that the operator has. If they send the
 // report twice, `had` is wrong the second time, so nothing more is scrapped.
 pub fn Bundle.scrap(edit self, operator: Name, part: Part, count: Pieces, had: Pieces) {
+  claim if succeeds { @comes_after(old self) }
+
   // Just the pieces that were named are scrapped, unless too few are left to make a shirt.
   claim if succeeds and @is_open() {
     @bodies.scrapped == old @bodies.scrapped + (if part is :sleeves { 0 } else { count })
@@ -318,6 +335,7 @@ pub fn Bundle.scrap(edit self, operator: Name, part: Part, count: Pieces, had: P
 
 // Scraps all that's left of the bundle, wherever it is.
 pub fn Bundle.write_off(edit self) {
+  claim if succeeds { @comes_after(old self) }
   claim succeeds == (old self).is_open()
   claim if succeeds { @tally() == Tally { scrapped: 3 * @size } }
 
@@ -387,6 +405,14 @@ pub fn Bundle.pieces_cut(self) -> Int {
   claim result == @bodies.pieces + @bodies.scrapped + @sleeves.pieces + @sleeves.scrapped
 
   3 * @size
+}
+
+// The pieces under all four headings.
+pub fn Bundle.pieces_counted(self) -> Int {
+  claim never panics
+  claim result == 3 * @size
+
+  @tally().total()
 }
 
 pub fn Bundle.tally(self) -> Tally {

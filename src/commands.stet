@@ -1,12 +1,17 @@
 // The commands that write. Each one edits a draft of the State, which is discarded if the command
 // is rejected, so a command doesn't have to undo its earlier edits.
 import ./protocol { Command }
-import ./rejection { Rejection }
 import ./state { State }
 
 pub fn run(edit state: State, command: Command, client_name: Str, now: Moment) {
-  claim if succeeds { state.keeps_count(old state) }
-  claim if succeeds { state.is_reviewed(now) }
+  claim if succeeds { state.keeps_rules(old state) and state.is_reviewed(now) }
+
+  carry_out(edit state, command, client_name, now)
+  state.review(now)
+}
+
+fn carry_out(edit state: State, command: Command, client_name: Str, now: Moment) {
+  claim if succeeds { state.keeps_rules(old state) } by { cases command }
 
   match command {
     :cut(number, size) => state.cut(number, size)
@@ -19,28 +24,14 @@ pub fn run(edit state: State, command: Command, client_name: Str, now: Moment) {
       state.edit_bundle(number, bundle => bundle.scrap(operator, part, count, had))
     :write_off(number) => state.edit_bundle(number, bundle => bundle.write_off())
     :set_skills(operator, skills) => state.crew.set_skills(operator, skills)
-    :remove_operator(operator) => {
-      state.crew.remove_operator(operator)
-      state.forget_timings(operator)
-    }
+    :remove_operator(operator) => state.remove_operator(operator)
     :clock_in(operator) => state.crew.clock_in(operator)
-    :clock_out(operator) => {
-      state.crew.clock_out(operator)
-      state.put_back_work(operator)
-    }
+    :clock_out(operator) => state.clock_out(operator)
     :move(operator, machine) => state.move(operator, machine, client_name, now)
     :accept(id) => state.accept(id, client_name, now)
     :add_machine(machine, station) => state.crew.add_machine(machine, station)
-    :remove_machine(machine) => {
-      state.crew.remove_machine(machine)
-      if state.sewing_on(machine) is not none { fail Rejection.occupied }
-    }
-    :mark_broken(machine) => {
-      state.crew.mark_broken(machine)
-      if state.sewing_on(machine) is some(operator) { state.put_back_work(operator) }
-    }
+    :remove_machine(machine) => state.remove_machine(machine)
+    :mark_broken(machine) => state.mark_broken(machine)
     :mark_fixed(machine) => state.crew.mark_fixed(machine)
   }
-
-  state.review(now)
 }

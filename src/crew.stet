@@ -120,6 +120,22 @@ pub fn Crew.remove_machine(edit self, name: Name) {
 
 // The machine's operator becomes spare.
 pub fn Crew.mark_broken(edit self, name: Name) {
+  claim if succeeds {
+    every other: Name {
+      if other == name {
+        @machines.get(name)?.is_broken == true
+      } else {
+        @machines.get(other) == (old @machines).get(other)
+      }
+    }
+  }
+
+  claim every each: Name {
+    was = (old @operators).get(each)?.post
+    @operators.get(each)?.post
+      == if succeeds and was == some(:at(name)) { some(:spare) } else { was }
+  }
+
   edit machine = @machines.get(name) else fail Rejection.missing
   machine.is_broken = true
   for _, edit operator in @operators {

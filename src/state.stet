@@ -16,6 +16,16 @@ pub data ByHand { operator: store.Index<Text>, machine: store.Index<Text> }
 // No change may leave an operator or a machine with two bundles.
 pub ByHand is store.Indexes<BundleNumber, Bundle> {
   fn add_keys(edit self, _number: BundleNumber, bundle: Bundle) {
+    claim every name: Text {
+      @operator.has(name)
+        == ((old @operator).has(name) or any hand in bundle.hands() { hand.operator == name })
+    }
+
+    claim every name: Text {
+      @machine.has(name)
+        == ((old @machine).has(name) or any hand in bundle.hands() { hand.machine == name })
+    }
+
     for hand in bundle.hands() {
       @operator.add_unique(hand.operator)
       @machine.add_unique(hand.machine)
@@ -54,7 +64,7 @@ pub State is saved_state.Stored {
 
   // This runs after every change, and nothing is saved if a rule is broken.
   fn rules(before: State, after: State, edit tx: saved_state.Tx) {
-    on_line = after.open.total_change(before.open, bundle => bundle.tally().total())
+    on_line = after.open.total_change(before.open, bundle => bundle.pieces_counted())
     off_line = after.closed_tally.total() - before.closed_tally.total()
     is_counted = on_line + off_line == after.pieces_cut - before.pieces_cut
     tx.guard_rule("every piece that was cut is accounted for", is_counted)
@@ -67,7 +77,7 @@ pub State is saved_state.Stored {
 
     // These never run. They're proved for every change, including any that's added later.
     if not tx.skips_proof {
-      proved require after.keeps_count(before)
+      proved require after.keeps_rules(before)
       proved require if before.adds_up() { is_counted and is_fixed }
       proved require if after.suggestions.open is some(it) { after.can_be_made(it.move) }
       proved require after.is_reviewed(tx.now)
@@ -75,24 +85,29 @@ pub State is saved_state.Stored {
   }
 }
 
-// The totals are those of all the bundles that were ever cut, each of which is in the right table.
+// The totals are those of all the bundles that were ever cut.
 pub spec fn State.adds_up(self) -> Bool {
   Tally { waiting, sewing, finished, scrapped } = @closed_tally
   on_line = @pieces_cut - finished - scrapped
 
   // The prover can't get either of these two sums from the other. The rules read the first, and
   // `State.tally` the second.
-  on_line == @open.sum(it => it.pieces_cut())
+  on_line == @open.sum(it => it.pieces_counted())
     and on_line == @open.entries().sum(row => row.1.pieces_cut())
     and finished == @closed.sum(it => it.tally().finished)
     and scrapped == @closed.sum(it => it.tally().scrapped)
     and waiting == 0
     and sewing == 0
-    and every number: BundleNumber {
-      (@open.row(number) is none or @closed.row(number) is none)
-        and @open.row(number)?.is_open() != false
-        and @closed.row(number)?.is_open() != true
-    }
+    and @is_filed()
+}
+
+// Each bundle is in just one table, and it's the right one.
+spec fn State.is_filed(self) -> Bool {
+  every number: BundleNumber {
+    (@open.row(number) is none or @closed.row(number) is none)
+      and @open.row(number)?.is_open() != false
+      and @closed.row(number)?.is_open() != true
+  }
 }
 
 pub proof fn new_state_adds_up() { claim State.new().adds_up() }
@@ -110,6 +125,57 @@ pub spec fn State.keeps_count(self, was: State) -> Bool {
           (@open.row(number) else @closed.row(number))?.size == bundle.size
         }
     }
+}
+
+// What each part of a command claims, so that the command's own proof is short.
+pub spec fn State.keeps_rules(self, was: State) -> Bool {
+  opaque
+  @keeps_count(was) and (not was.is_attended() or @is_attended())
+}
+
+// Each stack that's being sewn has an operator and a machine of its own.
+pub spec fn State.is_attended(self) -> Bool {
+  @is_filed() and @has_no_shared_hands() and @has_crew_for_hands()
+}
+
+pub proof fn new_state_is_attended() { claim State.new().is_attended() }
+
+spec fn State.is_sewing(self, number: BundleNumber, place: Place) -> Bool {
+  @open.row(number) is some(bundle) and bundle.is_sewn_in(place)
+}
+
+spec fn State.has_no_shared_hands(self) -> Bool {
+  every number: BundleNumber, place: Place, other_number: BundleNumber, other: Place {
+    if @is_sewing(number, place)
+        and @is_sewing(other_number, other)
+        and (place.hand?.operator == other.hand?.operator
+          or place.hand?.machine == other.hand?.machine) {
+      number == other_number and place == other
+    }
+  }
+}
+
+// The operator is in. The machine works, belongs to that station, and has nobody else at it.
+spec fn State.has_crew_for_hands(self) -> Bool {
+  every number: BundleNumber, place: Place {
+    if @is_sewing(number, place) and place.hand is some(hand) {
+      @crew.operators.get(hand.operator) is some(operator)
+        and operator.post is not :away
+        and @crew.machines.get(hand.machine) is some(machine)
+        and not machine.is_broken
+        and machine.station == place.station
+        and every name, anyone in @crew.operators {
+          anyone.post != :at(hand.machine) or name == hand.operator
+        }
+    }
+  }
+}
+
+// Nobody has started on anything since, and the crew is the same.
+spec fn State.has_started_nothing(self, was: State) -> Bool {
+  @is_filed() and identical(@crew, was.crew) and every number: BundleNumber, place: Place {
+    if @is_sewing(number, place) { was.is_sewing(number, place) }
+  }
 }
 
 // The operator is in and is trained for the machine, which works and has nobody and nothing on it.
@@ -172,11 +238,21 @@ pub fn State.tally(self) -> Tally {
 spec fn counted(it: Tally) -> Int { it.waiting + it.sewing + it.finished + it.scrapped }
 
 pub fn State.held_by(self, operator: Name) -> BundleNumber? {
+  claim every number: BundleNumber {
+    (result == number) == (@open.row(number) is some(it) and it.is_held_by(operator))
+  }
+
   @open.find(it => it.operator, operator).map(((number, _)) => number)
 }
 
 // The operator whose bundle is on the machine. They may have been moved since they picked it up.
 pub fn State.sewing_on(self, machine: Name) -> Name? {
+  claim every number: BundleNumber {
+    if @open.row(number) is some(it) and it.is_on(machine) {
+      any hand in it.hands() { hand.machine == machine and result == hand.operator }
+    }
+  }
+
   (_, bundle) = try @open.find(it => it.machine, machine)
   bundle.hands().first_where(hand => hand.machine == machine)?.operator
 }
@@ -189,7 +265,7 @@ pub fn State.cut(edit self, number: BundleNumber, size: Shirts) {
     @open.row(number) == Bundle(size) and @pieces_cut == old @pieces_cut + 3 * size
   }
 
-  claim if succeeds { @keeps_count(old self) }
+  claim if succeeds { @keeps_rules(old self) }
 
   if @open.has(number) or @closed.has(number) { fail Rejection.exists }
   if @open.size() >= max_open_bundles { fail Rejection.full }
@@ -214,7 +290,7 @@ pub fn State.pick_up(
       and (old @crew).machines.get(machine)?.station != some(:join)
   }
 
-  claim if succeeds { @keeps_count(old self) }
+  claim if succeeds { @keeps_rules(old self) }
 
   :at(machine) = @crew.operator(operator).post else fail Rejection.unseated
   station = @crew.machine(machine).station
@@ -238,7 +314,7 @@ pub fn State.pass_on(edit self, operator: Name, number: BundleNumber, now: Momen
       and ended == now
   }
 
-  claim if succeeds { @keeps_count(old self) }
+  claim if succeeds { @keeps_rules(old self) }
 
   before = @bundle(number)
   Place { station, hand, rework } = before.place_held_by(operator)
@@ -254,6 +330,19 @@ pub fn State.pass_on(edit self, operator: Name, number: BundleNumber, now: Momen
 pub fn State.edit_bundle(edit self, number: BundleNumber, change: fn(edit Bundle) fails Rejection) {
   var bundle = @bundle(number)
   change(edit bundle)
+  @save_bundle(number, bundle)
+}
+
+fn State.save_bundle(edit self, number: BundleNumber, take bundle: Bundle) {
+  spec was = (old @open).row(number) else (old @closed).row(number)
+  claim if was is some(it) and (old bundle).comes_after(it) { @keeps_rules(old self) }
+  claim identical(@crew, old @crew) and @open.differs_only_at(old @open, number)
+  claim if was is some(it) and (old bundle).comes_after(it) and (old self).is_filed() {
+    @has_started_nothing(old self)
+  }
+
+  claim @open.row(number) is none or @open.row(number) == old bundle
+
   if bundle.is_open() {
     @open.put(number, bundle)
   } else {
@@ -264,18 +353,51 @@ pub fn State.edit_bundle(edit self, number: BundleNumber, change: fn(edit Bundle
 }
 
 // Returns whatever the operator is sewing to its pile.
-pub fn State.put_back_work(edit self, operator: Name) {
+fn State.put_back_work(edit self, operator: Name) {
+  claim if succeeds and (old self).is_filed() { @has_started_nothing(old self) }
+  claim if succeeds and (old self).is_filed() and (old self).has_no_shared_hands() {
+    every number: BundleNumber, place: Place {
+      if @is_sewing(number, place) { place.hand?.operator != operator }
+    }
+  }
+
   claim if succeeds { @keeps_count(old self) }
 
   number = @held_by(operator) else return
   @edit_bundle(number, bundle => bundle.put_back(operator))
 }
 
-// ## Speeds
+// ## The crew
 
-pub fn State.forget_timings(edit self, operator: Name) {
+pub fn State.clock_out(edit self, operator: Name) {
+  claim if succeeds { @keeps_rules(old self) }
+
+  @crew.clock_out(operator)
+  @put_back_work(operator)
+}
+
+pub fn State.remove_operator(edit self, operator: Name) {
+  claim if succeeds { @keeps_rules(old self) }
+
+  @crew.remove_operator(operator)
   for station in Station.all { @histories.remove((station.name, operator)) }
 }
+
+pub fn State.mark_broken(edit self, machine: Name) {
+  claim if succeeds { @keeps_rules(old self) }
+
+  @crew.mark_broken(machine)
+  if @sewing_on(machine) is some(operator) { @put_back_work(operator) }
+}
+
+pub fn State.remove_machine(edit self, machine: Name) {
+  claim if succeeds { @keeps_rules(old self) }
+
+  @crew.remove_machine(machine)
+  if @sewing_on(machine) is not none { fail Rejection.occupied }
+}
+
+// ## Speeds
 
 pub fn State.balance(self, now: Moment) -> Balance { balance_of(@crew, @open, @histories, now) }
 
@@ -326,12 +448,16 @@ pub fn State.needs_review(self, now: Moment) -> Bool {
 
 // An operator who is in the middle of a bundle finishes it on their old machine.
 pub fn State.move(edit self, operator: Name, to: Name, supervisor: Str, now: Moment) {
+  claim if succeeds { @keeps_rules(old self) }
+
   @crew.move(operator, to)
   if @sewing_on(to) is some(other) and other != operator { fail Rejection.occupied }
   @suggestions.record_move(operator, to, supervisor, now)
 }
 
 pub fn State.accept(edit self, id: Int, supervisor: Str, now: Moment) {
+  claim if succeeds { @keeps_rules(old self) }
+
   // It makes the open suggestion's own move, and marks that suggestion as taken.
   claim if succeeds {
     old @suggestions.open is some(was)
