@@ -1,4 +1,7 @@
-// The saved data, and the rules that every change to it has to follow.
+// The saved data, and the rules that every change to it has to follow. invariants.stet defines
+// what's proved of it.
+part invariants
+
 import server/saved_state
 import server/store
 import ./balance { Balance, Move }
@@ -83,112 +86,6 @@ pub State is saved_state.Stored {
       proved require after.is_reviewed(tx.now)
     }
   }
-}
-
-// The totals are those of all the bundles that were ever cut.
-pub spec fn State.adds_up(self) -> Bool {
-  Tally { waiting, sewing, finished, scrapped } = @closed_tally
-  on_line = @pieces_cut - finished - scrapped
-
-  // The prover can't get either of these two sums from the other. The rules read the first, and
-  // `State.tally` the second.
-  on_line == @open.sum(it => it.pieces_counted())
-    and on_line == @open.entries().sum(row => row.1.pieces_cut())
-    and finished == @closed.sum(it => it.tally().finished)
-    and scrapped == @closed.sum(it => it.tally().scrapped)
-    and waiting == 0
-    and sewing == 0
-    and @is_filed()
-}
-
-// Each bundle is in just one table, and it's the right one.
-spec fn State.is_filed(self) -> Bool {
-  every number: BundleNumber {
-    (@open.row(number) is none or @closed.row(number) is none)
-      and @open.row(number)?.is_open() != false
-      and @closed.row(number)?.is_open() != true
-  }
-}
-
-pub proof fn new_state_adds_up() { claim State.new().adds_up() }
-
-// The totals still add up, no bundle has vanished or changed its size, and those that had left the
-// line are as they were.
-pub spec fn State.keeps_count(self, was: State) -> Bool {
-  if not was.adds_up() { return true }
-  @adds_up()
-    and @open.has_same_origin(was.open)
-    and @closed.has_same_origin(was.closed)
-    and every number: BundleNumber {
-      (was.closed.row(number) is none or @closed.row(number) == was.closed.row(number))
-        and if was.open.row(number) is some(bundle) {
-          (@open.row(number) else @closed.row(number))?.size == bundle.size
-        }
-    }
-}
-
-// What each part of a command claims, so that the command's own proof is short.
-pub spec fn State.keeps_rules(self, was: State) -> Bool {
-  opaque
-  @keeps_count(was) and (not was.is_attended() or @is_attended())
-}
-
-// Each stack that's being sewn has an operator and a machine of its own.
-pub spec fn State.is_attended(self) -> Bool {
-  @is_filed() and @has_no_shared_hands() and @has_crew_for_hands()
-}
-
-pub proof fn new_state_is_attended() { claim State.new().is_attended() }
-
-spec fn State.is_sewing(self, number: BundleNumber, place: Place) -> Bool {
-  @open.row(number) is some(bundle) and bundle.is_sewn_in(place)
-}
-
-spec fn State.has_no_shared_hands(self) -> Bool {
-  every number: BundleNumber, place: Place, other_number: BundleNumber, other: Place {
-    if @is_sewing(number, place)
-        and @is_sewing(other_number, other)
-        and (place.hand?.operator == other.hand?.operator
-          or place.hand?.machine == other.hand?.machine) {
-      number == other_number and place == other
-    }
-  }
-}
-
-// The operator is in. The machine works, belongs to that station, and has nobody else at it.
-spec fn State.has_crew_for_hands(self) -> Bool {
-  every number: BundleNumber, place: Place {
-    if @is_sewing(number, place) and place.hand is some(hand) {
-      @crew.operators.get(hand.operator) is some(operator)
-        and operator.post is not :away
-        and @crew.machines.get(hand.machine) is some(machine)
-        and not machine.is_broken
-        and machine.station == place.station
-        and every name, anyone in @crew.operators {
-          anyone.post != :at(hand.machine) or name == hand.operator
-        }
-    }
-  }
-}
-
-// Nobody has started on anything since, and the crew is the same.
-spec fn State.has_started_nothing(self, was: State) -> Bool {
-  @is_filed() and identical(@crew, was.crew) and every number: BundleNumber, place: Place {
-    if @is_sewing(number, place) { was.is_sewing(number, place) }
-  }
-}
-
-// The operator is in and is trained for the machine, which works and has nobody and nothing on it.
-spec fn State.can_be_made(self, move: Move) -> Bool {
-  @crew.operators.get(move.operator) is some(operator)
-    and @crew.machines.get(move.to) is some(machine)
-    and operator.post is not :away
-    and operator.skills.has(machine.station)
-    and not machine.is_broken
-    and (every _, anyone in @crew.operators { anyone.post != :at(move.to) })
-    and every number: BundleNumber {
-      if @open.row(number) is some(it) { not it.is_on(move.to) }
-    }
 }
 
 // This reads the tables and not a Balance, so that it also catches a change with no review after
@@ -426,12 +323,6 @@ fn balance_of(people: Crew, open: OpenBundles, histories: Histories, now: Moment
 }
 
 // ## Moves and suggestions
-
-// The suggestion is up to date with the crew, the bundles and the timings as they are now.
-pub spec fn State.is_reviewed(self, now: Moment) -> Bool {
-  balance_of(@crew, @open, @histories, now) returns _
-    and @suggestions.is_up_to_date(balance_of(@crew, @open, @histories, now))
-}
 
 pub fn State.review(edit self, now: Moment) {
   claim identical(self, State { ..old self, suggestions: @suggestions })
