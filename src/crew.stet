@@ -94,6 +94,19 @@ pub fn Crew.clock_out(edit self, name: Name) {
 pub fn Crew.move(edit self, name: Name, to: Name) {
   claim if succeeds { @operators.get(name)?.post == some(:at(to)) }
 
+  // An operator who is in can go to any working machine that they're trained for, unless someone
+  // else is at it. Nobody else moves.
+  claim succeeds
+    == ((old @operators).get(name) is some(operator)
+      and (old @machines).get(to) is some(machine)
+      and operator.post is not :away
+      and operator.skills.has(machine.station)
+      and not machine.is_broken
+      and every other, anyone in old @operators { anyone.post != :at(to) or other == name })
+  claim every other: Name {
+    other == name or @operators.get(other) == (old @operators).get(other)
+  }
+
   operator = @operator(name)
   machine = @machine(to)
   if operator.post == :at(to) { return }

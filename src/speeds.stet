@@ -57,6 +57,13 @@ spec fn is_median(found: Speed?, speeds: [Speed]) -> Bool {
 
 // The speeds to expect at one moment.
 pub type Speeds { own: Map<(Name, Station), Speed>, typical: Map<Station, Speed> }
+  // A station's typical speed is the median of those who have been timed at it.
+  claim every station: Station {
+    is_median(
+      @typical.get(station),
+      @own.filter_map(((_, at), speed) => if at == station { speed } else { none }),
+    )
+  }
 
 pub fn Speeds.new(take own: Map<(Name, Station), Speed>) -> Speeds {
   var typical = Map<Station, Speed>()

@@ -187,6 +187,14 @@ pub fn State.pick_up(
       and (old @crew).machines.get(machine)?.station != some(:join)
   }
 
+  // It's that bundle that's taken, by that operator, on the machine that they're at.
+  claim if succeeds {
+    @crew.operators.get(operator)?.post is some(:at(machine))
+      and @open.row(number) is some(bundle)
+      and bundle.is_in(Hand { operator, machine, since: now })
+      and @open.differs_only_at(old @open, number)
+  }
+
   claim if succeeds { @keeps_rules(old self) }
 
   :at(machine) = @crew.operator(operator).post else fail Rejection.unseated
@@ -332,6 +340,8 @@ pub fn State.review(edit self, now: Moment) {
 }
 
 pub fn State.needs_review(self, now: Moment) -> Bool {
+  claim result == not @is_reviewed(now)
+
   var reviewed = copy @suggestions
   reviewed.review(@balance(now), now)
   reviewed.open != @suggestions.open
