@@ -1,5 +1,5 @@
-// Plays random shifts, and compares the board with a plain model that knows only which reports got
-// OK. The model fails the test if it's told of one that couldn't have happened.
+// Plays random shifts, and compares the board with a plain model of the bundles. The model also
+// says which reports have to be accepted, and which refused.
 import random
 import ./floor { Floor }
 import ./stations
@@ -7,7 +7,25 @@ import ./stations
 const route: List<Str> = ["shoulder", "neck", "cuff", "join", "side", "hem", "check"]
 
 // Some bodies, sleeves or shirts that are tied together.
-data Lot { bundle: Int, part: Text, count: Int, at: Text, holder: Text = "", back_to: Text = "" }
+data Lot {
+  bundle: Int,
+  part: Text,
+  count: Int,
+  at: Text,
+  holder: Text = "",
+  back_to: Text = "",
+  redo: Int = 0,  // The shirts' worth that was sent back, if `back_to` isn't empty.
+}
+
+fn Lot.shirts(self) -> Int {
+  if @part == "sleeves" { @count / 2 } else { @count }
+}
+
+fn Lot.can_go_back_to(self, station: Str) -> Bool {
+  @part == "shirts" or (@part == "sleeves") == (station == "cuff")
+}
+
+fn position(station: Str) -> Int { route.find(station) else panic("no such station") }
 
 fn Lot.pieces(self) -> Int {
   if @part == "shirts" { 3 * @count } else { @count }
@@ -15,6 +33,7 @@ fn Lot.pieces(self) -> Int {
 
 type Model {
   lots: List<Lot> = [],
+  machines: Map<Text, Text> = Map(),  // Where each operator last took a bundle.
   bundles: Int = 0,
   cut: Int = 0,
   finished: Int = 0,
@@ -26,6 +45,39 @@ fn Model.pieces_line(self) -> Text {
   sewing = @lots.filter(lot => lot.holder != "").sum(lot => lot.pieces())
   expect waiting + sewing + @finished + @scrapped == @cut
   "PIECES cut={@cut} waiting={waiting} sewing={sewing} finished={@finished} scrapped={@scrapped}"
+}
+
+// Returns how many shirts of the bundle are waiting at the station, if all that it needs is there.
+fn Model.waiting(self, station: Str, bundle: Int) -> Int? {
+  here = @lots.filter(lot => lot.bundle == bundle and lot.at == station and lot.holder == "")
+  lot = try here.first()
+  if station == "join" and lot.part != "shirts" and here.size < 2 { return none }
+  whole = try here.map(it => it.shirts()).min()
+  if lot.back_to == "" { whole } else { min(whole, lot.redo) }
+}
+
+fn Model.listed(self, is_listed: fn(Lot) -> Bool) -> Text {
+  var numbers = @lots.filter(is_listed).map(lot => lot.bundle).sorted()
+  numbers.dedup()
+  if numbers.is_empty() { "-" } else { numbers.map(it => "{it}").join(",") }
+}
+
+fn Model.pile_lines(self) -> List<Text> {
+  on_line = Set.of(@lots.map(lot => lot.bundle))
+  piles = route.map(station => {
+    shirts = on_line.filter_map(bundle => @waiting(station, bundle)).sum()
+    waiting = @listed(lot => lot.at == station and @waiting(station, lot.bundle) is not none)
+    sewing = @listed(lot => lot.at == station and lot.holder != "")
+    "PILE {station} shirts={shirts} waiting={waiting} sewing={sewing}"
+  })
+
+  alone = ["bodies", "sleeves"].map(part => @listed(lot => {
+    lot.part == part
+      and lot.at == "join"
+      and @lots.any(it => it.bundle == lot.bundle and it.at != "join")
+  }))
+
+  piles + ["UNMATCHED bodies={alone[0]} sleeves={alone[1]}"]
 }
 
 fn Model.add_bundle(edit self, size: Int) {
@@ -60,7 +112,7 @@ fn Model.pass_on(edit self, operator: Str) {
   next: Text = match lot.at {
     _ if lot.back_to != "" => lot.back_to
     "neck" => "join"
-    else => route.get((route.find(lot.at) else panic("no such station")) + 1) else ""
+    else => route.get(position(lot.at) + 1) else ""
   }
 
   if next == "" {
@@ -76,11 +128,20 @@ fn Model.put_back(edit self, operator: Str) {
   }
 }
 
-fn Model.send_back(edit self, operator: Str, to: Str) {
+fn Model.can_send_back(self, operator: Str, to: Str, shirts: Int) -> Bool {
+  @lots.any(lot => {
+    lot.holder == operator
+      and lot.back_to == ""
+      and lot.can_go_back_to(to)
+      and position(to) < position(lot.at)
+      and shirts <= lot.shirts()
+  })
+}
+
+fn Model.send_back(edit self, operator: Str, to: Str, shirts: Int) {
   for edit lot in @lots {
-    if lot.holder != operator { continue }
-    if lot.part == "shirts" or (lot.part == "sleeves") == (to == "cuff") {
-      lot = Lot { ..lot, at: to, back_to: lot.at }
+    if lot.holder == operator and lot.can_go_back_to(to) {
+      lot = Lot { ..lot, at: to, back_to: lot.at, redo: shirts }
     }
   }
 
@@ -92,9 +153,17 @@ fn Model.scrap_one(edit self, from: Lot) {
   lot.count -= 1
   is_useless = lot.count < if lot.part == "sleeves" { 2 } else { 1 }
   @scrapped += Lot { ..from, count: 1 }.pieces()
-  if is_useless {
-    @scrapped += @lots.filter(it => it.bundle == from.bundle).sum(it => it.pieces())
-    @lots.retain(it => it.bundle != from.bundle)
+  if is_useless { @write_off(from.bundle) }
+}
+
+fn Model.write_off(edit self, bundle: Int) {
+  @scrapped += @lots.filter(lot => lot.bundle == bundle).sum(lot => lot.pieces())
+  @lots.retain(lot => lot.bundle != bundle)
+}
+
+fn Model.break_machine(edit self, machine: Str) {
+  for edit lot in @lots {
+    if @machines.get(lot.holder) == machine { lot.holder = "" }
   }
 }
 
@@ -112,6 +181,10 @@ fn number(line: Str, key: Str) -> Int {
 fn line_of(reply: Str, kind: Str, name: Str) -> Text {
   reply.lines().first_where(line => line.starts_with("{kind} {name} "))
     else panic("no {kind} {name}")
+}
+
+fn machine_of(edit line: Floor, operator: Str) -> Text {
+  field(line_of(line.send("CREW"), "OPERATOR", operator), "machine")
 }
 
 // Returns "" for an operator who has no machine.
@@ -142,8 +215,11 @@ fn report_work(edit line: Floor, edit model: Model, edit rng: random.Rng, operat
     station = station_of(edit line, operator)
     pile = model.lots.filter(lot => lot.at == station).map(lot => lot.bundle)
     (bundle, sleeves) = (rng.choice(pile) else 1, rng.choice(pile) else 1)
-    if line.send("TAKE {operator} {bundle} {sleeves}") == "OK" {
+    is_taken = line.send("TAKE {operator} {bundle} {sleeves}") == "OK"
+    expect is_taken == (bundle == sleeves and model.waiting(station, bundle) is not none)
+    if is_taken {
       model.pick_up(operator, station, bundle, sleeves)
+      model.machines[operator] = machine_of(edit line, operator)
     }
 
     return
@@ -155,10 +231,10 @@ fn report_work(edit line: Floor, edit model: Model, edit rng: random.Rng, operat
       model.scrap_one(held)
     }
     1 | 2 => {
-      to = route[rng.below(7)]
-      if line.send("REWORK {operator} {held.bundle} {to} 1") == "OK" {
-        model.send_back(operator, to)
-      }
+      (to, shirts) = (route[rng.below(7)], 1 + rng.below(4))
+      is_sent = line.send("REWORK {operator} {held.bundle} {to} {shirts}") == "OK"
+      expect is_sent == model.can_send_back(operator, to, shirts)
+      if is_sent { model.send_back(operator, to, shirts) }
     }
     3 => {
       line.run([
@@ -196,6 +272,7 @@ fn try_suggestion(take line: Floor, suggestion: Str) {
 }
 
 test "a random shift agrees with the model, and its suggestions can be taken and help" (seed: u64) {
+  set_time_limit(120s)
   var rng = random.new(seed), model = Model {}
   var line = random_line(edit rng)
   for _ in 0..800 {
@@ -210,11 +287,21 @@ test "a random shift agrees with the model, and its suggestions can be taken and
       }
       1 | 2 => _ = line.send("MOVE {operator} m{rng.below(14)}")
       3..=7 => _ = line.send("MOVE {operator} m{operator[1..]}")  // back to where they began
+      8 if rng.below(2) == 0 => {
+        machine = "m{rng.below(14)}"
+        line.run(["BROKEN {machine}", "FIXED {machine}"])
+        model.break_machine(machine)
+      }
+      9 if rng.below(10) == 0 => if rng.choice(model.lots) is some(Lot { bundle, .. }) {
+        line.run(["WRITEOFF {bundle}"])
+        model.write_off(bundle)
+      }
       else => report_work(edit line, edit model, edit rng, operator)
     }
 
     board = line.send("BOARD").lines().map(it => copy it)
     expect board[1] == model.pieces_line()
+    expect board[2..10] == model.pile_lines()
     if board.first_where(it => it.starts_with("SUGGEST")) is some(suggestion)
         and rng.below(3) == 0 {
       try_suggestion(copy line, suggestion)
