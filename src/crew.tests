@@ -58,3 +58,10 @@ test "a line holds 200 operators and 200 machines" {
   expect line.send("MACHINE extra hem") == "ERR full"
   line.run(["OPERATOR o0 neck"])
 }
+
+test "a report about an operator or a machine that doesn't exist is refused" {
+  var line = two_machines()
+  request =
+    each("IN cy", "OUT cy", "REMOVE OPERATOR cy", "BROKEN m3", "FIXED m3", "REMOVE MACHINE m3")
+  expect line.send(request) == "ERR missing"
+}

@@ -190,21 +190,39 @@ test "every display is sent the piles, the forecast and the suggestions as they 
   })
 }
 
+// Leads to suggestion 1, which rests on one slow bundle at the cuff, and has a display watch it.
+fn suggest_from_a_timing() {
+  sign_in("sam")
+  for station in ["shoulder", "neck", "cuff", "join", "side", "hem", "check"] {
+    run("sam", ["MACHINE {station} {station}", "OPERATOR {station} {station}", "IN {station}"])
+    run("sam", ["MOVE {station} {station}"])
+  }
+
+  run("sam", ["CUT 1 20", "CUT 2 20", "MACHINE free cuff", "TAKE cuff 1"])
+  move_clock(30m)
+  run("sam", ["DONE cuff 1", "OPERATOR ann cuff", "IN ann"])
+  watch("wall")
+  wait(11s)
+  expect last_board(receive("wall")).contains("\nSUGGEST 1 operator=ann")
+}
+
+test "a timed review that can't be saved is tried again" {
+  with_server(() => {
+    suggest_from_a_timing()
+    set_disk_fault(:full)
+    move_clock(2h)
+    wait(20s)
+    expect not last_board(receive("wall")).contains("WITHDRAWN")
+
+    set_disk_fault(:ok)
+    wait(20s)
+    expect last_board(receive("wall")).contains("\nWITHDRAWN 1 operator=ann")
+  })
+}
+
 test "a suggestion is withdrawn when its timings get old, though nobody reports anything" {
   with_server(() => {
-    sign_in("sam")
-    for station in ["shoulder", "neck", "cuff", "join", "side", "hem", "check"] {
-      run("sam", ["MACHINE {station} {station}", "OPERATOR {station} {station}", "IN {station}"])
-      run("sam", ["MOVE {station} {station}"])
-    }
-
-    run("sam", ["CUT 1 20", "CUT 2 20", "MACHINE free cuff", "TAKE cuff 1"])
-    move_clock(30m)
-    run("sam", ["DONE cuff 1", "OPERATOR ann cuff", "IN ann"])
-    watch("wall")
-    wait(11s)
-    expect last_board(receive("wall")).contains("\nSUGGEST 1 operator=ann")
-
+    suggest_from_a_timing()
     move_clock(2h)
     wait(10s)
     shown = last_board(receive("wall"))
@@ -390,5 +408,21 @@ test "whatever fails, a move and its suggestion's ending are saved together" {
     has_moved = send("after", "CREW").contains("machine=m1")
     expect has_moved or reply != "OK"
     expect send("after", "BOARD").contains(if has_moved { "\nTAKEN 1 " } else { "\nSUGGEST 1 " })
+  })
+}
+
+test "whatever fails, what a display has shown is kept" {
+  with_server(() => {
+    watch("wall")
+    sign_in("line", "terminal")
+    shown = simulate(() => {
+      _ = send("line", "CUT 1 20")
+      receive("wall")
+    })
+
+    power_loss()
+    start([])
+    sign_in("after")
+    expect send("after", "BOARD").contains("PIECES cut=60 ") or not shown.contains("PIECES cut=60 ")
   })
 }

@@ -28,6 +28,7 @@ test "a change can't leave a suggestion that has become impossible" {
   expect not is_allowed(before, state => state.crew.clock_out("ann"))
   expect not is_allowed(before, state => state.crew.set_skills("ann", [:neck]))
   expect not is_allowed(before, state => state.crew.move("ann", "m1"))
+  expect not is_allowed(before, state => state.crew.remove_machine("m1"))
   expect is_allowed(before, state => {
     state.crew.mark_broken("m1")
     state.review(Moment.epoch())
