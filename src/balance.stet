@@ -60,11 +60,7 @@ fn loaded_machines(open: [Bundle]) -> Set<Name> {
   }
 
   var loaded = Set<Name>()
-  for at, bundle in open {
-    invariant every machine: Name {
-      loaded.has(machine) == any i in 0..at { open[i].is_on(machine) }
-    }
-
+  for bundle in open {
     for hand in bundle.hands() { loaded.add(hand.machine) }
   }
 

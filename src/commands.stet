@@ -11,6 +11,7 @@ pub fn run(edit state: State, command: Command, client_name: Str, now: Moment) {
 }
 
 fn carry_out(edit state: State, command: Command, client_name: Str, now: Moment) {
+  // Taking the commands one at a time keeps this proof short as more are added.
   claim if succeeds { state.keeps_rules(old state) } by { cases command }
 
   match command {
