@@ -25,6 +25,10 @@ SPEC.md is a short brief. These are the guesses that would cost the most if they
    has work to come, it stays faster than the slowest one was.
 6. No machine has two operators, and nobody is put on a machine that they aren't trained for.
 7. A report that was answered with OK is never lost, and a display only shows what has been saved.
+8. Whatever is being sewn has an operator who is in and a machine that works, and neither has a
+   second bundle.
+9. A display can't change anything, and a terminal can't do what's for supervisors.
+10. There's a suggestion whenever some move is sound.
 
 ## Other rules
 Bundles
@@ -35,6 +39,8 @@ Bundles
 - A bundle that can't make one shirt any more is written off at once, even if someone is sewing its
   other half.
 - Pieces that are being reworked can't be sent further back until that's done.
+- If some of them are scrapped, the work to sew is at most the shirts that are left. `BUNDLE` still
+  shows how many were sent back.
 
 People and machines
 - Clocking out gives up the machine. Clocking in makes an operator spare until they're moved.
@@ -48,6 +54,7 @@ Speeds
 - An operator's speed at a station is the median of their last five bundles there, of those in the
   last two hours. Failing that it's the median of the others' there, and then the station's
   standard, which is in src/speeds.stet.
+- A bundle is timed from when it was last taken, by the shirts that are left in it after scrap.
 - Rework isn't timed, nor is a bundle that took under a second or over ten minutes a shirt.
 - A station's rate is the sum of its operators' speeds, so one with nobody at it has a rate of 0.
 

@@ -79,23 +79,59 @@ has a number from 1 to 999,999,999, and up to 1,000 shirts. The line holds 1,000
 NOTES.md says how speeds, the forecast and suggestions are worked out.
 
 ## What's proved
-- In each bundle, the pieces that are waiting, being sewn, finished and scrapped add up to those
-  that were cut. That a piece is under the right heading is only tested.
+The proofs start from a request that has been parsed and a client that has signed in, and stop at
+the values that the board's text is made from. They take the store's word for its tables and its
+disk. A rule about the whole line is proved for a new server and for every change after that,
+including a command that's added later. Data from an earlier build is taken to follow it already.
+
+Pieces
+- The whole line's waiting, sewing, finished and scrapped pieces add up to those that were cut, and
+  so do each bundle's. Each of the line's four figures is the sum of its bundles' own.
+- A piece is being sewn exactly when it's in an operator's hand, and is finished once it has been
+  passed on from the check. Taking a bundle, putting it back or sending it back scraps nothing, and
+  passing it on only scraps what's left over at the join. `SCRAP` scraps just what it names, unless
+  too little is left for a shirt.
+- No bundle vanishes or changes its size, and one that has left the line stays as it was. `CUT` is
+  accepted exactly when its number is new and the line has room.
 - The join refuses tickets from two bundles, and starts only when both halves of the one bundle are
   waiting there. No bundle passes it unjoined, and a joined one has two of its own sleeves for each
   body.
+- A bundle's work for a station is the shirts that are left after scrap, or as many of those as were
+  sent back. Adding that up for the piles and the forecast is only tested.
+
+People and machines
 - No machine has two operators, and whoever is at one is trained for it and it isn't broken.
-- After a review, the open suggestion names an operator who is in and trained, and a working machine
-  that has nobody at it and no bundle on it. Its station is the slowest with work to come, and if
-  the operator's own station has work to come, it stays faster than that one was. Working out the
-  rates, the work to come and which machines have bundles is only tested.
-- A review withdraws a suggestion exactly when it's no longer sound, and only the open one can be
-  accepted, while it's sound. One that has ended is never open again.
+- Whatever is being sewn has an operator who is in, and a working machine of that station with
+  nobody else at it. No operator or machine has two bundles.
 
-These are checked on every change, and nothing is saved if one fails: the whole line's pieces add
-up, a bundle that has left the line stays as it was, no operator or machine has two bundles, and the
-open suggestion uses a trained operator and a free machine.
+Speeds
+- A timing runs from when the operator took the bundle, counts the shirts that are left after scrap,
+  and is never of rework. It's kept exactly when it's from a second to ten minutes a shirt.
+- An operator's own speed is the median of their timings from within two hours, and a station's rate
+  is the sum of its operators' speeds. Filing a timing under the right operator and station, keeping
+  the last five, and choosing a speed for someone who has none are only tested. The proofs about
+  suggestions take each operator's speed as given.
 
-The rest is only tested. That includes that fair reports are accepted, that every command ends with
-a review, that a move is suggested when there is one, speeds, the forecast, rework's route, the
-board's text, sign-in, displays, and that confirmed reports survive crashes and a bad disk.
+Suggestions
+- After every change, the open suggestion is sound. It names an operator who is in and trained, and
+  a working machine that has nobody at it and no bundle on it. Its station is the slowest of those
+  that some bundle has yet to be started at. If the operator's own station has work to come, it
+  stays over 10% faster than that one was.
+- After every change, there's a suggestion if any move at all is sound. When one is made, no sound
+  move is better, by the measure in NOTES.md.
+- A review withdraws a suggestion exactly when it's no longer sound. Only the open one can be
+  accepted, while it's sound, and accepting it makes that move. One that has ended is never open
+  again. That a review runs every 10 s while nobody reports is only tested.
+
+Clients
+- A display can't change anything, and a terminal can only send the commands that are listed for it
+  above. Nothing but commands and timed reviews changes the data.
+- A command isn't answered `OK` until the store has said that it's saved.
+
+As a second defense, these are also checked on every change, and nothing is saved if one fails: the
+whole line's pieces add up, a bundle that has left the line stays as it was, no operator or machine
+has two bundles, and the open suggestion uses a trained operator and a free machine.
+
+The rest is only tested. That includes that fair commands other than `CUT` are accepted, that a line
+is safe to send again, the forecast, the board's text, parsing, sign-in, that displays keep up and
+only show what's saved, and that confirmed reports survive crashes and a bad disk.
