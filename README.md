@@ -83,6 +83,8 @@ The proofs start from a request that has been parsed and a client that has signe
 the values that the board's text is made from. They take the store's word for its tables and its
 disk. A rule about the whole line is proved for a new server and for every change after that,
 including a command that's added later. Data from an earlier build is taken to follow it already.
+What's said of one command is proved of the function that carries it out. That the command reaches
+that function, with the right arguments, is only tested.
 
 Pieces
 - The whole line's waiting, sewing, finished and scrapped pieces add up to those that were cut, and
