@@ -426,3 +426,16 @@ test "whatever fails, what a display has shown is kept" {
     expect send("after", "BOARD").contains("PIECES cut=60 ") or not shown.contains("PIECES cut=60 ")
   })
 }
+
+test "whatever fails, a repeat that's refused as done already has been saved" {
+  with_server(() => {
+    for i in 0..2 { sign_in("client-{i}") }
+    replies = simulate(() => tasks.map_index(2, i => send("client-{i}", "CUT 1 20")))
+
+    power_loss()
+    start([])
+    sign_in("after")
+    was_saved = send("after", "BOARD").contains("PIECES cut=60 ")
+    expect was_saved or not replies.any(reply => reply == "OK" or reply == "ERR exists")
+  })
+}
