@@ -75,6 +75,26 @@ test "a bundle that was put back is timed from when it was last taken" {
   expect shoulder_rate(line) == 120
 }
 
+test "looking over one mended shirt doesn't make the slowest station seem to have people to spare" {
+  var line = floor.staffed()
+  line.hire("ann", "check")
+  line.run(["OPERATOR ann check join", "MACHINE free join", "CUT 1 20", "CUT 2 20", "CUT 3 20"])
+  for number in 1..=2 {
+    line.sew(number, ["shoulder", "neck", "cuff", "join", "side", "hem"])
+  }
+
+  line.sew_for(40m, "ann", 1)
+
+  // The other checker takes as long over the next bundle, and finds one bad hem.
+  line.run(["TAKE check 2"])
+  line.now += 40m
+  line.run(["REWORK check 2 hem 1"])
+  line.sew_for(1m, "hem", 2)
+  line.sew_for(2m, "check", 2)
+  expect line.board("STATION check") == "STATION check operators=2 rate=60 slowest=yes"
+  expect line.board("SUGGEST") == ""
+}
+
 test "an operator who was moved is timed at the station where they sewed the bundle" {
   var line = floor.staffed()
   line.run(["CUT 1 20", "OUT hem", "OPERATOR shoulder shoulder hem", "TAKE shoulder 1"])
