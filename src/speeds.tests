@@ -1,3 +1,4 @@
+import random
 import ./floor { Floor }
 
 // Returns a line whose shoulder operator took these times over bundles of 20 shirts.
@@ -123,4 +124,57 @@ test "a timing that's just outside the limits is left out" {
   var history = History {}
   history.record(1_000, Moment.epoch(), Moment.epoch() + each(1_000s - 1ms, 10_000m + 1ms))
   expect history.timings == []
+}
+
+// ## Operators whose real speeds are known
+
+// Each station has two, whose names end with a 0 or a 1.
+const real_speeds: List<Int> = [120, 180]
+
+// Makes the operator give up bundle 1 in any of the ways that there are, and seats them again.
+fn interrupt(edit line: Floor, edit rng: random.Rng, operator: Str, station: Station) {
+  earlier = rng.choice(Station.all.filter(it => it.leads_to(station)))
+  match (rng.below(5), earlier) {
+    (0, _) => line.run(["OUT {operator}", "IN {operator}"])
+    (1, _) => line.run(["BROKEN {operator}", "FIXED {operator}"])
+    (2 | 3, some(to)) => {
+      line.run(["REWORK {operator} 1 {to.name} 1"])
+      line.sew_for(1m, "{to.name}{rng.below(2)}", 1)
+    }
+    else => line.run(["PUTBACK {operator} 1"])
+  }
+
+  line.run(["MOVE {operator} {operator}"])
+}
+
+test "however the work is broken up, nobody is timed at a speed that isn't theirs" (seed: u64) {
+  var rng = random.new(seed), line = floor.after(["CUT 1 12"])
+  var sewn_in_one_go = List<(Text, Station)>()
+  for station in Station.all {
+    for i in 0..2 { line.hire("{station.name}{i}", station.name) }
+    var left = 12
+    spells = 1 + rng.below(3)
+    for spell in 1..=spells {
+      i = rng.below(2)
+      operator = "{station.name}{i}"
+      shirts = if spell == spells { left } else { rng.below(left + 1) }
+      left -= shirts
+      line.run(["TAKE {operator} 1 1"])
+      line.now += 1h * shirts / real_speeds[i]
+      if spell < spells {
+        interrupt(edit line, edit rng, operator, station)
+      } else {
+        line.run(["DONE {operator} 1"])
+      }
+
+      if spells == 1 { sewn_in_one_go.push((operator, station)) }
+    }
+  }
+
+  own = line.state.balance(line.now).speeds.own
+  for (operator, _), speed in own {
+    expect (operator, speed) == (operator, real_speeds[if operator.ends_with("0") { 0 } else { 1 }])
+  }
+
+  for (operator, station) in sewn_in_one_go { expect own.has((operator, station)) }
 }
