@@ -54,7 +54,9 @@ Speeds
 - An operator's speed at a station is the median of their last five bundles there, of those in the
   last two hours. Failing that it's the median of the others' there, and then the station's
   standard, which is in src/speeds.stet.
-- A bundle is timed from when it was last taken, by the shirts that are left in it after scrap.
+- A bundle is timed from `TAKE` to `DONE`, by the shirts that are left in it after scrap.
+- It's only timed at a station that sewed it in one go, so not where it went back on the pile or
+  was sent back from.
 - Rework isn't timed, nor is a bundle that took under a second or over ten minutes a shirt.
 - A station's rate is the sum of its operators' speeds, so one with nobody at it has a rate of 0.
 

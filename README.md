@@ -107,8 +107,9 @@ People and machines
   nobody else at it. No operator or machine has two bundles.
 
 Speeds
-- A timing runs from when the operator took the bundle, counts the shirts that are left after scrap,
-  and is never of rework. It's kept exactly when it's from a second to ten minutes a shirt.
+- A timing runs from when the operator took the bundle, and counts the shirts that are left after
+  scrap. It's never of rework, or of a bundle that the station had already started on and then put
+  back or sent back. It's kept exactly when it's from a second to ten minutes a shirt.
 - An operator's own speed is the median of their timings from within two hours, and a station's rate
   is the sum of its operators' speeds. Filing a timing under the right operator and station, keeping
   the last five, and choosing a speed for someone who has none are only tested. The proofs about

@@ -43,7 +43,22 @@ fn Place.suits_loose(self, part: Part) -> Bool {
 }
 
 // A bundle's bodies, or its sleeves. `pieces` doesn't include those that were scrapped.
-pub data Stack { pieces: Pieces, scrapped: Pieces = 0, place: Place }
+pub data Stack {
+  pieces: Pieces,
+  scrapped: Pieces = 0,
+  place: Place,
+  // It was put back or sent back, and hasn't gone on from that station since. Nobody reports how
+  // much of it had been sewn by then.
+  was_interrupted: Bool = false,
+}
+
+// A stack is interrupted when it leaves a hand without going on down the line. Nothing else changes
+// that.
+spec fn tracks_interruption(now: Stack, was: Stack) -> Bool {
+  has_left_hand = was.place.hand is not none and now.place.hand is none
+  has_gone_on = was.place.rework is none and was.place.station.next() == now.place.station
+  now.was_interrupted == if has_left_hand { not has_gone_on } else { was.was_interrupted }
+}
 
 pub type Stage = apart | joined | finished | written_off
 
@@ -88,6 +103,10 @@ pub type Bundle {
       and @bodies.scrapped >= old @bodies.scrapped
       and @sleeves.scrapped >= old @sleeves.scrapped
       and ((old self).is_open() or self == old self)
+  }
+  claim every method {
+    not @is_open()
+      or (tracks_interruption(@bodies, old @bodies) and tracks_interruption(@sleeves, old @sleeves))
   }
 
 pub Bundle is store.Row
@@ -170,7 +189,8 @@ pub fn Bundle.is_ready_at(self, station: Station) -> Bool {
 }
 
 pub fn Bundle.is_being_sewn_at(self, station: Station) -> Bool {
-  @is_open() and @place_for(station).station == station and @place_for(station).hand is not none
+  place = @stack_for(station).place
+  @is_open() and place.station == station and place.hand is not none
 }
 
 // Whether this one of the bundle's stacks is at the join, and the other hasn't arrived.
@@ -178,9 +198,11 @@ pub fn Bundle.awaits_mate(self, stack: Stack) -> Bool {
   @stage is :apart and stack.place.station is :join and @bodies.place != @sleeves.place
 }
 
-// The place of the stack that the station works on.
-fn Bundle.place_for(self, station: Station) -> Place {
-  if station.sews is :sleeves { @sleeves.place } else { @bodies.place }
+// The stack that the station works on. From the join onward, the bodies stand for both.
+pub fn Bundle.stack_for(self, station: Station) -> Stack {
+  claim result == if station is :cuff { @sleeves } else { @bodies }
+
+  if station.sews is :sleeves { @sleeves } else { @bodies }
 }
 
 fn Place.is_pile_of(self, station: Station) -> Bool { @station == station and @hand is none }
@@ -226,7 +248,7 @@ pub fn Bundle.put_back(edit self, operator: Name) {
   claim has_same_outcome(self, old self)
 
   held = @place_held_by(operator)
-  move(edit @bodies, edit @sleeves, held, Place { ..held, hand: none })
+  move(edit @bodies, edit @sleeves, held, Place { ..held, hand: none }, was_interrupted: true)
 }
 
 // Passes what the operator is sewing on to the next station.
@@ -255,7 +277,8 @@ pub fn Bundle.pass_on(edit self, operator: Name) {
   }
 
   next = held.next_station()
-  move(edit @bodies, edit @sleeves, held, Place { station: next else held.station })
+  to = Place { station: next else held.station }
+  move(edit @bodies, edit @sleeves, held, to, was_interrupted: held.rework is not none)
   if next is none { @stage = :finished }
 }
 
@@ -286,9 +309,9 @@ spec fn has_same_outcome(now: Bundle, was: Bundle) -> Bool {
 }
 
 // Moves whichever of the two stacks are at `from`.
-fn move(edit bodies: Stack, edit sleeves: Stack, from: Place, to: Place) {
-  if bodies.place == from { bodies.place = to }
-  if sleeves.place == from { sleeves.place = to }
+fn move(edit bodies: Stack, edit sleeves: Stack, from: Place, to: Place, was_interrupted: Bool) {
+  if bodies.place == from { bodies = Stack { ..bodies, place: to, was_interrupted } }
+  if sleeves.place == from { sleeves = Stack { ..sleeves, place: to, was_interrupted } }
 }
 
 // ## Scrap
@@ -394,7 +417,7 @@ pub fn Bundle.shirts_to_sew(self, station: Station) -> Int {
   whole = @shirts_worth(station.sews)
 
   // Some of the faulty pieces may have been scrapped since they were sent back.
-  if @place_for(station).rework is some(rework) { min(rework.shirts, whole) } else { whole }
+  if @stack_for(station).place.rework is some(rework) { min(rework.shirts, whole) } else { whole }
 }
 
 pub fn Bundle.shirts_waiting_at(self, station: Station) -> Int {
@@ -434,7 +457,7 @@ spec fn in_hand(stack: Stack) -> Int {
 }
 
 fn Bundle.tally_of(self, stack: Stack) -> Tally {
-  Stack { pieces, scrapped, place } = stack
+  Stack { pieces, scrapped, place, .. } = stack
   if @stage is :finished {
     Tally { finished: pieces, scrapped }
   } else if place.hand is none {

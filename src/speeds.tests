@@ -67,13 +67,15 @@ test "an operator is timed by the shirts that are left after scrap" {
   expect rates == [90, 90, 72, 72, 72]
 }
 
-test "a bundle that was put back is timed from when it was last taken" {
+test "a bundle that was put back isn't timed at that station, but is at the next" {
   var line = floor.staffed()
   line.run(["CUT 1 20", "TAKE shoulder 1"])
   line.now += 30m
   line.run(["PUTBACK shoulder 1"])
   line.sew_for(10m, "shoulder", 1)
-  expect shoulder_rate(line) == 120
+  expect shoulder_rate(line) == 180
+  line.sew_for(10m, "neck", 1)
+  expect line.state.balance(line.now).rate(:neck) == 120
 }
 
 test "looking over one mended shirt doesn't make the slowest station seem to have people to spare" {

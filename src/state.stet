@@ -207,13 +207,14 @@ pub fn State.pick_up(
   @open.put(number, bundle)
 }
 
-// Passes a bundle on, and times the operator by it unless it was rework.
+// Passes a bundle on, and times the operator by it if they sewed all of it in one go.
 pub fn State.pass_on(edit self, operator: Name, number: BundleNumber, now: Moment) {
   // The operator is timed from when they took the bundle, by the shirts that are left after scrap.
   claim before History.record(_, shirts, started, ended) {
     (old self).bundle(number) returns bundle
       and bundle.place_held_by(operator) returns held
       and held.rework is none
+      and not bundle.stack_for(held.station).was_interrupted
       and shirts == bundles.shirts_left(bundle, held.station)
       and held.hand?.since == started
       and ended == now
@@ -223,7 +224,8 @@ pub fn State.pass_on(edit self, operator: Name, number: BundleNumber, now: Momen
 
   before = @bundle(number)
   Place { station, hand, rework } = before.place_held_by(operator)
-  if rework is none and hand is some(Hand { since, .. }) {
+  is_whole = rework is none and not before.stack_for(station).was_interrupted
+  if is_whole and hand is some(Hand { since, .. }) {
     var history = @histories.get((station.name, operator)) else History {}
     history.record(before.shirts_to_sew(station), since, now)
     @histories.put((station.name, operator), history)
