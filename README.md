@@ -98,6 +98,7 @@ Pieces
 - The join refuses tickets from two bundles, and starts only when both halves of the one bundle are
   waiting there. No bundle passes it unjoined, and a joined one has two of its own sleeves for each
   body.
+- Passing a bundle on or sending it back skips no station that it had yet to reach.
 - A bundle's work for a station is the shirts that are left after scrap, or as many of those as were
   sent back. Adding that up for the piles and the forecast is only tested.
 
@@ -109,7 +110,8 @@ People and machines
 Speeds
 - A timing runs from when the operator took the bundle, and counts the shirts that are left after
   scrap. It's never of rework, or of a bundle that the station had already started on and then put
-  back or sent back. It's kept exactly when it's from a second to ten minutes a shirt.
+  back or sent back. Any other bundle is timed, and its timing is kept exactly when it's from a
+  second to ten minutes a shirt.
 - An operator's own speed is the median of their timings from within two hours, and a station's rate
   is the sum of its operators' speeds. Filing a timing under the right operator and station, keeping
   the last five, and choosing a speed for someone who has none are only tested. The proofs about

@@ -289,6 +289,12 @@ pub fn Bundle.send_back(edit self, operator: Name, to: Station, shirts: Shirts) 
   claim if succeeds { @shirts_to_sew(to) == shirts }
   claim has_same_outcome(self, old self)
 
+  // It comes back to the station that found the fault, and skips none that it had yet to reach.
+  claim if succeeds and (old self).place_held_by(operator) returns held { @needs(held.station) }
+  claim every station: Station {
+    if (old self).needs(station) { @needs(station) }
+  }
+
   held = @place_held_by(operator)
   if held.rework is not none { fail Rejection.reworking }
   if not to.leads_to(held.station) { fail Rejection.downstream }

@@ -5,7 +5,9 @@ part of state
 // What each part of a command claims, so that the command's own proof is short.
 pub spec fn State.keeps_rules(self, was: State) -> Bool {
   opaque
-  @keeps_count(was) and (not was.is_attended() or @is_attended())
+  @keeps_count(was)
+    and (not was.is_attended() or @is_attended())
+    and @suggestions.reuses_no_id(was.suggestions)
 }
 
 // ## Pieces

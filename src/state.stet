@@ -220,6 +220,15 @@ pub fn State.pass_on(edit self, operator: Name, number: BundleNumber, now: Momen
       and ended == now
   }
 
+  // Every bundle that was sewn in one go is timed.
+  claim if succeeds
+      and (old self).bundle(number) returns bundle
+      and bundle.place_held_by(operator) returns held
+      and held.rework is none
+      and not bundle.stack_for(held.station).was_interrupted {
+    History.record called
+  }
+
   claim if succeeds { @keeps_rules(old self) }
 
   before = @bundle(number)

@@ -27,14 +27,16 @@ pub type Suggestions {
     it.suggestion.id <= @last_id and it.suggestion.id != @open?.id
   }
 
-  // An ID is never used again, so a suggestion that has ended can't come back.
-  claim every method {
-    @last_id >= old @last_id and (@open is none or @open == old @open or @last_id > old @last_id)
-  }
+  claim every method { @reuses_no_id(old self) }
 
 pub Suggestions is Bytes
 
 pub fn Suggestions.new() -> Suggestions { Suggestions {} }
+
+// An ID is never used again, so a suggestion that has ended can't come back.
+pub spec fn Suggestions.reuses_no_id(self, was: Suggestions) -> Bool {
+  @last_id >= was.last_id and (@open is none or @open == was.open or @last_id > was.last_id)
+}
 
 // The open suggestion is sound. If there isn't one, it's because no move is.
 pub spec fn Suggestions.is_up_to_date(self, line: Balance) -> Bool {
