@@ -12,7 +12,22 @@ SPEC.md is a short brief. These are the guesses that would cost the most if they
   return straight to the station that found the fault.
 - **When is a suggestion outdated?** As soon as it wouldn't be a sound thing to suggest any more.
   Age alone doesn't withdraw it, and nor does a better move turning up.
-- **Who reports for an operator?** Terminals are shared, so any terminal may report for anyone.
+- **Who reports for an operator?** Terminals are shared, so any terminal may report for anyone. So
+  a terminal can scrap a whole bundle, though `WRITEOFF` is for supervisors. No scrap can be undone.
+- **What if most of a station's bundles are interrupted?** Those aren't timed, so a check that sends
+  nearly every bundle back is shown at its standard speed. The alternative is to add up an
+  operator's spells on a bundle.
+- **Was a scrapped piece sewn first?** It's taken not to have been. Someone who sews 20 and then
+  scraps 10 is timed at half their speed.
+- **Should the board point out a bundle that's long overdue?** It doesn't. The forecast takes it to
+  be finished now, however long it has been stuck.
+- **When does an operator who is moved count at the new station?** At once, even with hours of a
+  large bundle left on their old machine. The station may stop being shown as the slowest meanwhile.
+- **May a station's last operator be moved?** Only if it has no work to come. So the shoulder's can
+  be suggested away on taking its last bundle, and back after the next `CUT`. And one who sits idle
+  at the hem is never suggested for an empty shoulder, though nothing can reach the hem until then.
+- **Can a terminal hold a report and send it again much later?** Reports have no IDs, so it would
+  count as a new one. A late `OUT` takes away the machine of an operator who has since come back.
 
 ## Rules that must always hold
 1. Every piece that was cut is waiting, being sewn, finished or scrapped, and only one of those.
@@ -53,7 +68,7 @@ People and machines
 Speeds
 - An operator's speed at a station is the median of their last five bundles there, of those in the
   last two hours. Failing that it's the median of the others' there, and then the station's
-  standard, which is in src/speeds.stet.
+  standard, which is in src/speeds.stet. Of two in the middle, a median is the slower.
 - A bundle is timed from `TAKE` to `DONE`, by the shirts that are left in it after scrap.
 - It's only timed at a station that sewed it in one go, so not where it went back on the pile or
   was sent back from.
@@ -64,6 +79,7 @@ The forecast
 - It supposes that nothing more is cut, scrapped or sent back, that nobody moves, and that each
   operator takes the lowest number in their pile.
 - A bundle that's overdue is taken to be finished now.
+- A bundle that was interrupted counts as wholly unsewn at that station, here and in its pile.
 - A station with nobody at it is never shown as running dry.
 
 Suggestions

@@ -53,8 +53,9 @@ save. The first line has to be `LOGIN role token`. Each role may also do what th
 | | `REMOVE OPERATOR name`, `REMOVE MACHINE name` | Removes an operator who is out, or a machine that isn't in use |
 
 `OK` means that the change is on disk. After `ERR down` or no reply, it may or may not be, and it's
-safe to send the same line again. The server closes the connection after `ERR down`, a failed
-`LOGIN`, or a line that isn't a request.
+safe to send the same line again, until something else is reported for that operator or machine.
+After that it counts as a new report, so a late `OUT` undoes the `IN` that followed it. The server
+closes the connection after `ERR down`, a failed `LOGIN`, or a line that isn't a request.
 
 A name is 1 to 32 lower-case letters, digits and hyphens, and doesn't begin with a hyphen. A bundle
 has a number from 1 to 999,999,999, and up to 1,000 shirts. The line holds 1,000 bundles at a time,
@@ -113,9 +114,10 @@ Speeds
   back or sent back. Any other bundle is timed, and its timing is kept exactly when it's from a
   second to ten minutes a shirt.
 - An operator's own speed is the median of their timings from within two hours, and a station's rate
-  is the sum of its operators' speeds. Filing a timing under the right operator and station, keeping
-  the last five, and choosing a speed for someone who has none are only tested. The proofs about
-  suggestions take each operator's speed as given.
+  is the sum of its operators' speeds. The steps between these are only tested: filing a timing
+  under the right operator and station, keeping the last five, using an operator's own speed when
+  they have one, and choosing one when they don't. The proofs about suggestions take each operator's
+  speed as given.
 
 Suggestions
 - After every change, the open suggestion is sound. It names an operator who is in and trained, and
@@ -131,7 +133,8 @@ Suggestions
 Clients
 - A display can't change anything, and a terminal can only send the commands that are listed for it
   above. Nothing but commands and timed reviews changes the data.
-- A command isn't answered `OK` until the store has said that it's saved.
+- A command's `OK` waits until the store has said that it's saved. That a refusal or a failed save
+  is answered with `ERR`, and never `OK`, is only tested.
 
 As a second defense, these are also checked on every change, and nothing is saved if one fails: the
 whole line's pieces add up, a bundle that has left the line stays as it was, no operator or machine
