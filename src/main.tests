@@ -379,6 +379,26 @@ test "the whole board survives a power failure" {
   })
 }
 
+test "a report that's sent again while the first is still being saved counts once" {
+  with_server(() => {
+    for name in ["before", "after"] { sign_in(name) }
+    run("before", spare_ann)
+    run("before", ["ACCEPT 1", "TAKE ann 1"])
+    report = "SCRAP ann 1 bodies 3 OF 20"
+    set_disk_fault(:slow(2s))
+    expect write_bytes("before", "{report}\n", 100ms).bytes().is_empty()
+    close("before")
+
+    expect send("after", "BUNDLE 1").contains("scrapped=0")
+    expect send("after", report) == "ERR miscount"
+    expect send("after", "BUNDLE 1").contains("scrapped=3")
+  })
+}
+
+// A command whose connection was lost may still be on its way to the disk. Changes are saved in
+// order, so it has landed once this one has. Ann is in already.
+fn finish_saving(connection: Str) { run(connection, ["IN ann"]) }
+
 // This runs many times, each with a different fault inside `simulate`: a crash, a power loss, a
 // full disk or a failed sync, at each write and sync in turn.
 test "whatever fails, a confirmed report is kept, and sending it again counts it once" {
@@ -390,8 +410,9 @@ test "whatever fails, a confirmed report is kept, and sending it again counts it
     reply = simulate(() => send("before", report))
 
     sign_in("after")
+    expect send("after", "BUNDLE 1").contains("scrapped=3") or reply != "OK"
+    finish_saving("after")
     was_saved = send("after", "BUNDLE 1").contains("scrapped=3")
-    expect was_saved or reply != "OK"
     expect send("after", report) == if was_saved { "ERR miscount" } else { "OK" }
     expect send("after", "BOARD")
       .contains("PIECES cut=60 waiting=40 sewing=17 finished=0 scrapped=3")
@@ -405,8 +426,9 @@ test "whatever fails, a move and its suggestion's ending are saved together" {
     reply = simulate(() => send("before", "ACCEPT 1"))
 
     sign_in("after")
+    expect send("after", "CREW").contains("machine=m1") or reply != "OK"
+    finish_saving("after")
     has_moved = send("after", "CREW").contains("machine=m1")
-    expect has_moved or reply != "OK"
     expect send("after", "BOARD").contains(if has_moved { "\nTAKEN 1 " } else { "\nSUGGEST 1 " })
   })
 }
