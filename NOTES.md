@@ -1,33 +1,9 @@
 # Notes
 
 ## Open questions
-SPEC.md is a short brief. These are the guesses that would cost the most if they're wrong.
-
-- **Which stations does the line have?** One server mirrors one line with seven fixed stations.
-  Bodies go through shoulder and neck, and sleeves through cuff. They meet at join, and the shirts
-  go on through side, hem and check.
-- **What happens to sleeves whose body was scrapped?** They may not go to another bundle, so they're
-  scrapped when the bundle is joined, as is a body that lacks sleeves. Nothing is recut.
-- **Does rework split a bundle?** No. The faulty pieces go back with the rest of their stack, and
-  return straight to the station that found the fault.
-- **When is a suggestion outdated?** As soon as it wouldn't be a sound thing to suggest any more.
-  Age alone doesn't withdraw it, and nor does a better move turning up.
-- **Who reports for an operator?** Terminals are shared, so any terminal may report for anyone. So
-  a terminal can scrap a whole bundle, though `WRITEOFF` is for supervisors. No scrap can be undone.
-- **What if most of a station's bundles are interrupted?** Those aren't timed, so a check that sends
-  nearly every bundle back is shown at its standard speed. The alternative is to add up an
-  operator's spells on a bundle.
-- **Was a scrapped piece sewn first?** It's taken not to have been. Someone who sews 20 and then
-  scraps 10 is timed at half their speed.
-- **Should the board point out a bundle that's long overdue?** It doesn't. The forecast takes it to
-  be finished now, however long it has been stuck.
-- **When does an operator who is moved count at the new station?** At once, even with hours of a
-  large bundle left on their old machine. The station may stop being shown as the slowest meanwhile.
-- **May a station's last operator be moved?** Only if it has no work to come. So the shoulder's can
-  be suggested away on taking its last bundle, and back after the next `CUT`. And one who sits idle
-  at the hem is never suggested for an empty shoulder, though nothing can reach the hem until then.
-- **Can a terminal hold a report and send it again much later?** Reports have no IDs, so it would
-  count as a new one. A late `OUT` takes away the machine of an operator who has since come back.
+- **Is an operator who was removed and added again the same person?** They're taken not to be, since
+  a name can be reused and removal already forgets their timings. So a bundle that had a spell
+  before the removal isn't timed at that station. If they are the same, one timing is lost.
 
 ## Rules that must always hold
 1. Every piece that was cut is waiting, being sewn, finished or scrapped, and only one of those.
@@ -44,15 +20,27 @@ SPEC.md is a short brief. These are the guesses that would cost the most if they
    second bundle.
 9. A display can't change anything, and a terminal can't do what's for supervisors.
 10. There's a suggestion whenever some move is sound.
+11. Nobody is timed by work that someone else did, or by time when the bundle wasn't in their hands.
+12. A bundle that one operator sewed alone at a station is timed by all the time they spent on it
+    there, however it was broken up, if that's within the limits.
 
 ## Other rules
+The line
+- One server mirrors one line, with seven fixed stations.
+- Terminals are shared, so any terminal may report for anyone. It may scrap a whole bundle, though
+  `WRITEOFF` is for supervisors. No scrap can be undone.
+- Reports have no IDs, so one that's sent again late is a new report.
+
 Bundles
 - A bundle's number is never used again, even after it's finished or written off.
 - An operator sews one bundle at a time, and may take any that's in their pile.
 - Only the operator who has a bundle can scrap from it or send it back. Joined pieces are scrapped
   as whole shirts.
+- Sleeves that lack a body, and a body that lacks sleeves, are scrapped when the bundle is joined.
+  Nothing is recut.
 - A bundle that can't make one shirt any more is written off at once, even if someone is sewing its
   other half.
+- Rework moves the whole stack, which returns straight to the station that found the fault.
 - Pieces that are being reworked can't be sent further back until that's done.
 - If some of them are scrapped, the work to sew is at most the shirts that are left. `BUNDLE` still
   shows how many were sent back.
@@ -69,22 +57,36 @@ Speeds
 - An operator's speed at a station is the median of their last five bundles there, of those in the
   last two hours. Failing that it's the median of the others' there, and then the station's
   standard, which is in src/speeds.stet. Of two in the middle, a median is the slower.
-- A bundle is timed from `TAKE` to `DONE`, by the shirts that are left in it after scrap.
-- It's only timed at a station that sewed it in one go, so not where it went back on the pile or
-  was sent back from.
-- Rework isn't timed, nor is a bundle that took under a second or over ten minutes a shirt.
+- A spell runs from an operator's `TAKE` until the bundle leaves their hands, by `DONE`, `PUTBACK`,
+  `REWORK`, `OUT` or `BROKEN`. Time on a pile, or away for rework, is in no spell.
+- When a bundle is passed on from a station, and one operator had every spell on it there, they're
+  timed by the sum of those spells. They may have sewn other bundles, clocked out or changed
+  machines in between, and the server may have been restarted.
+- If a second operator had a spell on it there, however short, nobody is timed by it there.
+- A timing counts the shirts that are left after scrap, so scrapped pieces count as unsewn.
+- Sewing rework is never timed. Nor is it a spell at either station, even if it's put back.
+- Each station starts from nothing. Until the join, bodies and sleeves have their own spells.
+- A sum of under a second or over ten minutes a shirt isn't timed. One spell may be any length. A
+  timing's two hours run from the `DONE`.
+- If the clock was set back so that a spell ends before it began, the bundle isn't timed at that
+  station. A running server's clock stands still through a step back of up to a minute, so such a
+  step only shortens a spell.
+- A bundle that was saved as interrupted, by a build that kept no spells, isn't timed at that
+  station.
 - A station's rate is the sum of its operators' speeds, so one with nobody at it has a rate of 0.
 
 The forecast
 - It supposes that nothing more is cut, scrapped or sent back, that nobody moves, and that each
   operator takes the lowest number in their pile.
-- A bundle that's overdue is taken to be finished now.
+- A bundle that's overdue is taken to be finished now, however long it has been stuck.
 - A bundle that was interrupted counts as wholly unsewn at that station, here and in its pile.
 - A station with nobody at it is never shown as running dry.
 
 Suggestions
 - There's one at a time, for the slowest station that some bundle has yet to be started at.
-- A station with work to come gives up an operator only if it stays over 10% faster than the slowest.
+- A station with work to come gives up an operator only if it stays over 10% faster than the slowest,
+  so it keeps its last one.
+- Only being unsound withdraws a suggestion. Age alone doesn't, and nor does a better move.
 - The best move leaves the slower of its two stations fastest. If moves tie, it's the one whose
   operator is missed least.
 - A suggestion is reviewed in each command's own change, when it's accepted, and every 10 s. So one
