@@ -15,16 +15,16 @@ pub data History { timings: List<Timing> = [] }
 
 // A timing that's outside Speed's range is left out. It's from a ticket that was scanned twice in a
 // row or left overnight, and not from sewing.
-pub fn History.record(edit self, shirts: Int, started: Moment, now: Moment) {
+pub fn History.record(edit self, shirts: Int, spent: Duration, now: Moment) {
   require shirts >= 1
-  spec ms = (now - started).ms()
+  spec ms = spent.ms()
   claim if 1_000 * shirts <= ms <= 600_000 * shirts {
     @timings.last() is some(it) and it.at == now and it.speed == 3_600_000 * shirts / ms
   } else {
     @timings == old @timings
   }
 
-  elapsed_ms = (now - started).ms()
+  elapsed_ms = spent.ms()
   if elapsed_ms < shirts * 1s.ms() { return }  // Rounding the speed down would let some through.
   speed = Speed.of(shirts * 1h.ms() / elapsed_ms) else return
   if @timings.size == timings_kept { _ = @timings.remove(0) }

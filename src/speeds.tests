@@ -124,7 +124,7 @@ test "a newcomer is taken to sew at the median of the others, and only of those 
 
 test "a timing that's just outside the limits is left out" {
   var history = History {}
-  history.record(1_000, Moment.epoch(), Moment.epoch() + each(1_000s - 1ms, 10_000m + 1ms))
+  history.record(1_000, each(1_000s - 1ms, 10_000m + 1ms), Moment.epoch())
   expect history.timings == []
 }
 

@@ -210,13 +210,14 @@ pub fn State.pick_up(
 // Passes a bundle on, and times the operator by it if they sewed all of it in one go.
 pub fn State.pass_on(edit self, operator: Name, number: BundleNumber, now: Moment) {
   // The operator is timed from when they took the bundle, by the shirts that are left after scrap.
-  claim before History.record(_, shirts, started, ended) {
+  claim before History.record(_, shirts, spent, ended) {
     (old self).bundle(number) returns bundle
       and bundle.place_held_by(operator) returns held
       and held.rework is none
       and not bundle.stack_for(held.station).was_interrupted
       and shirts == bundles.shirts_left(bundle, held.station)
-      and held.hand?.since == started
+      and held.hand is some(hand)
+      and spent == now - hand.since
       and ended == now
   }
 
@@ -236,7 +237,7 @@ pub fn State.pass_on(edit self, operator: Name, number: BundleNumber, now: Momen
   is_whole = rework is none and not before.stack_for(station).was_interrupted
   if is_whole and hand is some(Hand { since, .. }) {
     var history = @histories.get((station.name, operator)) else History {}
-    history.record(before.shirts_to_sew(station), since, now)
+    history.record(before.shirts_to_sew(station), now - since, now)
     @histories.put((station.name, operator), history)
   }
 
