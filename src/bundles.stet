@@ -6,6 +6,7 @@
 import server/store
 import ./crew { Name }
 import ./rejection { Rejection }
+import ./spells { Spells }
 import ./stations { Part, Station }
 
 const max_shirts = 1_000
@@ -47,17 +48,49 @@ pub data Stack {
   pieces: Pieces,
   scrapped: Pieces = 0,
   place: Place,
-  // It was put back or sent back, and hasn't gone on from that station since. Nobody reports how
-  // much of it had been sewn by then.
-  was_interrupted: Bool = false,
+  // The spells that have ended at its station, or during rework, at the one that found the fault.
+  spells: Spells = :unstarted,
 }
 
-// A stack is interrupted when it leaves a hand without going on down the line. Nothing else changes
-// that.
-spec fn tracks_interruption(now: Stack, was: Stack) -> Bool {
+pub Stack is store.Row {
+  version = 2
+
+  // Nothing says who had an interrupted stack, or for how long. One that's away for rework was
+  // interrupted, even if it was saved before there was a field for that.
+  fn upgrade(take old: StackV1) -> Stack {
+    is_interrupted = old.was_interrupted or old.place.rework is not none
+    spells: Spells = if is_interrupted { :unknown } else { :unstarted }
+    Stack { pieces: old.pieces, scrapped: old.scrapped, place: old.place, spells }
+  }
+}
+
+data StackV1 { pieces: Pieces, scrapped: Pieces = 0, place: Place, was_interrupted: Bool = false }
+
+pub StackV1 is store.Row
+
+// Its spells, if it left the hand that it's in now. Sewing rework isn't a spell.
+fn Stack.spells_until(self, now: Moment) -> Spells {
+  hand = @place.hand else return @spells
+  if @place.rework is none { @spells.plus(hand.operator, hand.since, now) } else { @spells }
+}
+
+fn Stack.put_back(edit self, now: Moment) {
+  @spells = @spells_until(now)
+  @place.hand = none
+}
+
+// Each station starts from nothing, but rework returns to one that has already started.
+fn Stack.pass_to(edit self, station: Station) {
+  if @place.rework is none { @spells = :unstarted }
+  @place = Place { station }
+}
+
+// A stack's spells only change when it leaves the hand of someone who wasn't reworking it. They
+// start again if it has gone on down the line, and never otherwise.
+spec fn tracks_spells(now: Stack, was: Stack) -> Bool {
   has_left_hand = was.place.hand is not none and now.place.hand is none
-  has_gone_on = was.place.rework is none and was.place.station.next() == now.place.station
-  now.was_interrupted == if has_left_hand { not has_gone_on } else { was.was_interrupted }
+  if not has_left_hand or was.place.rework is not none { return now.spells == was.spells }
+  (now.spells is :unstarted) == (was.place.station.next() == now.place.station)
 }
 
 pub type Stage = apart | joined | finished | written_off
@@ -106,7 +139,7 @@ pub type Bundle {
   }
   claim every method {
     not @is_open()
-      or (tracks_interruption(@bodies, old @bodies) and tracks_interruption(@sleeves, old @sleeves))
+      or (tracks_spells(@bodies, old @bodies) and tracks_spells(@sleeves, old @sleeves))
   }
 
 pub Bundle is store.Row
@@ -218,6 +251,15 @@ pub fn Bundle.place_held_by(self, operator: Name) -> Place {
   fail Rejection.unheld
 }
 
+// All the time that the operator has had the bundle at the station where they have it now. It's
+// none if that doesn't show how fast they sew.
+pub fn Bundle.time_spent(self, operator: Name, now: Moment) -> Duration? {
+  held = @place_held_by(operator)
+  if held.rework is not none { return none }
+  :alone(_, time) = @stack_for(held.station).spells_until(now) else return none
+  time
+}
+
 // ## Moving it
 
 pub fn Bundle.pick_up(edit self, station: Station, hand: Hand) {
@@ -241,14 +283,15 @@ pub fn Bundle.pick_up(edit self, station: Station, hand: Hand) {
 }
 
 // Returns what the operator is sewing to the station's pile.
-pub fn Bundle.put_back(edit self, operator: Name) {
+pub fn Bundle.put_back(edit self, operator: Name, now: Moment) {
   claim if succeeds { @comes_after(old self) }
   claim succeeds == (old self).is_held_by(operator)
   claim if succeeds { @tally().waiting > (old self).tally().waiting }
   claim has_same_outcome(self, old self)
 
   held = @place_held_by(operator)
-  move(edit @bodies, edit @sleeves, held, Place { ..held, hand: none }, was_interrupted: true)
+  if @bodies.place == held { @bodies.put_back(now) }
+  if @sleeves.place == held { @sleeves.put_back(now) }
 }
 
 // Passes what the operator is sewing on to the next station.
@@ -277,13 +320,14 @@ pub fn Bundle.pass_on(edit self, operator: Name) {
   }
 
   next = held.next_station()
-  to = Place { station: next else held.station }
-  move(edit @bodies, edit @sleeves, held, to, was_interrupted: held.rework is not none)
+  to = next else held.station
+  if @bodies.place == held { @bodies.pass_to(to) }
+  if @sleeves.place == held { @sleeves.pass_to(to) }
   if next is none { @stage = :finished }
 }
 
 // Sends what the operator is sewing back to an earlier station, to have some of it sewn again.
-pub fn Bundle.send_back(edit self, operator: Name, to: Station, shirts: Shirts) {
+pub fn Bundle.send_back(edit self, operator: Name, to: Station, shirts: Shirts, now: Moment) {
   claim if succeeds { @comes_after(old self) }
   claim if succeeds { (old self).is_held_by(operator) and @is_ready_at(to) }
   claim if succeeds { @shirts_to_sew(to) == shirts }
@@ -301,7 +345,7 @@ pub fn Bundle.send_back(edit self, operator: Name, to: Station, shirts: Shirts) 
   if shirts > @shirts_worth(to.sews) { fail Rejection.miscount }
 
   // If the fault is found at the join, the other stack waits there.
-  @put_back(operator)
+  @put_back(operator, now)
   place = Place { station: to, rework: Rework { shirts, found_at: held.station } }
   if @stage is :joined or to.sews is :bodies { @bodies.place = place }
   if @stage is :joined or to.sews is :sleeves { @sleeves.place = place }
@@ -312,12 +356,6 @@ spec fn has_same_outcome(now: Bundle, was: Bundle) -> Bool {
   now.stage == was.stage
     and now.bodies.pieces == was.bodies.pieces
     and now.sleeves.pieces == was.sleeves.pieces
-}
-
-// Moves whichever of the two stacks are at `from`.
-fn move(edit bodies: Stack, edit sleeves: Stack, from: Place, to: Place, was_interrupted: Bool) {
-  if bodies.place == from { bodies = Stack { ..bodies, place: to, was_interrupted } }
-  if sleeves.place == from { sleeves = Stack { ..sleeves, place: to, was_interrupted } }
 }
 
 // ## Scrap

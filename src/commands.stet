@@ -18,21 +18,22 @@ fn carry_out(edit state: State, command: Command, client_name: Str, now: Moment)
     :cut(number, size) => state.cut(number, size)
     :pick_up(operator, number, sleeves) => state.pick_up(operator, number, sleeves, now)
     :pass_on(operator, number) => state.pass_on(operator, number, now)
-    :put_back(operator, number) => state.edit_bundle(number, bundle => bundle.put_back(operator))
+    :put_back(operator, number) =>
+      state.edit_bundle(number, bundle => bundle.put_back(operator, now))
     :send_back(operator, number, to, shirts) =>
-      state.edit_bundle(number, bundle => bundle.send_back(operator, to, shirts))
+      state.edit_bundle(number, bundle => bundle.send_back(operator, to, shirts, now))
     :scrap(operator, number, part, count, had) =>
       state.edit_bundle(number, bundle => bundle.scrap(operator, part, count, had))
     :write_off(number) => state.edit_bundle(number, bundle => bundle.write_off())
     :set_skills(operator, skills) => state.crew.set_skills(operator, skills)
     :remove_operator(operator) => state.remove_operator(operator)
     :clock_in(operator) => state.crew.clock_in(operator)
-    :clock_out(operator) => state.clock_out(operator)
+    :clock_out(operator) => state.clock_out(operator, now)
     :move(operator, machine) => state.move(operator, machine, client_name, now)
     :accept(id) => state.accept(id, client_name, now)
     :add_machine(machine, station) => state.crew.add_machine(machine, station)
     :remove_machine(machine) => state.remove_machine(machine)
-    :mark_broken(machine) => state.mark_broken(machine)
+    :mark_broken(machine) => state.mark_broken(machine, now)
     :mark_fixed(machine) => state.crew.mark_fixed(machine)
   }
 }

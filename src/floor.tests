@@ -41,6 +41,19 @@ pub fn Floor.sew_for(edit self, time: Duration, operator: Str, bundle: Int) {
   @run(["DONE {operator} {bundle}"])
 }
 
+// Has the operator hold the bundle for this long, and then put it back.
+pub fn Floor.hold_for(edit self, time: Duration, operator: Str, bundle: Int) {
+  @run(["TAKE {operator} {bundle} {bundle}"])
+  @now += time
+  @run(["PUTBACK {operator} {bundle}"])
+}
+
+// Returns the rate that the board shows for the station.
+pub fn Floor.rate(edit self, station: Str) -> Int? {
+  line = @board("STATION {station} ")
+  (try line.words().filter_map(word => word.strip_prefix("rate=")).first()).to_int()
+}
+
 pub fn Floor.run(edit self, requests: [Str]) {
   for request in requests { expect (request, @send(request)[..]) == (request, "OK") }
 }

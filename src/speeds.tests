@@ -67,13 +67,13 @@ test "an operator is timed by the shirts that are left after scrap" {
   expect rates == [90, 90, 72, 72, 72]
 }
 
-test "a bundle that was put back isn't timed at that station, but is at the next" {
+test "a bundle that was put back is timed by both spells, and the next station starts from nothing" {
   var line = floor.staffed()
   line.run(["CUT 1 20", "TAKE shoulder 1"])
   line.now += 30m
   line.run(["PUTBACK shoulder 1"])
   line.sew_for(10m, "shoulder", 1)
-  expect shoulder_rate(line) == 180
+  expect shoulder_rate(line) == 30
   line.sew_for(10m, "neck", 1)
   expect line.state.balance(line.now).rate(:neck) == 120
 }
@@ -94,7 +94,7 @@ test "looking over one mended shirt doesn't make the slowest station seem to hav
   line.run(["REWORK check 2 hem 1"])
   line.sew_for(1m, "hem", 2)
   line.sew_for(2m, "check", 2)
-  expect line.board("STATION check") == "STATION check operators=2 rate=60 slowest=yes"
+  expect line.board("STATION check") == "STATION check operators=2 rate=58 slowest=yes"
   expect line.board("SUGGEST") == ""
 }
 
@@ -151,16 +151,17 @@ fn interrupt(edit line: Floor, edit rng: random.Rng, operator: Str, station: Sta
 
 test "however the work is broken up, nobody is timed at a speed that isn't theirs" (seed: u64) {
   var rng = random.new(seed), line = floor.after(["CUT 1 12"])
-  var sewn_in_one_go = List<(Text, Station)>()
+  var sewn_alone = Set<(Text, Station)>()
   for station in Station.all {
     for i in 0..2 { line.hire("{station.name}{i}", station.name) }
-    var left = 12
+    var left = 12, sewers = Set<Text>()
     spells = 1 + rng.below(3)
     for spell in 1..=spells {
       i = rng.below(2)
       operator = "{station.name}{i}"
       shirts = if spell == spells { left } else { rng.below(left + 1) }
       left -= shirts
+      sewers.add(operator)
       line.run(["TAKE {operator} 1 1"])
       line.now += 1h * shirts / real_speeds[i]
       if spell < spells {
@@ -168,9 +169,9 @@ test "however the work is broken up, nobody is timed at a speed that isn't their
       } else {
         line.run(["DONE {operator} 1"])
       }
-
-      if spells == 1 { sewn_in_one_go.push((operator, station)) }
     }
+
+    if sewers.keys() is [operator] { sewn_alone.add((operator, station)) }
   }
 
   own = line.state.balance(line.now).speeds.own
@@ -178,5 +179,6 @@ test "however the work is broken up, nobody is timed at a speed that isn't their
     expect (operator, speed) == (operator, real_speeds[if operator.ends_with("0") { 0 } else { 1 }])
   }
 
-  for (operator, station) in sewn_in_one_go { expect own.has((operator, station)) }
+  expect own.size == sewn_alone.size
+  for (operator, station) in sewn_alone { expect own.has((operator, station)) }
 }

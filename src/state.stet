@@ -207,37 +207,34 @@ pub fn State.pick_up(
   @open.put(number, bundle)
 }
 
-// Passes a bundle on, and times the operator by it if they sewed all of it in one go.
+// Passes a bundle on, and times the operator by it if they sewed all of it at that station.
 pub fn State.pass_on(edit self, operator: Name, number: BundleNumber, now: Moment) {
-  // The operator is timed from when they took the bundle, by the shirts that are left after scrap.
+  // The operator is timed by all their time on the bundle, and the shirts that are left after
+  // scrap.
   claim before History.record(_, shirts, spent, ended) {
     (old self).bundle(number) returns bundle
       and bundle.place_held_by(operator) returns held
       and held.rework is none
-      and not bundle.stack_for(held.station).was_interrupted
+      and bundle.time_spent(operator, now) returns some(time)
       and shirts == bundles.shirts_left(bundle, held.station)
-      and held.hand is some(hand)
-      and spent == now - hand.since
+      and spent == time
       and ended == now
   }
 
-  // Every bundle that was sewn in one go is timed.
+  // Every bundle that they sewed alone is timed.
   claim if succeeds
       and (old self).bundle(number) returns bundle
-      and bundle.place_held_by(operator) returns held
-      and held.rework is none
-      and not bundle.stack_for(held.station).was_interrupted {
+      and bundle.time_spent(operator, now) returns some(_) {
     History.record called
   }
 
   claim if succeeds { @keeps_rules(old self) }
 
   before = @bundle(number)
-  Place { station, hand, rework } = before.place_held_by(operator)
-  is_whole = rework is none and not before.stack_for(station).was_interrupted
-  if is_whole and hand is some(Hand { since, .. }) {
+  station = before.place_held_by(operator).station
+  if before.time_spent(operator, now) is some(spent) {
     var history = @histories.get((station.name, operator)) else History {}
-    history.record(before.shirts_to_sew(station), now - since, now)
+    history.record(before.shirts_to_sew(station), spent, now)
     @histories.put((station.name, operator), history)
   }
 
@@ -270,7 +267,7 @@ fn State.save_bundle(edit self, number: BundleNumber, take bundle: Bundle) {
 }
 
 // Returns whatever the operator is sewing to its pile.
-fn State.put_back_work(edit self, operator: Name) {
+fn State.put_back_work(edit self, operator: Name, now: Moment) {
   claim if succeeds and (old self).is_filed() { @has_started_nothing(old self) }
   claim if succeeds and (old self).is_filed() and (old self).has_no_shared_hands() {
     every number: BundleNumber, place: Place {
@@ -281,16 +278,16 @@ fn State.put_back_work(edit self, operator: Name) {
   claim if succeeds { @keeps_count(old self) }
 
   number = @held_by(operator) else return
-  @edit_bundle(number, bundle => bundle.put_back(operator))
+  @edit_bundle(number, bundle => bundle.put_back(operator, now))
 }
 
 // ## The crew
 
-pub fn State.clock_out(edit self, operator: Name) {
+pub fn State.clock_out(edit self, operator: Name, now: Moment) {
   claim if succeeds { @keeps_rules(old self) }
 
   @crew.clock_out(operator)
-  @put_back_work(operator)
+  @put_back_work(operator, now)
 }
 
 pub fn State.remove_operator(edit self, operator: Name) {
@@ -300,11 +297,11 @@ pub fn State.remove_operator(edit self, operator: Name) {
   for station in Station.all { @histories.remove((station.name, operator)) }
 }
 
-pub fn State.mark_broken(edit self, machine: Name) {
+pub fn State.mark_broken(edit self, machine: Name, now: Moment) {
   claim if succeeds { @keeps_rules(old self) }
 
   @crew.mark_broken(machine)
-  if @sewing_on(machine) is some(operator) { @put_back_work(operator) }
+  if @sewing_on(machine) is some(operator) { @put_back_work(operator, now) }
 }
 
 pub fn State.remove_machine(edit self, machine: Name) {

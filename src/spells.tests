@@ -1,0 +1,124 @@
+import ./floor { Floor }
+
+// Returns a line with Ann at the shoulder, and one bundle of this many shirts.
+fn ann_with_bundle(shirts: Int = 20) -> Floor {
+  var line = floor.after(["CUT 1 {shirts}"])
+  line.hire("ann", "shoulder")
+  line
+}
+
+test "a checker who sends a shirt back is timed by their spells before and after" {
+  var line = floor.staffed()
+  line.run(["CUT 1 20"])
+  for operator in ["shoulder", "neck", "cuff", "join", "side", "hem"] {
+    line.sew_for(10m, operator, 1)
+  }
+
+  line.run(["TAKE check 1"])
+  line.now += 40m
+  line.run(["REWORK check 1 hem 1"])
+  line.sew_for(5m, "hem", 1)
+  line.now += 10m
+  line.sew_for(2m, "check", 1)
+  expect line.rate("check") == 28
+  expect line.rate("hem") == 120
+}
+
+test "rework isn't a spell at either station, even if it's put back" {
+  var line = floor.staffed()
+  line.run(["CUT 1 20"])
+  for operator in ["shoulder", "neck", "cuff"] { line.sew_for(10m, operator, 1) }
+  line.run(["TAKE join 1 1"])
+  line.now += 10m
+  to = each("cuff", "neck", "shoulder")
+  line.run(["REWORK join 1 {to} 2"])
+  line.hold_for(1m, to, 1)
+  line.sew_for(2m, to, 1)
+  line.sew_for(5m, "join", 1)
+  expect line.rate("join") == 80
+  expect line.rate(to) == 120
+}
+
+test "time on the pile doesn't count" {
+  var line = ann_with_bundle()
+  line.hold_for(4m, "ann", 1)
+  line.now += 30m
+  line.sew_for(6m, "ann", 1)
+  expect line.rate("shoulder") == 120
+}
+
+test "nobody is timed at a station where a second operator had a spell, however short" {
+  var line = ann_with_bundle()
+  line.hire("bo", "shoulder")
+  line.hire("cy", "neck")
+  line.hold_for(4m, "ann", 1)
+  line.hold_for(each(1m, 0s), "bo", 1)
+  line.sew_for(5m, each("ann", "bo"), 1)
+  expect line.rate("shoulder") == 360
+  line.sew_for(10m, "cy", 1)
+  expect line.rate("neck") == 120
+}
+
+test "an operator can sew another bundle between spells, and is timed by what's left after scrap" {
+  var line = ann_with_bundle()
+  line.run(["CUT 2 20"])
+  line.hold_for(5m, "ann", 1)
+  line.sew_for(5m, "ann", 2)
+  expect line.rate("shoulder") == 240
+
+  line.run(["TAKE ann 1", "SCRAP ann 1 bodies 2 OF 20"])
+  line.now += 4m
+  line.run(["DONE ann 1"])
+  expect line.rate("shoulder") == 120
+}
+
+test "the limits apply to the sum, and not to each spell" {
+  (shirts, first, second, rate) = each(
+    (1, 6m, 4m, 6),
+    (1, 6m, 5m, 180),
+    (20, 10m, 0s, 120),
+    (20, 0s, 10m, 120),
+    (20, 10s, 10s, 3_600),
+    (20, 10s, 9_999ms, 180),
+  )
+  var line = ann_with_bundle(shirts)
+  line.hold_for(first, "ann", 1)
+  line.sew_for(second, "ann", 1)
+  expect line.rate("shoulder") == rate
+}
+
+test "a timing's two hours run from the DONE" {
+  var line = ann_with_bundle()
+  line.hold_for(4m, "ann", 1)
+  line.now += 24h
+  line.sew_for(6m, "ann", 1)
+  line.now += 2h
+  expect line.rate("shoulder") == 120
+  line.now += 1s
+  expect line.rate("shoulder") == 180
+}
+
+test "a bundle isn't timed at a station where any spell ended before it began" {
+  var line = ann_with_bundle()
+  line.hire("cy", "neck")
+  backward = each(0..3)
+  times = [0, 1, 2].map(at => if at == backward { -1ms } else { 5m })
+  for time in times[..2] { line.hold_for(time, "ann", 1) }
+  line.sew_for(times[2], "ann", 1)
+  expect line.rate("shoulder") == 180
+  line.sew_for(10m, "cy", 1)
+  expect line.rate("neck") == 120
+}
+
+test "until the join, bodies and sleeves have their own spells" {
+  var line = floor.staffed()
+  line.run(["CUT 1 20"])
+  line.hold_for(4m, "shoulder", 1)
+  line.hold_for(15m, "cuff", 1)
+  line.sew_for(6m, "shoulder", 1)
+  line.hold_for(1m, "neck", 1)
+  line.sew_for(5m, "cuff", 1)
+  line.sew_for(4m, "neck", 1)
+  line.sew_for(30m, "join", 1)
+  expect ["shoulder", "cuff", "neck", "join"].map(it => line.rate(it)) == [120, 60, 240, 40]
+}
