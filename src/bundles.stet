@@ -85,12 +85,15 @@ fn Stack.pass_to(edit self, station: Station) {
   @place = Place { station }
 }
 
-// A stack's spells only change when it leaves the hand of someone who wasn't reworking it. They
-// start again if it has gone on down the line, and never otherwise.
+// A stack's spells only change when it leaves the hand of someone who wasn't reworking it, or by
+// being forgotten. They start again if it has gone on down the line, and never otherwise.
 spec fn tracks_spells(now: Stack, was: Stack) -> Bool {
   has_left_hand = was.place.hand is not none and now.place.hand is none
-  if not has_left_hand or was.place.rework is not none { return now.spells == was.spells }
-  (now.spells is :unstarted) == (was.place.station.next() == now.place.station)
+  if has_left_hand and was.place.rework is none {
+    (now.spells is :unstarted) == (was.place.station.next() == now.place.station)
+  } else {
+    now.spells == was.spells or (now.place == was.place and now.spells is :unknown)
+  }
 }
 
 pub type Stage = apart | joined | finished | written_off
@@ -258,6 +261,16 @@ pub fn Bundle.time_spent(self, operator: Name, now: Moment) -> Duration? {
   if held.rework is not none { return none }
   :alone(_, time) = @stack_for(held.station).spells_until(now) else return none
   time
+}
+
+pub fn Bundle.has_spells_by(self, operator: Name) -> Bool {
+  @bodies.spells.are_by(operator) or @sleeves.spells.are_by(operator)
+}
+
+pub fn Bundle.forget_spells_by(edit self, operator: Name) {
+  if not @is_open() { return }
+  if @bodies.spells.are_by(operator) { @bodies.spells = :unknown }
+  if @sleeves.spells.are_by(operator) { @sleeves.spells = :unknown }
 }
 
 // ## Moving it

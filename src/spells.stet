@@ -14,3 +14,5 @@ pub fn Spells.plus(self, operator: Name, began: Moment, ended: Moment) -> Spells
     :alone(..) | :unknown => :unknown
   }
 }
+
+pub fn Spells.are_by(self, operator: Name) -> Bool { self is :alone(name, _) and name == operator }

@@ -122,3 +122,31 @@ test "until the join, bodies and sleeves have their own spells" {
   line.sew_for(30m, "join", 1)
   expect ["shoulder", "cuff", "neck", "join"].map(it => line.rate(it)) == [120, 60, 240, 40]
 }
+
+test "someone who is given a removed operator's name isn't timed by that operator's spells" {
+  var line = ann_with_bundle()
+  line.hire("bo", "cuff")
+  line.run(["CUT 2 20"])
+  line.hold_for(5m, "bo", 1)
+  for bundle in [1, 2] { line.hold_for(5m, "ann", bundle) }
+  line.run(["OUT ann", "REMOVE OPERATOR ann", "OPERATOR ann shoulder", "IN ann", "MOVE ann ann"])
+  for bundle in [1, 2] { line.sew_for(5m, "ann", bundle) }
+  expect line.rate("shoulder") == 180
+
+  // Bo's spell on the same bundle still counts.
+  line.sew_for(5m, "bo", 1)
+  expect line.rate("cuff") == 120
+}
+
+test "a removed operator's spells are forgotten while the bundle is away for rework" {
+  var line = floor.staffed()
+  line.run(["CUT 1 20"])
+  line.sew(1, ["shoulder", "neck", "cuff"])
+  line.run(["TAKE join 1 1"])
+  line.now += 10m
+  to = each("cuff", "neck")
+  line.run(["REWORK join 1 {to} 2", "TAKE {to} 1", "OUT join", "REMOVE OPERATOR join"])
+  line.run(["DONE {to} 1", "OPERATOR join join", "IN join", "MOVE join join"])
+  line.sew_for(5m, "join", 1)
+  expect line.rate("join") == 70
+}

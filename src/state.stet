@@ -295,6 +295,13 @@ pub fn State.remove_operator(edit self, operator: Name) {
 
   @crew.remove_operator(operator)
   for station in Station.all { @histories.remove((station.name, operator)) }
+
+  // The name may be given to someone else, who mustn't be timed by this operator's work.
+  for number in @open.all().keys() {
+    if @bundle(number).has_spells_by(operator) {
+      @edit_bundle(number, bundle => bundle.forget_spells_by(operator))
+    }
+  }
 }
 
 pub fn State.mark_broken(edit self, machine: Name, now: Moment) {
