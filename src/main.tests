@@ -379,6 +379,66 @@ test "the whole board survives a power failure" {
   })
 }
 
+// Returns the rate that the board shows for the station.
+fn rate(connection: Str, station: Str) -> Int? {
+  (_, line) = send(connection, "BOARD").cut_text("STATION {station} ")
+  (try (try line).words().filter_map(word => word.strip_prefix("rate=")).first()).to_int()
+}
+
+test "spells are added up across a restart, clocking out, a breakdown and a change of machine" {
+  with_server(() => {
+    sign_in("before")
+    run("before", spare_ann)
+    run("before", ["MOVE ann m1", "MACHINE m2 shoulder", "TAKE ann 1"])
+    move_clock(5m)
+    run("before", ["OUT ann"])
+
+    if each(false, true) { power_loss() } else { send_sigterm() }
+    start([])
+    move_clock(3h)
+    sign_in("after")
+    run("after", ["IN ann", "MOVE ann m1", "TAKE ann 1"])
+    move_clock(3m)
+    run("after", ["BROKEN m1", "MOVE ann m2", "TAKE ann 1"])
+    move_clock(4m - 1s)  // The requests take some time too, and a rate is rounded down.
+    run("after", ["DONE ann 1"])
+    expect rate("after", "shoulder") == 100
+  })
+}
+
+test "setting the clock back shortens a spell, or if it's far enough, leaves the bundle untimed" {
+  with_server(() => {
+    sign_in("sam")
+    run("sam", spare_ann)
+    run("sam", ["MOVE ann m1", "TAKE ann 1"])
+    move_clock(590s)
+    run("sam", ["PUTBACK ann 1", "TAKE ann 1"])
+
+    // The store's clock stands still through a step back of up to a minute.
+    (step, expected) = each((-30s, 122), (-2m, 180))
+    move_clock(step)
+    run("sam", ["DONE ann 1"])
+    expect rate("sam", "shoulder") == expected
+  })
+}
+
+test "whatever fails, a spell whose end is reported twice is counted once" {
+  with_server(() => {
+    sign_in("before")
+    run("before", spare_ann)
+    run("before", ["MOVE ann m1", "TAKE ann 1"])
+    move_clock(100m)
+    _ = simulate(() => send("before", "PUTBACK ann 1"))
+
+    sign_in("after")
+    expect send("after", "PUTBACK ann 1") is "OK" | "ERR unheld"
+    run("after", ["TAKE ann 1"])
+    move_clock(10m)
+    run("after", ["DONE ann 1"])
+    expect rate("after", "shoulder") == 10
+  })
+}
+
 test "a report that's sent again while the first is still being saved counts once" {
   with_server(() => {
     for name in ["before", "after"] { sign_in(name) }

@@ -47,6 +47,21 @@ test "time on the pile doesn't count" {
   expect line.rate("shoulder") == 120
 }
 
+test "clocking out and a breakdown each end a spell" {
+  var line = ann_with_bundle()
+  line.run(["MACHINE other shoulder", "TAKE ann 1"])
+  line.now += 5m
+  line.run(["OUT ann"])
+  line.now += 3h
+  line.run(["IN ann", "MOVE ann ann", "TAKE ann 1"])
+  line.now += 3m
+  line.run(["BROKEN ann"])
+  line.now += 20m
+  line.run(["MOVE ann other"])
+  line.sew_for(4m, "ann", 1)
+  expect line.rate("shoulder") == 100
+}
+
 test "nobody is timed at a station where a second operator had a spell, however short" {
   var line = ann_with_bundle()
   line.hire("bo", "shoulder")
