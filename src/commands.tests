@@ -1,5 +1,5 @@
-// Plays random shifts, and compares the board with a plain model of the bundles. The model also
-// says which reports have to be accepted, and which refused.
+// Plays random shifts, and compares the board with a plain model of the bundles and the timings.
+// The model also says which reports have to be accepted, and which refused.
 import random
 import ./floor { Floor }
 import ./stations
@@ -31,8 +31,16 @@ fn Lot.pieces(self) -> Int {
   if @part == "shirts" { 3 * @count } else { @count }
 }
 
+// `operator` is empty once they've been removed, and `ended` is none while they have the bundle.
+data Spell { bundle: Int, station: Text, operator: Text, began: Moment, ended: Moment? = none }
+
+data Timing { operator: Text, station: Text, at: Moment, speed: Int }
+
 type Model {
+  now: Moment = Moment.epoch(),
   lots: List<Lot> = [],
+  spells: List<Spell> = [],  // All but those of bundles that were written off.
+  timings: List<Timing> = [],
   machines: Map<Text, Text> = Map(),  // Where each operator last took a bundle.
   bundles: Int = 0,
   cut: Int = 0,
@@ -97,9 +105,42 @@ fn Model.pick_up(edit self, operator: Str, station: Str, bundle: Int, sleeves: I
   held = @lots.filter(lot => lot.holder == operator)
   expect held.all(lot => lot.bundle == bundle)
   expect held.size == if station == "join" and held[0].part != "shirts" { 2 } else { 1 }
+  if held[0].back_to == "" {
+    @spells.push(Spell { bundle, station, operator, began: @now })
+  }
+}
+
+fn Model.end_spell(edit self, operator: Str) {
+  for edit spell in @spells {
+    if spell.operator == operator and spell.ended is none { spell.ended = @now }
+  }
+}
+
+fn Model.add_timing(edit self, operator: Str, station: Str, bundle: Int, shirts: Int) {
+  here = @spells.filter(spell => spell.bundle == bundle and spell.station == station)
+  lengths = here.map(spell => ((spell.ended else panic("it's still held")) - spell.began).ms())
+  if here.any(spell => spell.operator != operator) or lengths.any(ms => ms < 0) { return }
+  if 1_000 * shirts <= lengths.sum() <= 600_000 * shirts {
+    @timings.push(Timing { operator, station, at: @now, speed: 3_600_000 * shirts / lengths.sum() })
+  }
+}
+
+fn Model.speed(self, operator: Str, station: Str) -> Int? {
+  all = @timings.filter(it => it.operator == operator and it.station == station)
+  speeds = all.last_items(5).filter(it => (@now - it.at).abs() <= 2h).map(it => it.speed).sorted()
+  if speeds.is_empty() { none } else { speeds[(speeds.size - 1) / 2] }
+}
+
+fn Model.remove_operator(edit self, operator: Str) {
+  @put_back(operator)
+  @timings.retain(it => it.operator != operator)
+  for edit spell in @spells {
+    if spell.operator == operator { spell.operator = "" }
+  }
 }
 
 fn Model.pass_on(edit self, operator: Str) {
+  @end_spell(operator)
   held = @lots.filter(lot => lot.holder == operator)
   @lots.retain(lot => lot.holder != operator)
   var lot = copy held[0]
@@ -108,6 +149,8 @@ fn Model.pass_on(edit self, operator: Str) {
     lot = Lot { ..lot, part: "shirts", count: min(bodies.count, sleeves.count / 2) }
     @scrapped += bodies.count + sleeves.count - lot.pieces()
   }
+
+  if lot.back_to == "" { @add_timing(operator, lot.at, lot.bundle, lot.shirts()) }
 
   next: Text = match lot.at {
     _ if lot.back_to != "" => lot.back_to
@@ -123,6 +166,7 @@ fn Model.pass_on(edit self, operator: Str) {
 }
 
 fn Model.put_back(edit self, operator: Str) {
+  @end_spell(operator)
   for edit lot in @lots {
     if lot.holder == operator { lot.holder = "" }
   }
@@ -159,11 +203,12 @@ fn Model.scrap_one(edit self, from: Lot) {
 fn Model.write_off(edit self, bundle: Int) {
   @scrapped += @lots.filter(lot => lot.bundle == bundle).sum(lot => lot.pieces())
   @lots.retain(lot => lot.bundle != bundle)
+  @spells.retain(spell => spell.bundle != bundle)
 }
 
 fn Model.break_machine(edit self, machine: Str) {
-  for edit lot in @lots {
-    if @machines.get(lot.holder) == machine { lot.holder = "" }
+  for holder in @lots.map(lot => lot.holder) {
+    if @machines.get(holder) == machine { @put_back(holder) }
   }
 }
 
@@ -250,6 +295,12 @@ fn report_work(edit line: Floor, edit model: Model, edit rng: random.Rng, operat
   }
 }
 
+// Removes the operator, and hires someone else with the same name and skills.
+fn replace_operator(edit line: Floor, name: Str) {
+  skills = field(line_of(line.send("CREW"), "OPERATOR", name), "skills").replace(",", " ")
+  line.run(["OUT {name}", "REMOVE OPERATOR {name}", "OPERATOR {name} {skills}", "IN {name}"])
+}
+
 // Takes the suggestion on a copy of the line, and looks at what that does to the stations' rates.
 fn try_suggestion(take line: Floor, suggestion: Str) {
   (operator, to) = (field(suggestion, "operator"), field(suggestion, "to"))
@@ -276,6 +327,8 @@ test "a random shift agrees with the model, and its suggestions can be taken and
   var line = random_line(edit rng)
   for _ in 0..800 {
     line.now += 1s * rng.below(30)
+    if rng.below(100) == 0 { line.now -= 1s * rng.below(300) }  // The clock is set back.
+    model.now = line.now
     line.state.review(line.now)  // The server does this every few seconds.
     operator = "o{rng.below(people)}"
     match rng.below(40) {
@@ -295,12 +348,21 @@ test "a random shift agrees with the model, and its suggestions can be taken and
         line.run(["WRITEOFF {bundle}"])
         model.write_off(bundle)
       }
+      10 if rng.below(5) == 0 => {
+        replace_operator(edit line, operator)
+        model.remove_operator(operator)
+      }
       else => report_work(edit line, edit model, edit rng, operator)
     }
 
     board = line.send("BOARD").lines().map(it => copy it)
     expect board[1] == model.pieces_line()
     expect board[2..10] == model.pile_lines()
+    own = line.state.balance(line.now).speeds.own
+    for station in stations.Station.all {
+      expect own.get((operator, station)) == model.speed(operator, station.name)
+    }
+
     if board.first_where(it => it.starts_with("SUGGEST")) is some(suggestion)
         and rng.below(3) == 0 {
       try_suggestion(copy line, suggestion)
