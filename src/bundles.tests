@@ -156,3 +156,8 @@ test "rework only goes back to a station that sewed those pieces" {
   expect line.send("REWORK neck 1 shoulder 21") == "ERR miscount"
   line.run(["REWORK neck 1 shoulder 20"])
 }
+
+test "a stack that was saved away for rework, before interruptions were marked, isn't timed" {
+  place = Place { station: :hem, rework: Rework { shirts: 1, found_at: :check } }
+  expect Stack.upgrade(StackV1 { pieces: 20, place }).spells == :unknown
+}

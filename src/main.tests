@@ -2,6 +2,7 @@
 import tasks
 import server/scenarios {
   checkpoint, close, move_clock, power_loss, send_sigterm, set_disk_fault, start, wait, write_bytes,
+  write_file,
 }
 
 with scenarios
@@ -436,6 +437,58 @@ test "whatever fails, a spell whose end is reported twice is counted once" {
     move_clock(10m)
     run("after", ["DONE ann 1"])
     expect rate("after", "shoulder") == 10
+  })
+}
+
+// The last build that kept no spells wrote this data folder. Ann, neck and cuff are each at a
+// machine of the same name, and the bundles have 20 shirts.
+// - Ann had bundle 1 at the shoulder for 4 minutes, and put it back. Cuff has just taken its
+//   sleeves.
+// - The neck had bundle 2 for 4 minutes, and sent it back to the shoulder.
+// - Bundle 3 was written off.
+const old_data = embed "samples/saved-0003/"
+const old_data_saved_at = Moment.from_ms(1_799_323_991_644)
+
+fn restart_on_old_data() {
+  send_sigterm()
+  for (name, contents) in old_data { write_file("data/{name}", contents) }
+  move_clock(old_data_saved_at - Clock.now())
+  start([])
+  sign_in("sam")
+}
+
+test "a bundle that an earlier build saved as interrupted isn't timed at that station" {
+  with_server(() => {
+    restart_on_old_data()
+    for (operator, bundle) in [("ann", 1), ("ann", 2), ("neck", 2)] {
+      run("sam", ["TAKE {operator} {bundle}"])
+      move_clock(6m)
+      run("sam", ["DONE {operator} {bundle}"])
+    }
+
+    expect rate("sam", "shoulder") == 180
+    expect rate("sam", "neck") == 100
+
+    run("sam", ["TAKE neck 1"])
+    move_clock(10m - 1s)
+    run("sam", ["DONE neck 1"])
+    expect rate("sam", "neck") == 120
+  })
+}
+
+test "an earlier build's data keeps its pieces, and a spell that began under it counts" {
+  with_server(() => {
+    restart_on_old_data()
+    expect send("sam", "BOARD")
+      .contains("PIECES cut=180 waiting=80 sewing=40 finished=0 scrapped=60\n")
+    expect send("sam", "BUNDLE 2").contains("station=shoulder operator=- rework=1\n")
+    expect send("sam", "BUNDLE 3").contains("stage=written_off\n")
+
+    move_clock(10m)
+    run("sam", ["PUTBACK cuff 1", "TAKE cuff 1"])
+    move_clock(10m - 10s)
+    run("sam", ["DONE cuff 1"])
+    expect rate("sam", "cuff") == 60
   })
 }
 

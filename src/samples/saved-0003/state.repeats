@@ -1,0 +1,1 @@
+А—р@dНМйсЩМ]џDџЮMЬЫљЉћА(cњn€~‡Pќ
