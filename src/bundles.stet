@@ -85,15 +85,19 @@ fn Stack.pass_to(edit self, station: Station) {
   @place = Place { station }
 }
 
-// A stack's spells only change when it leaves the hand of someone who wasn't reworking it, or by
-// being forgotten. They start again if it has gone on down the line, and never otherwise.
+// A stack's spells only change when it leaves the hand of someone who wasn't reworking it. They
+// start again if it has gone on down the line, and never otherwise.
 spec fn tracks_spells(now: Stack, was: Stack) -> Bool {
   has_left_hand = was.place.hand is not none and now.place.hand is none
-  if has_left_hand and was.place.rework is none {
-    (now.spells is :unstarted) == (was.place.station.next() == now.place.station)
-  } else {
-    now.spells == was.spells or (now.place == was.place and now.spells is :unknown)
-  }
+  if not has_left_hand or was.place.rework is not none { return now.spells == was.spells }
+  (now.spells is :unstarted) == (was.place.station.next() == now.place.station)
+}
+
+// If the stack has left a hand, that spell was the operator's and has been added, up to `ended`.
+spec fn has_added_spell(now: Stack, was: Stack, operator: Name, ended: Moment) -> Bool {
+  hand = was.place.hand else return true
+  if now.place.hand is not none or was.place.rework is not none { return true }
+  hand.operator == operator and now.spells == was.spells.plus(operator, hand.since, ended)
 }
 
 pub type Stage = apart | joined | finished | written_off
@@ -140,7 +144,7 @@ pub type Bundle {
       and @sleeves.scrapped >= old @sleeves.scrapped
       and ((old self).is_open() or self == old self)
   }
-  claim every method {
+  claim every method except [forget_spells_by] {
     not @is_open()
       or (tracks_spells(@bodies, old @bodies) and tracks_spells(@sleeves, old @sleeves))
   }
@@ -149,6 +153,7 @@ pub Bundle is store.Row
 
 pub fn Bundle.new(size: Shirts) -> Bundle {
   claim result.size == size and result.tally() == Tally { waiting: 3 * size }
+  claim result.bodies.spells is :unstarted and result.sleeves.spells is :unstarted
 
   Bundle {
     size,
@@ -257,6 +262,15 @@ pub fn Bundle.place_held_by(self, operator: Name) -> Place {
 // All the time that the operator has had the bundle at the station where they have it now. It's
 // none if that doesn't show how fast they sew.
 pub fn Bundle.time_spent(self, operator: Name, now: Moment) -> Duration? {
+  claim succeeds == @is_held_by(operator)
+  claim if succeeds and @place_held_by(operator) returns held and held.hand is some(hand) {
+    stack = @stack_for(held.station)
+    stack.place == held and match stack.spells.plus(operator, hand.since, now) {
+      :alone(_, time) if held.rework is none => result == time
+      else => result is none
+    }
+  }
+
   held = @place_held_by(operator)
   if held.rework is not none { return none }
   :alone(_, time) = @stack_for(held.station).spells_until(now) else return none
@@ -268,9 +282,18 @@ pub fn Bundle.has_spells_by(self, operator: Name) -> Bool {
 }
 
 pub fn Bundle.forget_spells_by(edit self, operator: Name) {
+  claim if (old self).is_open() { @comes_after(old self) and not @has_spells_by(operator) }
+  claim @stage == old @stage
+  claim has_only_forgotten(@bodies, old @bodies, operator)
+  claim has_only_forgotten(@sleeves, old @sleeves, operator)
+
   if not @is_open() { return }
   if @bodies.spells.are_by(operator) { @bodies.spells = :unknown }
   if @sleeves.spells.are_by(operator) { @sleeves.spells = :unknown }
+}
+
+spec fn has_only_forgotten(now: Stack, was: Stack, operator: Name) -> Bool {
+  now == was or (was.spells.are_by(operator) and now == Stack { ..was, spells: :unknown })
 }
 
 // ## Moving it
@@ -301,6 +324,8 @@ pub fn Bundle.put_back(edit self, operator: Name, now: Moment) {
   claim succeeds == (old self).is_held_by(operator)
   claim if succeeds { @tally().waiting > (old self).tally().waiting }
   claim has_same_outcome(self, old self)
+  claim has_added_spell(@bodies, old @bodies, operator, now)
+  claim has_added_spell(@sleeves, old @sleeves, operator, now)
 
   held = @place_held_by(operator)
   if @bodies.place == held { @bodies.put_back(now) }
@@ -311,6 +336,9 @@ pub fn Bundle.put_back(edit self, operator: Name, now: Moment) {
 pub fn Bundle.pass_on(edit self, operator: Name) {
   claim if succeeds { @comes_after(old self) }
   claim succeeds == (old self).is_held_by(operator)
+
+  // The next station starts from nothing, unless this was rework.
+  claim has_started_afresh(@bodies, old @bodies) and has_started_afresh(@sleeves, old @sleeves)
 
   // No station is skipped.
   claim every station: Station { @needs(station) == (old self).needs(station) }
@@ -345,6 +373,8 @@ pub fn Bundle.send_back(edit self, operator: Name, to: Station, shirts: Shirts, 
   claim if succeeds { (old self).is_held_by(operator) and @is_ready_at(to) }
   claim if succeeds { @shirts_to_sew(to) == shirts }
   claim has_same_outcome(self, old self)
+  claim has_added_spell(@bodies, old @bodies, operator, now)
+  claim has_added_spell(@sleeves, old @sleeves, operator, now)
 
   // It comes back to the station that found the fault, and skips none that it had yet to reach.
   claim if succeeds and (old self).place_held_by(operator) returns held { @needs(held.station) }
@@ -362,6 +392,10 @@ pub fn Bundle.send_back(edit self, operator: Name, to: Station, shirts: Shirts, 
   place = Place { station: to, rework: Rework { shirts, found_at: held.station } }
   if @stage is :joined or to.sews is :bodies { @bodies.place = place }
   if @stage is :joined or to.sews is :sleeves { @sleeves.place = place }
+}
+
+spec fn has_started_afresh(now: Stack, was: Stack) -> Bool {
+  now.place == was.place or was.place.rework is not none or now.spells is :unstarted
 }
 
 // No piece has been joined, finished or scrapped in between.

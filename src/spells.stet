@@ -16,3 +16,37 @@ pub fn Spells.plus(self, operator: Name, began: Moment, ended: Moment) -> Spells
 }
 
 pub fn Spells.are_by(self, operator: Name) -> Bool { self is :alone(name, _) and name == operator }
+
+// ## What any number of spells add up to
+
+spec data Spell { operator: Name, began: Moment, ended: Moment }
+
+spec fn added_up(spells: [Spell]) -> Spells {
+  last = spells.last() else return :unstarted
+  added_up(spells[..spells.size - 1]).plus(last.operator, last.began, last.ended)
+}
+
+spec fn were_all_sewn_by(spells: [Spell], operator: Name) -> Bool {
+  every spell in spells { spell.operator == operator and spell.began <= spell.ended }
+}
+
+// In microseconds. A Duration stops at 2^60 of them, which is 36,000 years.
+spec fn time_in_hand(spells: [Spell]) -> Int {
+  min(spells.sum(spell => spell.ended.micros() - spell.began.micros()), 1 << 60)
+}
+
+pub proof fn spells_add_up(spells: [Spell]) {
+  claim (added_up(spells) is :unstarted) == (spells.size == 0)
+
+  // Nobody is timed by someone else's work, or by more or less than the time that they had it.
+  claim if added_up(spells) is :alone(operator, time) {
+    were_all_sewn_by(spells, operator) and time.micros() == time_in_hand(spells)
+  }
+
+  // Whoever sewed it alone is timed, however the work was broken up.
+  claim if spells.size > 0 and were_all_sewn_by(spells, spells[0].operator) {
+    added_up(spells) is :alone(..)
+  }
+
+  if spells.size > 0 { spells_add_up(spells[..spells.size - 1]) }
+}

@@ -292,12 +292,23 @@ pub fn State.clock_out(edit self, operator: Name, now: Moment) {
 
 pub fn State.remove_operator(edit self, operator: Name) {
   claim if succeeds { @keeps_rules(old self) }
+  claim if succeeds and (old self).is_filed() {
+    every number: BundleNumber { @open.row(number)?.has_spells_by(operator) != true }
+  }
 
   @crew.remove_operator(operator)
   for station in Station.all { @histories.remove((station.name, operator)) }
 
   // The name may be given to someone else, who mustn't be timed by this operator's work.
-  for number in @open.all().keys() {
+  numbers = @open.all().keys()
+  for at, number in numbers {
+    invariant @keeps_rules(old self)
+    invariant if (old self).is_filed() {
+      @is_filed() and every other: BundleNumber {
+        if @open.row(other)?.has_spells_by(operator) == true { numbers[at..].has(other) }
+      }
+    }
+
     if @bundle(number).has_spells_by(operator) {
       @edit_bundle(number, bundle => bundle.forget_spells_by(operator))
     }
