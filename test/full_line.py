@@ -69,6 +69,12 @@ def watch(display, pieces):
         board = display.read()
 
 
+def start_bundles(boss, name, bundles):
+    for bundle in bundles:
+        boss.run(f"TAKE {name} {bundle}")
+        boss.run(f"PUTBACK {name} {bundle}")
+
+
 def check_full_line():
     boss = Client()
     timed("1,800 commands", lambda: set_up(boss))
@@ -85,6 +91,13 @@ def check_full_line():
     assert board[1] == pieces, board[1]
     assert f"OUTPUT shirts={1000 - len(teams)}" in board, board
     assert len(timed("CREW", lambda: boss.run("CREW"))) == 400
+
+    # Removing an operator rewrites each bundle that they've started, which here is the whole line.
+    name, left = NAMES[0], [it for at, it in enumerate(BUNDLES) if at not in teams]
+    timed(f"{len(left)} spells", lambda: start_bundles(boss, name, left))
+    boss.run(f"OUT {name}")
+    timed("REMOVE OPERATOR", lambda: boss.run(f"REMOVE OPERATOR {name}"))
+    assert boss.run("BOARD")[1] == pieces
 
 
 server = subprocess.Popen(
