@@ -14,7 +14,8 @@ slowest one. Floor displays are sent the board as it changes.
 
 `SUPERVISOR_TOKENS`, and the optional `TERMINAL_TOKENS` and `DISPLAY_TOKENS`, each hold
 `name:token` pairs with commas between them. Make each token from 16 random bytes. Nothing is
-encrypted, so keep the server on the plant's own network.
+encrypted, so keep the server on the plant's own network. A new build opens an earlier one's data,
+but the earlier one may then refuse it, so back up the data folder before you upgrade.
 
 In another bash, this staffs the shoulder, cuts two bundles, and prints the board. It suggests
 putting Bo on the idle cuff machine, and the second board shows that taken.
@@ -79,6 +80,14 @@ has a number from 1 to 999,999,999, and up to 1,000 shirts. The line holds 1,000
 
 NOTES.md says how speeds, the forecast and suggestions are worked out.
 
+## Limits
+- An operator is timed by the sum of their spells on a bundle at a station. A bundle that two
+  operators shared there isn't timed, since nobody knows who sewed how much.
+- Scrapped pieces count as unsewn. Someone who sews 20 and then scraps 10 is timed at half their
+  speed.
+- An overdue bundle is forecast as finishing now, however long it has been stuck.
+- A late resend is a new report, since reports have no IDs.
+
 ## What's proved
 The proofs start from a request that has been parsed and a client that has signed in, and stop at
 the values that the board's text is made from. They take the store's word for its tables and its
@@ -109,10 +118,16 @@ People and machines
   nobody else at it. No operator or machine has two bundles.
 
 Speeds
-- A timing runs from when the operator took the bundle, and counts the shirts that are left after
-  scrap. It's never of rework, or of a bundle that the station had already started on and then put
-  back or sent back. Any other bundle is timed, and its timing is kept exactly when it's from a
-  second to ten minutes a shirt.
+- A bundle's spells at a station add up to a time exactly when one operator had them all, and none
+  ended before it began. That time is their sum.
+- A bundle starts with no spells at each station, and its bodies and sleeves have their own. Putting
+  it back or sending it back adds the spell that has just ended, unless that was rework. Nothing
+  else changes them, except that removing an operator leaves none under that name. That `OUT` and
+  `BROKEN` end a spell at the time of the report, and that spells survive a restart or an upgrade,
+  is only tested.
+- A bundle that's passed on is timed exactly when it isn't rework and its spells there, with the
+  last, add up to a time. The timing counts the shirts that are left after scrap, dates from the
+  `DONE`, and is kept exactly when it's from a second to ten minutes a shirt.
 - An operator's own speed is the median of their timings from within two hours, and a station's rate
   is the sum of its operators' speeds. The steps between these are only tested: filing a timing
   under the right operator and station, keeping the last five, using an operator's own speed when
