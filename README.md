@@ -122,9 +122,9 @@ Speeds
   ended before it began. That time is their sum.
 - A bundle starts with no spells at each station, and its bodies and sleeves have their own. Putting
   it back or sending it back adds the spell that has just ended, unless that was rework. Nothing
-  else changes them, except that removing an operator leaves none under that name. That `OUT` and
-  `BROKEN` end a spell at the time of the report, and that spells survive a restart or an upgrade,
-  is only tested.
+  else changes them but removing an operator, which leaves none under that name. That it spares
+  everyone else's, that `OUT` and `BROKEN` end a spell at the time of the report, and that spells
+  survive a restart or an upgrade are only tested.
 - A bundle that's passed on is timed exactly when it isn't rework and its spells there, with the
   last, add up to a time. The timing counts the shirts that are left after scrap, dates from the
   `DONE`, and is kept exactly when it's from a second to ten minutes a shirt.
