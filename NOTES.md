@@ -1,9 +1,7 @@
 # Notes
 
 ## Open questions
-- **Is an operator who was removed and added again the same person?** They're taken not to be, since
-  a name can be reused and removal already forgets their timings. So a bundle that had a spell
-  before the removal isn't timed at that station. If they are the same, one timing is lost.
+None.
 
 ## Rules that must always hold
 1. Every piece that was cut is waiting, being sewn, finished or scrapped, and only one of those.
@@ -23,6 +21,9 @@
 11. Nobody is timed by work that someone else did, or by time when the bundle wasn't in their hands.
 12. A bundle that one operator sewed alone at a station is timed by all the time they spent on it
     there, however it was broken up, if that's within the limits.
+13. No bundle is ever both planned and cut, so nothing counts it twice.
+14. Until it's cut, a planned bundle is in no `PIECES` or `PILE` line, and nobody can sew it.
+15. A planned bundle that isn't expected has no effect on the forecast or on which moves are sound.
 
 ## Other rules
 The line
@@ -45,6 +46,19 @@ Bundles
 - If some of them are scrapped, the work to sew is at most the shirts that are left. `BUNDLE` still
   shows how many were sent back.
 
+The cutting plan
+- Planning a number again gives it the new size and time. A number that was ever cut is passed over,
+  and the others keep the times that they'd have had.
+- An accepted `CUT` takes its number off the plan, whatever its size or time, and needs no plan.
+  Until then, floor reports and `WRITEOFF` treat the number as unknown.
+- A planned bundle is expected from an hour before it's due until ten minutes after, both included.
+  After that it's late. It stays on the plan, and takes up room there, until it's cut, dropped or
+  planned again.
+- A number that's dropped from the plan stays free.
+- The 30 days limit the time that `PLAN` gives, and exactly 30 is allowed. Its later bundles may be
+  due after that.
+- Both ends of `UNPLAN`'s range have to be bundle numbers, so 0 is `ERR bad`.
+
 People and machines
 - Clocking out gives up the machine. Clocking in makes an operator spare until they're moved.
 - A broken machine's operator becomes spare.
@@ -52,6 +66,8 @@ People and machines
 - An operator who is moved finishes their bundle on the old machine, which isn't free until then.
   They count toward the new station's rate at once.
 - An operator can't lose the skill for the machine that they're at.
+- An operator who is removed and added again is a new person. They have no timings, and a bundle
+  that had a spell under that name before the removal isn't timed at that station.
 
 Speeds
 - An operator's speed at a station is the median of their last five bundles there, of those in the
@@ -76,19 +92,27 @@ Speeds
 - A station's rate is the sum of its operators' speeds, so one with nobody at it has a rate of 0.
 
 The forecast
-- It supposes that nothing more is cut, scrapped or sent back, that nobody moves, and that each
-  operator takes the lowest number in their pile.
+- It supposes that just the expected bundles are cut, that nothing is scrapped or sent back, that
+  nobody moves, and that each operator takes the lowest number in their pile, planned or not.
+- An expected bundle joins the shoulder's and the cuff's piles when it's due, or now if that has
+  passed, even if the line is full. One that arrives just as an operator comes free is there for
+  them.
 - A bundle that's overdue is taken to be finished now, however long it has been stuck.
 - A bundle that was interrupted counts as wholly unsewn at that station, here and in its pile.
-- A station with nobody at it is never shown as running dry.
+- A station with nobody at it is never shown as running dry, and has no idle time.
+- An operator who was moved counts toward their new station's idle time, once they've finished the
+  bundle on their old machine. A spare operator counts toward no station's.
 
 Suggestions
-- There's one at a time, for the slowest station that some bundle has yet to be started at.
+- There's one at a time, for the slowest station with work to come.
+- A station has work to come if some bundle has yet to be started at it. While any bundle is
+  expected, every station has.
 - A station with work to come gives up an operator only if it stays over 10% faster than the slowest,
   so it keeps its last one.
 - Only being unsound withdraws a suggestion. Age alone doesn't, and nor does a better move.
 - The best move leaves the slower of its two stations fastest. If moves tie, it's the one whose
   operator is missed least.
-- A suggestion is reviewed in each command's own change, when it's accepted, and every 10 s. So one
-  that's outdated only because its timings got old can stay on the board for up to 10 s.
+- A suggestion is reviewed in each command's own change, when it's accepted, and every 10 s. So when
+  time alone changes which moves are sound, because timings get old or a planned bundle becomes
+  expected or late, the suggestion can be up to 10 s behind.
 - Making the suggested move with MOVE counts as taking it.
