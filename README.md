@@ -72,7 +72,7 @@ has a number from 1 to 999,999,999, and up to 1,000 shirts. The line holds 1,000
 | `PILE station shirts= waiting= sewing=` | The shirts' worth that's ready to sew, and the bundles that are waiting and being sewn |
 | `UNMATCHED bodies= sleeves=` | The bundles that have only that half at the join |
 | `STATION station operators= rate= slowest=` | Its shirts an hour, and whether it's the slowest of those with work to come |
-| `FORECAST station dry_in= pile=` | The minutes until one of its operators has nothing to sew, if that's within the hour, and its pile in an hour |
+| `FORECAST station dry_in= pile= idle=` | The minutes until one of its operators has nothing to sew, if that's within the hour, its pile in an hour, and the minutes of that hour that its operators will have no bundle in hand, added together |
 | `OUTPUT shirts=` | The shirts that will be finished in the next hour |
 | `SUGGEST id operator= from= to= station=` | The move that's suggested now, if any, from one machine to another |
 | `TAKEN id … at= by=` | The last ten that were taken |

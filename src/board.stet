@@ -48,7 +48,8 @@ fn station_line(line: Balance, station: Station) -> Text {
 
 fn forecast_line(station: Station, outlook: Outlook) -> Text {
   minutes: Text = if outlook.dry_in is some(wait) { "{wait.seconds() / 60}" } else { "-" }
-  "FORECAST {station.name} dry_in={minutes} pile={outlook.pile}"
+  idle = outlook.idle.seconds() / 60
+  "FORECAST {station.name} dry_in={minutes} pile={outlook.pile} idle={idle}"
 }
 
 // The latest of each kind comes first.

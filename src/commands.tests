@@ -438,6 +438,7 @@ test "an hour that's sewn at the expected speeds turns out as it was forecast" (
 
   (start, forecast, speeds) = (line.now, line.send("BOARD"), line.state.balance(line.now).speeds)
   var jobs = Map<Text, (Int, Moment)>(), dry_in = Map<Text, Int>()
+  var idle = Map.of(route, station => (station, 0s))
   while line.now <= start + 1h {
     for operator, (bundle, ends) in jobs {
       if ends == line.now { line.run(["DONE {operator} {bundle}"]) }
@@ -458,13 +459,19 @@ test "an hour that's sewn at the expected speeds turns out as it was forecast" (
       jobs[operator] = (bundle, line.now + 1h * shirts / speed)
     }
 
-    line.now = jobs.values().map(job => job.1).min() else break
+    next = jobs.values().map(job => job.1).min() else start + 2h
+    for i in 0..people {
+      if not jobs.has("o{i}") { idle[route[i % 7]] += min(next, start + 1h) - line.now }
+    }
+
+    line.now = next
   }
 
   board = line.send("BOARD")
   for station in route {
     expected = line_of(forecast, "FORECAST", station)
     expect field(expected, "dry_in").to_int() == dry_in.get(station)
+    expect number(expected, "idle") == idle[station].seconds() / 60
     expect field(expected, "pile") == field(line_of(board, "PILE", station), "shirts")
   }
 

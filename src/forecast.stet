@@ -13,7 +13,8 @@ pub data Outlook {
   // How long it is until one of the station's operators has nothing to sew, if that's within the
   // hour.
   dry_in: Duration? = none,
-  pile: Int = 0,  // The shirts that are waiting there at the end of the hour.
+  pile: Int = 0,        // The shirts that are waiting there at the end of the hour.
+  idle: Duration = 0s,  // The time that its operators have no bundle in hand, added together.
 }
 
 pub data Forecast { outlooks: Map<Station, Outlook>, shirts_finished: Int }
@@ -77,7 +78,13 @@ fn Run.new(take open: List<Bundle>, people: Crew, pace: Speeds, now: Moment) -> 
     Worker { name, seat, job: jobs.get(name) }
   })
 
-  outlooks = Map.of(Station.all, station => (station, Outlook {}))
+  // An operator is idle for all of the hour that no job takes up.
+  var outlooks = Map.of(Station.all, station => (station, Outlook {}))
+  for worker in workers {
+    seat = worker.seat else continue
+    outlooks[seat.station].idle += horizon - min((worker.job?.ends else now) - now, horizon)
+  }
+
   Run { start: now, clock: now, bundles: open, workers, piles, outlooks }
 }
 
@@ -111,6 +118,7 @@ fn Run.start_jobs(edit self, pace: Speeds) {
     bundle.pick_up(seat.station, hand) catch _ { panic("a pile only has bundles that are ready") }
     ends = @clock + sewing_time(bundle, worker.name, seat.station, pace)
     worker.job = Job { bundle: at, ends }
+    @outlooks[seat.station].idle -= min(ends, @start + horizon) - @clock
   }
 }
 

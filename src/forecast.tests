@@ -13,13 +13,13 @@ test "an hour from an empty line, worked out by hand" {
   var line = with_bundles(15, 10)
   expect line.board("OUTPUT") == "OUTPUT shirts=30"
   expect line.board("FORECAST") == """
-    FORECAST shoulder dry_in=50 pile=0
-    FORECAST neck dry_in=0 pile=50
-    FORECAST cuff dry_in=- pile=10
-    FORECAST join dry_in=0 pile=30
-    FORECAST side dry_in=0 pile=0
-    FORECAST hem dry_in=0 pile=0
-    FORECAST check dry_in=0 pile=0
+    FORECAST shoulder dry_in=50 pile=0 idle=10
+    FORECAST neck dry_in=0 pile=50 idle=3
+    FORECAST cuff dry_in=- pile=10 idle=0
+    FORECAST join dry_in=0 pile=30 idle=9
+    FORECAST side dry_in=0 pile=0 idle=22
+    FORECAST hem dry_in=0 pile=0 idle=39
+    FORECAST check dry_in=0 pile=0 idle=39
     """
 }
 
@@ -29,11 +29,11 @@ test "the join runs dry beside a heap of bodies, if their sleeves aren't coming"
   line.sew(1, ["cuff"])
 
   // The join starts bundle 3 on the hour, when bundle 4 is waiting and 5 is still at the cuff.
-  expect line.board("FORECAST join") == "FORECAST join dry_in=- pile=35"
+  expect line.board("FORECAST join") == "FORECAST join dry_in=- pile=35 idle=0"
 
   line.run(["OUT cuff"])
-  expect line.board("FORECAST join") == "FORECAST join dry_in=30 pile=0"
-  expect line.board("FORECAST cuff") == "FORECAST cuff dry_in=- pile=140"
+  expect line.board("FORECAST join") == "FORECAST join dry_in=30 pile=0 idle=30"
+  expect line.board("FORECAST cuff") == "FORECAST cuff dry_in=- pile=140 idle=0"
 }
 
 test "the forecast uses recent speeds, and the time already spent on a bundle" {
@@ -42,29 +42,30 @@ test "the forecast uses recent speeds, and the time already spent on a bundle" {
   line.run(["TAKE shoulder 2"])
   (elapsed, minutes) = each((0m, 40), (5m, 35), (30m, 20), (-10m, 40))
   line.now += elapsed
-  expect line.board("FORECAST shoulder") == "FORECAST shoulder dry_in={minutes} pile=0"
+  expect line.board("FORECAST shoulder")
+    == "FORECAST shoulder dry_in={minutes} pile=0 idle={60 - minutes}"
 }
 
 test "rework takes only as long as the shirts that were sent back" {
   var line = with_bundles(1, 100)
   line.sew(1, ["shoulder", "neck", "cuff", "join", "side", "hem"])
   line.run(["TAKE check 1", "REWORK check 1 hem 4"])
-  expect line.board("FORECAST hem") == "FORECAST hem dry_in=2 pile=0"
+  expect line.board("FORECAST hem") == "FORECAST hem dry_in=2 pile=0 idle=58"
   expect line.board("OUTPUT") == "OUTPUT shirts=100"
 }
 
 test "an operator who was moved finishes their bundle before they start at the new station" {
   var line = with_bundles(2, 30)
   line.run(["OUT cuff", "OPERATOR shoulder shoulder cuff", "TAKE shoulder 1", "MOVE shoulder cuff"])
-  expect line.board("FORECAST shoulder") == "FORECAST shoulder dry_in=- pile=30"
-  expect line.board("FORECAST cuff") == "FORECAST cuff dry_in=37 pile=0"
+  expect line.board("FORECAST shoulder") == "FORECAST shoulder dry_in=- pile=30 idle=0"
+  expect line.board("FORECAST cuff") == "FORECAST cuff dry_in=37 pile=0 idle=22"
 }
 
 test "an operator finishes their bundle even if the machine that they were moved to breaks" {
   var line = with_bundles(1, 30)
   line.run(["MACHINE other shoulder", "TAKE shoulder 1", "MOVE shoulder other", "BROKEN other"])
   line.run(["OUT neck"])
-  expect line.board("FORECAST neck") == "FORECAST neck dry_in=- pile=30"
+  expect line.board("FORECAST neck") == "FORECAST neck dry_in=- pile=30 idle=0"
 }
 
 test "shirts that were sent back and then scrapped aren't work to sew" {
@@ -72,11 +73,11 @@ test "shirts that were sent back and then scrapped aren't work to sew" {
   line.sew(1, ["shoulder", "neck", "cuff", "join", "side", "hem"])
   line.run(["TAKE check 1", "REWORK check 1 hem 16", "TAKE hem 1"])
   line.run(["SCRAP hem 1 shirts 14 OF 20"])
-  expect line.board("FORECAST hem") == "FORECAST hem dry_in=3 pile=0"
+  expect line.board("FORECAST hem") == "FORECAST hem dry_in=3 pile=0 idle=57"
   line.run(["PUTBACK hem 1"])
   expect line.board("PILE hem") == "PILE hem shirts=6 waiting=1 sewing=-"
   line.run(["OUT hem"])
-  expect line.board("FORECAST hem") == "FORECAST hem dry_in=- pile=6"
+  expect line.board("FORECAST hem") == "FORECAST hem dry_in=- pile=6 idle=0"
 }
 
 test "nor are sleeves that were sent back and then scrapped" {
@@ -85,4 +86,21 @@ test "nor are sleeves that were sent back and then scrapped" {
   line.run(["TAKE join 1 1", "REWORK join 1 cuff 16", "TAKE cuff 1"])
   line.run(["SCRAP cuff 1 sleeves 29 OF 40", "PUTBACK cuff 1"])
   expect line.board("PILE cuff") == "PILE cuff shirts=5 waiting=1 sewing=-"
+}
+
+test "a station's operators' idle times are added together before they're rounded down" {
+  var line = floor.after(["OPERATOR spare shoulder", "IN spare"])
+  for name in ["ann", "bo"] { line.hire(name, "shoulder") }
+  expect line.board("FORECAST shoulder") == "FORECAST shoulder dry_in=0 pile=0 idle=120"
+
+  // These take 0:20 and 0:40.
+  line.run(["CUT 1 1", "CUT 2 2"])
+  expect line.board("FORECAST shoulder") == "FORECAST shoulder dry_in=0 pile=0 idle=119"
+}
+
+test "a bundle that takes over an hour doesn't make up for another operator's idle time" {
+  var line = with_bundles(1, 1_000)
+  line.hire("ann", "shoulder")
+  if each(false, true) { line.run(["TAKE ann 1"]) }
+  expect line.board("FORECAST shoulder") == "FORECAST shoulder dry_in=0 pile=0 idle=60"
 }

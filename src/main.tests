@@ -184,7 +184,7 @@ test "every display is sent the piles, the forecast and the suggestions as they 
     for display in ["east", "west"] {
       shown = last_board(receive(display))
       expect shown.contains("\nPILE shoulder shirts=20 waiting=1 sewing=-\n")
-      expect shown.contains("\nFORECAST shoulder dry_in=6 pile=0\n")
+      expect shown.contains("\nFORECAST shoulder dry_in=6 pile=0 idle=53\n")
       expect shown.contains("\nTAKEN 1 operator=ann") and shown.ends_with(" by=sam\nOK\n")
       expect not shown.contains("SUGGEST")
     }
