@@ -49,18 +49,26 @@ save. The first line has to be `LOGIN role token`. Each role may also do what th
 | supervisor | `ACCEPT id` | Makes the suggested move |
 | | `MOVE operator machine` | Makes any move to a free machine that the operator is trained for |
 | | `WRITEOFF number` | Scraps all that's left of a bundle |
+| | `PLAN first last shirts time seconds` | Plans the bundles from `first` to `last`. The first is due at `time`, and each of the rest that many seconds after the one before |
+| | `UNPLAN first last` | Drops any planned bundles in that range |
 | | `OPERATOR name station…` | Adds an operator, or replaces the stations that they're trained for |
 | | `MACHINE name station` | Adds a machine |
 | | `REMOVE OPERATOR name`, `REMOVE MACHINE name` | Removes an operator who is out, or a machine that isn't in use |
 
 `OK` means that the change is on disk. After `ERR down` or no reply, it may or may not be, and it's
-safe to send the same line again, until something else is reported for that operator or machine.
-After that it counts as a new report, so a late `OUT` undoes the `IN` that followed it. The server
-closes the connection after `ERR down`, a failed `LOGIN`, or a line that isn't a request.
+safe to send the same line again, until something else is reported for that operator, machine or
+planned number. After that it counts as a new report, so a late `OUT` undoes the `IN` that followed
+it. The server closes the connection after `ERR down`, a failed `LOGIN`, or a line that isn't a
+request.
 
 A name is 1 to 32 lower-case letters, digits and hyphens, and doesn't begin with a hyphen. A bundle
 has a number from 1 to 999,999,999, and up to 1,000 shirts. The line holds 1,000 bundles at a time,
 200 operators and 200 machines.
+
+The plan holds another 1,000 bundles, and one `PLAN` names up to 1,000. Its `time` is in UTC, in
+just the form `2027-01-07T08:00:00Z`, and within 30 days of now either way. Its `seconds` is from 0
+to 3,600. It passes over numbers that were ever cut, and is `ERR exists` if all were. Until a planned
+bundle is cut, `BUNDLE` answers with the one line `PLANNED number shirts= due=`.
 
 ## The board
 `-` stands for none. There's a `PILE`, a `STATION` and a `FORECAST` line for each station.

@@ -25,6 +25,8 @@ fn carry_out(edit state: State, command: Command, client_name: Str, now: Moment)
     :scrap(operator, number, part, count, had) =>
       state.edit_bundle(number, bundle => bundle.scrap(operator, part, count, had))
     :write_off(number) => state.edit_bundle(number, bundle => bundle.write_off())
+    :plan(batch) => state.plan(batch, now)
+    :unplan(first, last) => state.unplan(first, last)
     :set_skills(operator, skills) => state.crew.set_skills(operator, skills)
     :remove_operator(operator) => state.remove_operator(operator)
     :clock_in(operator) => state.crew.clock_in(operator)

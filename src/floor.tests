@@ -1,4 +1,5 @@
 // Drives the line by its protocol, as talk.stet does, but with no network or disk.
+import time
 import server/saved_state
 import ./commands
 import ./protocol
@@ -21,6 +22,15 @@ pub fn staffed() -> Floor {
   for station in Station.all { floor.hire(station.name, station.name) }
   floor
 }
+
+// Returns this time, such as "08:05" or "08:10:01", on the day that the plan's tests take place.
+pub fn at(clock: Str) -> Moment {
+  seconds = if clock.size == 5 { ":00" } else { "" }
+  time.parse("2027-01-07T{clock}{seconds}Z") else panic("{clock} isn't a time")
+}
+
+// Returns a new line at 08:00 on that day.
+pub fn morning() -> Floor { Floor { now: at("08:00") } }
 
 // Adds an operator, and a machine with the same name for them to sit at.
 pub fn Floor.hire(edit self, name: Str, station: Str) {

@@ -4,6 +4,7 @@ import server/scenarios {
   checkpoint, close, move_clock, power_loss, send_sigterm, set_disk_fault, start, wait, write_bytes,
   write_file,
 }
+import ./floor
 
 with scenarios
 
@@ -31,6 +32,8 @@ fn run(connection: Str, requests: [Str]) {
 fn sign_in(connection: Str, role: Str = "supervisor") {
   expect send(connection, "LOGIN {role} {role}-token-for-tests") == "OK"
 }
+
+fn set_clock(clock: Str) { move_clock(floor.at(clock) - Clock.now()) }
 
 test "a client has to sign in first, with a token for the role that it asks for" {
   with_server(() => {
@@ -80,6 +83,8 @@ const every_command: List<(Str, Str)> = [
   ("MACHINE m2 neck", "supervisor"),
   ("OPERATOR ann shoulder neck", "supervisor"),
   ("IN ann", "terminal"),
+  ("PLAN 2 3 20 2027-01-07T12:00:00Z 600", "supervisor"),
+  ("UNPLAN 1 2", "supervisor"),
   ("CUT 1 20", "terminal"),
   ("ACCEPT 1", "supervisor"),
   ("TAKE ann 1", "terminal"),
@@ -100,13 +105,15 @@ const every_command: List<(Str, Str)> = [
 
 // Returns all that a display can read, apart from what moves with the clock.
 fn facts(connection: Str) -> List<Text> {
-  replies = ["BOARD", "CREW", "BUNDLE 1"].map(query => send(connection, query)).join("\n")
+  queries = ["BOARD", "CREW", "BUNDLE 1", "BUNDLE 2"]
+  replies = queries.map(query => send(connection, query)).join("\n")
   expect not replies.contains("ERR denied")
   replies.lines().filter(line => not line.starts_with("BOARD")).map(line => copy line)
 }
 
 test "each command works for its own role and those above, and changes nothing for those below" {
   with_server(() => {
+    set_clock("08:00:10")
     for role in ["display", "terminal", "supervisor"] { sign_in(role, role) }
     is_all_by_supervisor = each(false, true)
     for (command, role) in every_command {

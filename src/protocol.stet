@@ -2,6 +2,7 @@
 import ./access { Role }
 import ./bundles { BundleNumber, Pieces, Shirts }
 import ./crew { Name }
+import ./cutting { Batch, Gap }
 import ./rejection { Rejection }
 import ./stations { Part, Station }
 
@@ -17,6 +18,8 @@ pub type Command =
   | send_back(operator: Name, bundle: BundleNumber, to: Station, shirts: Shirts)
   | scrap(operator: Name, bundle: BundleNumber, part: Part, count: Pieces, had: Pieces)
   | write_off(bundle: BundleNumber)
+  | plan(batch: Batch)
+  | unplan(first: BundleNumber, last: BundleNumber)
   | set_skills(operator: Name, skills: List<Station>)
   | remove_operator(operator: Name)
   | clock_in(operator: Name)
@@ -38,7 +41,7 @@ pub fn Request.needed_role(self) -> Role {
       :send_back(..) | :scrap(..) => :terminal
       :clock_in(_) | :clock_out(_) | :mark_broken(_) | :mark_fixed(_) => :terminal
       :set_skills(..) | :remove_operator(_) | :add_machine(..) | :remove_machine(_) => :supervisor
-      :move(..) | :accept(_) | :write_off(_) => :supervisor
+      :move(..) | :accept(_) | :write_off(_) | :plan(_) | :unplan(..) => :supervisor
     }
   }
 }
@@ -71,7 +74,7 @@ pub fn parse_login(line: [u8]) -> (Role, Text)? {
 fn is_verb(word: Str) -> Bool {
   word is "CUT" | "OPERATOR" | "MACHINE" | "REMOVE" | "IN" | "OUT" | "MOVE" | "BROKEN" | "FIXED"
     | "BOARD" | "WATCH" | "CREW" | "BUNDLE" | "TAKE" | "DONE" | "PUTBACK" | "REWORK" | "SCRAP"
-    | "WRITEOFF" | "ACCEPT"
+    | "WRITEOFF" | "ACCEPT" | "PLAN" | "UNPLAN"
 }
 
 pub fn parse(line: [u8]) -> Request {
@@ -107,6 +110,14 @@ fn parse_command(words: [Str]) -> Command {
       parse_pieces(had),
     )
     ["WRITEOFF", bundle] => :write_off(parse_bundle(bundle))
+    ["PLAN", first, last, shirts, start, gap] => :plan(Batch {
+      first: parse_bundle(first),
+      last: parse_bundle(last),
+      shirts: parse_shirts(shirts),
+      start: cutting.parse_time(start) else fail Rejection.bad,
+      gap: Gap.of(parse_number(gap)) else fail Rejection.bad,
+    })
+    ["UNPLAN", first, last] => :unplan(parse_bundle(first), parse_bundle(last))
     ["OPERATOR", operator, _, ..] => :set_skills(parse_name(operator), parse_skills(words[2..]))
     ["REMOVE", "OPERATOR", operator] => :remove_operator(parse_name(operator))
     ["IN", operator] => :clock_in(parse_name(operator))

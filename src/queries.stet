@@ -2,6 +2,7 @@
 import ./board
 import ./bundles { Bundle, BundleNumber, Stack }
 import ./crew { Crew }
+import ./cutting
 import ./protocol { Query }
 import ./state { State }
 
@@ -10,7 +11,10 @@ pub fn run(state: State, query: Query, now: Moment) -> List<Text> {
   match query {
     :board => board.lines(state, now)
     :crew => crew_lines(state.crew)
-    :bundle(number) => bundle_lines(number, state.bundle(number))
+    :bundle(number) => match state.planned.get(number) {
+      some(it) => ["PLANNED {number} shirts={it.shirts} due={cutting.format_time(it.due)}"]
+      none => bundle_lines(number, state.bundle(number))
+    }
   }
 }
 

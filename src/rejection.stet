@@ -5,7 +5,7 @@ pub type Rejection =
   | bad         // An argument is malformed or out of range.
   | denied      // The client hasn't signed in, or its role may not do that.
   | exists      // That name or number is in use.
-  | full        // The line has as many of those as it can hold.
+  | full        // The line or the plan has as many of those as it can hold.
   | missing     // There's no such operator, machine, bundle or suggestion.
   | away        // The operator hasn't clocked in.
   | busy        // The operator is in the middle of something that has to end first.

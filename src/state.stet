@@ -7,6 +7,7 @@ import server/store
 import ./balance { Balance, Move }
 import ./bundles { Bundle, BundleNumber, Hand, Place, Shirts, Tally }
 import ./crew { Crew, Name }
+import ./cutting { Batch, Plan }
 import ./rejection { Rejection }
 import ./speeds { History, Speed, Speeds }
 import ./stations { Station }
@@ -52,6 +53,8 @@ pub type State {
   pub readonly revision: Int = 0,  // It counts the changes, so that displays can tell there's news.
   pub readonly suggestions: Suggestions = Suggestions.new(),
   histories: Histories = store.Table(),
+  // The bundles that have yet to be cut. Only CUT puts one on the line.
+  pub readonly planned: Plan = store.Table(max_rows: cutting.max_planned),
 }
 
 pub State is store.Tables
@@ -164,12 +167,15 @@ pub fn State.cut(edit self, number: BundleNumber, size: Shirts) {
 
   claim if succeeds { @keeps_rules(old self) }
 
-  if @open.has(number) or @closed.has(number) { fail Rejection.exists }
+  if @was_cut(number) { fail Rejection.exists }
   if @open.size() >= max_open_bundles { fail Rejection.full }
   bundle = Bundle(size)
   @pieces_cut += bundle.pieces_cut()
   @open.insert(number, bundle)
+  @planned.remove(number)
 }
+
+fn State.was_cut(self, number: BundleNumber) -> Bool { @open.has(number) or @closed.has(number) }
 
 // Starts an operator on a bundle. `sleeves` is the number on the sleeves' ticket, if they gave it.
 pub fn State.pick_up(
@@ -279,6 +285,32 @@ fn State.put_back_work(edit self, operator: Name, now: Moment) {
 
   number = @held_by(operator) else return
   @edit_bundle(number, bundle => bundle.put_back(operator, now))
+}
+
+// ## The cutting plan
+
+pub fn State.plan(edit self, batch: Batch, now: Moment) {
+  claim if succeeds { @keeps_rules(old self) }
+
+  if not batch.is_valid(now) { fail Rejection.bad }
+  var has_planned = false
+  for number in batch.first..batch.last + 1 {
+    if @was_cut(number) { continue }
+    @planned.put(number, batch.bundle(number))
+    has_planned = true
+  }
+
+  if not has_planned { fail Rejection.exists }
+  if @planned.size() > cutting.max_planned { fail Rejection.full }
+}
+
+pub fn State.unplan(edit self, first: BundleNumber, last: BundleNumber) {
+  claim if succeeds { @keeps_rules(old self) }
+
+  if last < first { fail Rejection.bad }
+  for number in @planned.all().keys() {
+    if first <= number <= last { @planned.remove(number) }
+  }
 }
 
 // ## The crew
