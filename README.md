@@ -82,11 +82,14 @@ bundle is cut, `BUNDLE` answers with the one line `PLANNED number shirts= due=`.
 | `STATION station operators= rate= slowest=` | Its shirts an hour, and whether it's the slowest of those with work to come |
 | `FORECAST station dry_in= pile= idle=` | The minutes until one of its operators has nothing to sew, if that's within the hour, its pile in an hour, and the minutes of that hour that its operators will have no bundle in hand, added together |
 | `OUTPUT shirts=` | The shirts that will be finished in the next hour |
+| `CUTTING planned= expected= shirts= next= late=` | How many bundles are on the plan, how many are expected and their shirts, the minutes until the earliest that isn't late is due, and the numbers that are late |
 | `SUGGEST id operator= from= to= station=` | The move that's suggested now, if any, from one machine to another |
 | `TAKEN id … at= by=` | The last ten that were taken |
 | `WITHDRAWN id … at= why=` | The last ten that were withdrawn, because the `operator`, the `machine` or the line's `balance` changed |
 
-NOTES.md says how speeds, the forecast and suggestions are worked out.
+A planned bundle is expected from an hour before it's due until ten minutes after, and then it's
+late. Minutes are rounded down. NOTES.md says how speeds, the forecast and suggestions are worked
+out.
 
 ## Limits
 - An operator is timed by the sum of their spells on a bundle at a station. A bundle that two

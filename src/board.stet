@@ -2,6 +2,7 @@
 import time
 import ./balance { Balance }
 import ./bundles { Bundle, BundleNumber, Tally }
+import ./cutting { Planned }
 import ./forecast { Outlook }
 import ./state { State }
 import ./stations { Station }
@@ -25,6 +26,7 @@ pub fn lines(state: State, now: Moment) -> List<Text> {
   hour = forecast.project(open.values(), line.crew, line.speeds, now)
   for station, outlook in hour.outlooks { board.push(forecast_line(station, outlook)) }
   board.push("OUTPUT shirts={hour.shirts_finished}")
+  board.push(cutting_line(state.planned.all().to_map(), now))
   board + suggestion_lines(state.suggestions)
 }
 
@@ -47,9 +49,21 @@ fn station_line(line: Balance, station: Station) -> Text {
 }
 
 fn forecast_line(station: Station, outlook: Outlook) -> Text {
-  minutes: Text = if outlook.dry_in is some(wait) { "{wait.seconds() / 60}" } else { "-" }
-  idle = outlook.idle.seconds() / 60
-  "FORECAST {station.name} dry_in={minutes} pile={outlook.pile} idle={idle}"
+  Outlook { dry_in, pile, idle } = outlook
+  "FORECAST {station.name} dry_in={minutes(dry_in)} pile={pile} idle={minutes(idle)}"
+}
+
+fn cutting_line(plan: Map<BundleNumber, Planned>, now: Moment) -> Text {
+  expected = plan.values().filter(it => it.is_expected(now))
+  shirts = expected.sum(it => it.shirts)
+  due = plan.values().filter(it => not it.is_late(now)).map(it => it.due).min()
+  next = minutes(due.map(it => max(it - now, 0s)))
+  late = numbers(plan, it => it.is_late(now))
+  "CUTTING planned={plan.size} expected={expected.size} shirts={shirts} next={next} late={late}"
+}
+
+fn minutes(span: Duration?) -> Text {
+  if span is some(it) { "{it.seconds() / 60}" } else { "-" }
 }
 
 // The latest of each kind comes first.
@@ -75,9 +89,9 @@ fn describe(suggestion: Suggestion) -> Text {
   "{suggestion.id} operator={move.operator} from={from} to={move.to} station={move.station.name}"
 }
 
-fn numbers(open: Map<BundleNumber, Bundle>, is_listed: fn(Bundle) -> Bool) -> Text {
+fn numbers<T>(by_number: Map<BundleNumber, T>, is_listed: fn(T) -> Bool) -> Text {
   var listed = List<Text>()
-  for number, bundle in open {
+  for number, bundle in by_number {
     if is_listed(bundle) { listed.push("{number}") }
   }
 

@@ -8,9 +8,19 @@ pub const max_planned = 1_000
 // How far from now a batch may start, either way.
 const max_lead = 30 * 24h
 
+// A bundle is expected from this long before it's due, until this long after.
+const expected_before = 1h
+const expected_after = 10m
+
 pub data Planned { shirts: Shirts, due: Moment }
 
 pub Planned is store.Row
+
+pub fn Planned.is_expected(self, now: Moment) -> Bool {
+  @due - now <= expected_before and not @is_late(now)
+}
+
+pub fn Planned.is_late(self, now: Moment) -> Bool { now - @due > expected_after }
 
 pub type Plan = store.Table<BundleNumber, Planned>
 

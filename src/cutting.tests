@@ -3,8 +3,10 @@ import ./floor
 test "a planned bundle isn't on the line, and floor reports don't know its number" {
   var line = floor.morning()
   line.hire("ann", "shoulder")
+  expect line.board("CUTTING") == "CUTTING planned=0 expected=0 shirts=0 next=- late=-"
   before = (line.board("PIECES"), line.board("PILE"))
   line.run(["PLAN 1 10 30 2027-01-07T08:00:00Z 600"])
+  expect line.board("CUTTING") == "CUTTING planned=10 expected=7 shirts=210 next=0 late=-"
   expect (line.board("PIECES"), line.board("PILE")) == before
   expect line.send("BUNDLE 3") == "PLANNED 3 shirts=30 due=2027-01-07T08:20:00Z"
 
@@ -28,7 +30,11 @@ test "planning again replaces a bundle, and passes over one that was cut without
   expect line.send("BUNDLE 2").starts_with("BUNDLE 2 size=20 ")
   expect line.send("BUNDLE 3") == "PLANNED 3 shirts=40 due=2027-01-07T09:10:00Z"
   expect line.send("BUNDLE 4") == "PLANNED 4 shirts=20 due=2027-01-07T08:30:00Z"
+  expect line.board("CUTTING") == "CUTTING planned=4 expected=3 shirts=80 next=30 late=-"
   expect line.send("PLAN 2 2 20 2027-01-07T08:00:00Z 0") == "ERR exists"
+
+  line.run(["UNPLAN 2 4", "UNPLAN 2 4"])
+  expect line.board("CUTTING") == "CUTTING planned=2 expected=2 shirts=60 next=30 late=-"
 }
 
 test "UNPLAN drops just the planned bundles in its range, and their numbers stay free" {
@@ -100,6 +106,38 @@ test "the plan holds 1,000 bundles, and a PLAN that would go over changes nothin
   line.run(["PLAN 1 1000 20 2027-01-07T08:00:00Z 0", "PLAN 1 1000 20 2027-01-07T08:00:00Z 0"])
   expect line.send(request) == "ERR full"
   expect line.send("BUNDLE 1000") == "PLANNED 1000 shirts=20 due=2027-01-07T08:00:00Z"
+  expect line.board("CUTTING") == "CUTTING planned=1000 expected=1000 shirts=20000 next=0 late=-"
   line.run(["CUT 1 20", request])
+  expect line.board("CUTTING") == "CUTTING planned=1000 expected=1000 shirts=20020 next=0 late=-"
   expect line.send("BUNDLE 1001") == "PLANNED 1001 shirts=30 due=2027-01-07T08:00:00Z"
+}
+
+test "a bundle is expected from an hour before it's due until ten minutes after, and then late" {
+  var line = floor.morning()
+  line.run(["PLAN 7 7 20 2027-01-07T09:30:00Z 0"])
+  (since_due, shown) = each(
+    (-90m, "expected=0 shirts=0 next=90 late=-"),
+    (-1h - 1us, "expected=0 shirts=0 next=60 late=-"),
+    (-1h, "expected=1 shirts=20 next=60 late=-"),
+    (-1h + 1us, "expected=1 shirts=20 next=59 late=-"),
+    (10m, "expected=1 shirts=20 next=0 late=-"),
+    (10m + 1us, "expected=0 shirts=0 next=- late=7"),
+    (2_400h, "expected=0 shirts=0 next=- late=7"),
+  )
+  line.now = floor.at("09:30") + since_due
+  expect line.board("CUTTING") == "CUTTING planned=1 {shown}"
+}
+
+test "late bundles are listed lowest first, until they're cut, dropped or planned again" {
+  var line = floor.morning()
+  line.run(["PLAN 10 11 20 2027-01-07T06:00:00Z 60", "PLAN 8 9 20 2027-01-07T07:00:00Z 60"])
+  expect line.board("CUTTING") == "CUTTING planned=4 expected=0 shirts=0 next=- late=8,9,10,11"
+  line.run(["CUT 8 20", "UNPLAN 9 9", "PLAN 11 11 30 2027-01-07T08:15:00Z 0"])
+  expect line.board("CUTTING") == "CUTTING planned=2 expected=1 shirts=30 next=15 late=10"
+}
+
+test "CUTTING comes straight after OUTPUT, and before the suggestions" {
+  var line = floor.after(["CUT 1 20", "MACHINE m1 hem", "OPERATOR ann hem", "IN ann"])
+  kinds = line.send("BOARD").lines().map(it => copy it.cut(' ').0)
+  expect kinds.last_items(3).join(" ") == "OUTPUT CUTTING SUGGEST"
 }
