@@ -23,7 +23,8 @@ pub fn lines(state: State, now: Moment) -> List<Text> {
   line = state.balance(now)
   for station in Station.all { board.push(station_line(line, station)) }
 
-  hour = forecast.project(open.values(), line.crew, line.speeds, now)
+  expected = cutting.expected(state.planned, now)
+  hour = forecast.project(open, expected, line.crew, line.speeds, now)
   for station, outlook in hour.outlooks { board.push(forecast_line(station, outlook)) }
   board.push("OUTPUT shirts={hour.shirts_finished}")
   board.push(cutting_line(state.planned.all().to_map(), now))

@@ -24,6 +24,11 @@ pub fn Planned.is_late(self, now: Moment) -> Bool { now - @due > expected_after 
 
 pub type Plan = store.Table<BundleNumber, Planned>
 
+// All that the forecast and the suggestions may know of the plan.
+pub fn expected(plan: Plan, now: Moment) -> List<(BundleNumber, Planned)> {
+  plan.all().to_list().filter(row => row.1.is_expected(now))
+}
+
 // The seconds from one bundle of a batch to the next.
 pub type Gap = Int where 0 <= it <= 3_600
 

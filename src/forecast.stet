@@ -1,9 +1,11 @@
 // Projects the next hour, by moving copies of the bundles along the line under its real rules.
 //
-// It supposes that nothing more is cut, scrapped or sent back, that everyone stays where they are
-// and keeps their speed, and that each operator takes the lowest number in their pile.
-import ./bundles { Bundle, Hand }
+// It supposes that just the expected bundles are cut, that nothing is scrapped or sent back, that
+// everyone stays where they are and keeps their speed, and that each operator takes the lowest
+// number in their pile.
+import ./bundles { Bundle, BundleNumber, Hand }
 import ./crew { Crew, Name }
+import ./cutting { Planned }
 import ./speeds { Speeds }
 import ./stations { Station }
 
@@ -19,27 +21,33 @@ pub data Outlook {
 
 pub data Forecast { outlooks: Map<Station, Outlook>, shirts_finished: Int }
 
-// `open` has to be in the order of the bundles' numbers.
-pub fn project(take open: List<Bundle>, people: Crew, pace: Speeds, now: Moment) -> Forecast {
-  var run = Run(open, people, pace, now)
+pub fn project(
+  take open: Map<BundleNumber, Bundle>,
+  expected: [(BundleNumber, Planned)],
+  people: Crew,
+  pace: Speeds,
+  now: Moment,
+) -> Forecast {
+  var run = Run(open, expected, people, pace, now)
   loop {
+    run.receive_cutting()
     run.finish_jobs()
     run.start_jobs(pace)
-    next = run.workers.filter_map(worker => worker.job?.ends).min() else break
+    next = run.next_event() else break
     if next > now + horizon { break }
     run.clock = next
   }
 
+  on_line = run.bundles.values()
   for station, edit outlook in run.outlooks {
-    outlook.pile = run.bundles.sum(bundle => bundle.shirts_waiting_at(station))
+    outlook.pile = on_line.sum(bundle => bundle.shirts_waiting_at(station))
   }
 
-  finished = run.bundles.filter(bundle => bundle.stage is :finished)
+  finished = on_line.filter(bundle => bundle.stage is :finished)
   Forecast { outlooks: run.outlooks, shirts_finished: finished.sum(it => it.bodies.pieces) }
 }
 
-// `bundle` is a position in `Run.bundles`.
-data Job { bundle: Size, ends: Moment }
+data Job { bundle: BundleNumber, ends: Moment }
 
 data Seat { machine: Name, station: Station }
 
@@ -49,23 +57,31 @@ data Worker { name: Name, seat: Seat?, job: Job? }
 type Run {
   start: Moment,
   clock: Moment,
-  bundles: List<Bundle>,
+  bundles: Map<BundleNumber, Bundle>,
+  coming: List<(BundleNumber, Planned)>,  // The one that's due first is last.
   workers: List<Worker>,
-  piles: Map<Station, Heap<Size>>,
+  piles: Map<Station, Heap<BundleNumber>>,
   outlooks: Map<Station, Outlook>,
 }
 
-fn Run.new(take open: List<Bundle>, people: Crew, pace: Speeds, now: Moment) -> Run {
-  var jobs = Map<Name, Job>(), piles = Map.of(Station.all, station => (station, Heap<Size>()))
-  for at, bundle in open {
-    for station in ready_stations(bundle) { piles[station].push(at, is_lower) }
+fn Run.new(
+  take open: Map<BundleNumber, Bundle>,
+  expected: [(BundleNumber, Planned)],
+  people: Crew,
+  pace: Speeds,
+  now: Moment,
+) -> Run {
+  var jobs = Map<Name, Job>()
+  var piles = Map.of(Station.all, station => (station, Heap<BundleNumber>()))
+  for number, bundle in open {
+    for station in ready_stations(bundle) { piles[station].push(number, is_lower) }
     for place in bundle.places() {
       hand = place.hand else continue
       time = sewing_time(bundle, hand.operator, place.station, pace)
 
       // A bundle that's overdue is taken to end now. One can only start later than now if the clock
       // was set back.
-      jobs[hand.operator] = Job { bundle: at, ends: max(min(hand.since, now) + time, now) }
+      jobs[hand.operator] = Job { bundle: number, ends: max(min(hand.since, now) + time, now) }
     }
   }
 
@@ -85,7 +101,24 @@ fn Run.new(take open: List<Bundle>, people: Crew, pace: Speeds, now: Moment) -> 
     outlooks[seat.station].idle += horizon - min((worker.job?.ends else now) - now, horizon)
   }
 
-  Run { start: now, clock: now, bundles: open, workers, piles, outlooks }
+  coming = expected.sorted_by(row => row.1.due).reversed()
+  Run { start: now, clock: now, bundles: open, coming, workers, piles, outlooks }
+}
+
+// When the next job ends or the next bundle arrives.
+fn Run.next_event(self) -> Moment? {
+  var times = @workers.filter_map(worker => worker.job?.ends)
+  if @coming.last() is some((_, planned)) { times.push(planned.due) }
+  times.min()
+}
+
+fn Run.receive_cutting(edit self) {
+  while @coming.last() is some((number, planned)) and planned.due <= @clock {
+    bundle = Bundle(planned.shirts)
+    for station in ready_stations(bundle) { @piles[station].push(number, is_lower) }
+    @bundles[number] = bundle
+    _ = @coming.pop()
+  }
 }
 
 fn Run.finish_jobs(edit self) {
@@ -107,17 +140,17 @@ fn Run.start_jobs(edit self, pace: Speeds) {
   for edit worker in @workers {
     if worker.job is not none { continue }
     seat = worker.seat else continue
-    at = @piles[seat.station].pop(is_lower) else {
+    number = @piles[seat.station].pop(is_lower) else {
       edit outlook = @outlooks[seat.station]
       if outlook.dry_in is none { outlook.dry_in = @clock - @start }
       continue
     }
 
-    edit bundle = @bundles[at]
+    edit bundle = @bundles[number]
     hand = Hand { operator: worker.name, machine: seat.machine, since: @clock }
     bundle.pick_up(seat.station, hand) catch _ { panic("a pile only has bundles that are ready") }
     ends = @clock + sewing_time(bundle, worker.name, seat.station, pace)
-    worker.job = Job { bundle: at, ends }
+    worker.job = Job { bundle: number, ends }
     @outlooks[seat.station].idle -= min(ends, @start + horizon) - @clock
   }
 }
@@ -130,4 +163,4 @@ fn ready_stations(bundle: Bundle) -> List<Station> {
   Station.all.filter(station => bundle.is_ready_at(station))
 }
 
-fn is_lower(a: Size, b: Size) -> Bool { a < b }
+fn is_lower(a: BundleNumber, b: BundleNumber) -> Bool { a < b }

@@ -104,3 +104,73 @@ test "a bundle that takes over an hour doesn't make up for another operator's id
   if each(false, true) { line.run(["TAKE ann 1"]) }
   expect line.board("FORECAST shoulder") == "FORECAST shoulder dry_in=0 pile=0 idle=60"
 }
+
+// ## Cutting that's still to come
+
+fn ann_at_shoulder() -> Floor {
+  var line = floor.morning()
+  line.hire("ann", "shoulder")
+  line
+}
+
+test "a bundle that arrives just as an operator comes free is there for them" {
+  var line = ann_at_shoulder()
+  expect line.board("FORECAST shoulder") == "FORECAST shoulder dry_in=0 pile=0 idle=60"
+  line.run(["PLAN 1 10 30 2027-01-07T08:00:00Z 600"])
+  expect line.board("FORECAST shoulder") == "FORECAST shoulder dry_in=- pile=0 idle=0"
+  expect line.board("FORECAST cuff") == "FORECAST cuff dry_in=- pile=210 idle=0"
+}
+
+test "each wait for the next bundle is idle time" {
+  var line = ann_at_shoulder()
+  line.run(["PLAN 1 4 30 2027-01-07T08:05:00Z 900"])
+  expect line.board("FORECAST shoulder") == "FORECAST shoulder dry_in=0 pile=0 idle=20"
+  expect line.board("CUTTING") == "CUTTING planned=4 expected=4 shirts=120 next=5 late=-"
+  line.hire("bo", "shoulder")
+  expect line.board("FORECAST shoulder") == "FORECAST shoulder dry_in=0 pile=0 idle=80"
+}
+
+test "an overdue bundle arrives now until it's late, and one that's cut only counts as it was cut" {
+  var line = ann_at_shoulder()
+  line.run(["PLAN 1 2 30 2027-01-07T08:00:00Z 1800"])
+  line.now = floor.at("08:10:00")
+  expect line.board("FORECAST shoulder") == "FORECAST shoulder dry_in=10 pile=0 idle=40"
+  expect line.board("CUTTING") == "CUTTING planned=2 expected=2 shirts=60 next=0 late=-"
+
+  line.now = floor.at("08:10:01")
+  expect line.board("FORECAST shoulder") == "FORECAST shoulder dry_in=0 pile=0 idle=50"
+  expect line.board("CUTTING") == "CUTTING planned=2 expected=1 shirts=30 next=19 late=1"
+
+  line.run(["CUT 1 15", "CUT 2 30"])
+  expect line.board("FORECAST shoulder") == "FORECAST shoulder dry_in=15 pile=0 idle=45"
+  expect line.board("CUTTING") == "CUTTING planned=0 expected=0 shirts=0 next=- late=-"
+  expect line.board("PIECES").starts_with("PIECES cut=135 ")
+}
+
+test "the lowest number in a pile is taken first, whether it was planned or cut" {
+  var line = ann_at_shoulder()
+  (planned, pile) = each((1, 300), (3, 200))
+  line.run(["CUT 2 300", "PLAN {planned} {planned} 200 2027-01-07T08:00:00Z 0"])
+  expect line.board("FORECAST shoulder") == "FORECAST shoulder dry_in=- pile={pile} idle=0"
+}
+
+test "bundles arrive in the order that they're due, whatever their numbers" {
+  var line = ann_at_shoulder()
+  line.run(["PLAN 1 1 30 2027-01-07T08:10:00Z 0", "PLAN 2 2 30 2027-01-07T08:00:00Z 0"])
+  expect line.board("FORECAST shoulder") == "FORECAST shoulder dry_in=20 pile=0 idle=40"
+}
+
+test "a full line doesn't hold back an expected bundle" {
+  var line = floor.morning()
+  for number in 1..=1_000 { line.state.cut(number, 1) }
+  line.run(["PLAN 1001 2000 2 2027-01-07T08:30:00Z 0"])
+  expect line.board("FORECAST cuff") == "FORECAST cuff dry_in=- pile=3000 idle=0"
+}
+
+test "expected bundles go on down the line, and count toward the output" {
+  var line = floor.staffed()
+  line.now = floor.at("08:00")
+  line.run(["PLAN 1 6 10 2027-01-07T08:00:00Z 600"])
+  expect line.board("OUTPUT") == "OUTPUT shirts=30"
+  expect line.board("CUTTING") == "CUTTING planned=6 expected=6 shirts=60 next=0 late=-"
+}
