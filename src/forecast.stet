@@ -52,7 +52,7 @@ data Job { bundle: BundleNumber, ends: Moment }
 data Seat { machine: Name, station: Station }
 
 // An operator who was just moved may have a job from their old machine, whatever their seat is now.
-data Worker { name: Name, seat: Seat?, job: Job? }
+data Worker { name: Name, seat: Seat?, job: Job?, jobs_started: Size = 0 }
 
 type Run {
   start: Moment,
@@ -149,10 +149,23 @@ fn Run.start_jobs(edit self, pace: Speeds) {
     edit bundle = @bundles[number]
     hand = Hand { operator: worker.name, machine: seat.machine, since: @clock }
     bundle.pick_up(seat.station, hand) catch _ { panic("a pile only has bundles that are ready") }
-    ends = @clock + sewing_time(bundle, worker.name, seat.station, pace)
+    var ends = @clock + sewing_time(bundle, worker.name, seat.station, pace)
+
+    // Each sewing time is rounded down by under a microsecond. That mustn't free an operator just
+    // before a bundle that arrives as they really finish.
+    worker.jobs_started += 1
+    if next_due(@coming, ends) is some(due) and due - ends <= 1us * worker.jobs_started {
+      ends = due
+    }
+
     worker.job = Job { bundle: number, ends }
     @outlooks[seat.station].idle -= min(ends, @start + horizon) - @clock
   }
+}
+
+// The first time, at or after `from`, that one of `Run.coming` is due.
+fn next_due(coming: [(BundleNumber, Planned)], from: Moment) -> Moment? {
+  coming[..coming.partition_point(row => row.1.due >= from)].last().map(row => row.1.due)
 }
 
 fn sewing_time(bundle: Bundle, operator: Name, station: Station, pace: Speeds) -> Duration {

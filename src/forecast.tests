@@ -174,3 +174,17 @@ test "expected bundles go on down the line, and count toward the output" {
   expect line.board("OUTPUT") == "OUTPUT shirts=30"
   expect line.board("CUTTING") == "CUTTING planned=6 expected=6 shirts=60 next=0 late=-"
 }
+
+// The cuff sews 13 shirts in exactly six minutes, but no smaller bundle takes a whole number of
+// microseconds.
+test "rounding doesn't make an operator miss a bundle that arrives just as they come free" {
+  var line = floor.morning()
+  line.hire("ann", "cuff")
+  sizes = each("13", "6 7", "1 ".repeat(13))
+  for at, shirts in sizes.words().list() { line.run(["CUT {at + 1} {shirts}"]) }
+  if each(false, true) { line.run(["TAKE ann 1"]) }
+  line.run(["PLAN 20 20 200 2027-01-07T08:06:00Z 0"])
+  expect line.board("FORECAST cuff") == "FORECAST cuff dry_in=- pile=0 idle=0"
+  line.run(["PLAN 20 20 200 2027-01-07T08:06:01Z 0"])
+  expect not line.board("FORECAST cuff").contains("dry_in=-")
+}
