@@ -13,7 +13,7 @@ pub type Balance {
   pub readonly crew: Crew,
   pub readonly speeds: Speeds,
   rates: Map<Station, Size>,
-  pub readonly needed: Set<Station>,  // The stations that some bundle has yet to be started at.
+  pub readonly needed: Set<Station>,  // The stations that have work to come.
   pub readonly loaded: Set<Name>,     // The machines that have a bundle on them.
 }
   claim every station: Station {
@@ -29,10 +29,15 @@ spec fn share_of(people: Crew, pace: Speeds, operator: Name, station: Station) -
   if people.station_of(operator) == station { pace.expected(operator, station) } else { 0 }
 }
 
-pub fn Balance.new(take people: Crew, take pace: Speeds, open: [Bundle]) -> Balance {
+pub fn Balance.new(
+  take people: Crew,
+  take pace: Speeds,
+  open: [Bundle],
+  expects_cutting: Bool,
+) -> Balance {
   claim identical(result.crew, people) and identical(result.speeds, pace)
   claim every station: Station {
-    result.needed.has(station) == any bundle in open { bundle.needs(station) }
+    result.needed.has(station) == (expects_cutting or any bundle in open { bundle.needs(station) })
   }
 
   claim every machine: Name {
@@ -50,7 +55,9 @@ pub fn Balance.new(take people: Crew, take pace: Speeds, open: [Bundle]) -> Bala
     rates.get_or_insert(station, 0) += pace.expected(name, station)
   }
 
-  needed = Set.of(Station.all.filter(station => open.any(bundle => bundle.needs(station))))
+  needed = Set.of(
+    Station.all.filter(station => expects_cutting or open.any(bundle => bundle.needs(station)))
+  )
   Balance { crew: people, speeds: pace, rates, needed, loaded: loaded_machines(open) }
 }
 

@@ -116,8 +116,9 @@ spec fn State.can_be_made(self, move: Move) -> Bool {
     }
 }
 
-// The suggestion is up to date with the crew, the bundles and the timings as they are now.
+// The suggestion is up to date with the crew, the bundles, the plan and the timings as they are
+// now.
 pub spec fn State.is_reviewed(self, now: Moment) -> Bool {
-  balance_of(@crew, @open, @histories, now) returns _
-    and @suggestions.is_up_to_date(balance_of(@crew, @open, @histories, now))
+  balance_of(@crew, @open, @planned, @histories, now) returns _
+    and @suggestions.is_up_to_date(balance_of(@crew, @open, @planned, @histories, now))
 }

@@ -1,5 +1,5 @@
-// Each command reviews the open suggestion. But timings also go out of date while nobody reports
-// anything, so this task reviews it by the clock.
+// Each command reviews the open suggestion. But while nobody reports anything, timings go out of
+// date and planned bundles become expected or late, so this task reviews it by the clock.
 import tasks
 import server/rules
 import ./state { database }

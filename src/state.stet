@@ -363,15 +363,26 @@ pub fn State.remove_machine(edit self, machine: Name) {
 
 // ## Speeds
 
-pub fn State.balance(self, now: Moment) -> Balance { balance_of(@crew, @open, @histories, now) }
+pub fn State.balance(self, now: Moment) -> Balance {
+  balance_of(@crew, @open, @planned, @histories, now)
+}
 
 // This is given only what it reads, so a proof knows that no other edit changes its result.
-fn balance_of(people: Crew, open: OpenBundles, histories: Histories, now: Moment) -> Balance {
-  // The work to come and the machines with bundles on them are those of the bundles on the line.
+fn balance_of(
+  people: Crew,
+  open: OpenBundles,
+  planned: Plan,
+  histories: Histories,
+  now: Moment,
+) -> Balance {
+  // The work to come and the machines with bundles on them are those of the bundles on the line,
+  // except that an expected bundle is work to come for every station.
   claim identical(result.crew, people)
   claim every station: Station {
-    result.needed.has(station)
-      == any number: BundleNumber { open.row(number) is some(bundle) and bundle.needs(station) }
+    result.needed.has(station) == any number: BundleNumber {
+      (open.row(number) is some(bundle) and bundle.needs(station))
+        or (planned.row(number) is some(it) and it.is_expected(now))
+    }
   }
 
   claim every machine: Name {
@@ -386,7 +397,8 @@ fn balance_of(people: Crew, open: OpenBundles, histories: Histories, now: Moment
     }
   }
 
-  Balance(people, Speeds(own), open.all().values())
+  expects_cutting = not cutting.expected(planned, now).is_empty()
+  Balance(people, Speeds(own), open.all().values(), expects_cutting)
 }
 
 // ## Moves and suggestions

@@ -81,3 +81,60 @@ test "a suggestion can't be taken once the speeds behind it are too old" {
   line.now += 121m
   expect line.send("ACCEPT 1") == "ERR outdated"
 }
+
+// ## Cutting that's still to come
+
+// Does what the server's timed review does at that time.
+fn review_at(edit line: Floor, clock: Str) {
+  line.now = floor.at(clock)
+  if line.state.needs_review(line.now) { line.state.review(line.now) }
+}
+
+test "a station keeps its last operator while a bundle is expected, and not once it's late" {
+  var line = floor.morning()
+  line.hire("ann", "shoulder")
+  for station in ["neck", "cuff", "join", "side", "hem", "check"] { line.hire(station, station) }
+  line.run(["OPERATOR ann shoulder join", "MACHINE free join", "CUT 1 20", "TAKE ann 1"])
+  expect line.board("SUGGEST") == "SUGGEST {first_move}"
+
+  line.run(["PLAN 2 2 20 2027-01-07T08:30:00Z 0"])
+  expect line.board("WITHDRAWN") == "WITHDRAWN {first_move} at=2027-01-07T08:00:00.000Z why=balance"
+  expect line.send("ACCEPT 1") == "ERR outdated"
+
+  review_at(edit line, "08:40:00")
+  expect line.board("SUGGEST") == ""
+  review_at(edit line, "08:40:10")
+  expect line.board("CUTTING").ends_with(" late=2")
+  expect line.board("SUGGEST") == "SUGGEST 2 operator=ann from=ann to=free station=join"
+}
+
+test "an empty line is staffed for a plan from an hour before it's due, until it's dropped" {
+  var line = floor.morning()
+  line.run(["OPERATOR bo shoulder", "IN bo", "MACHINE m1 shoulder"])
+  line.run(["PLAN 1 25 20 2027-01-07T09:30:00Z 0"])
+  expect line.board("CUTTING") == "CUTTING planned=25 expected=0 shirts=0 next=90 late=-"
+  expect line.board("SUGGEST") == ""
+  review_at(edit line, "08:29:59")
+  expect line.board("SUGGEST") == ""
+  expect line.board("STATION").count("slowest=yes") == 0
+
+  review_at(edit line, "08:30:00")
+  expect line.board("SUGGEST") == "SUGGEST 1 operator=bo from=- to=m1 station=shoulder"
+  expect line.board("STATION").count("slowest=yes") == 7
+  expect line.board("FORECAST shoulder") == "FORECAST shoulder dry_in=- pile=500 idle=0"
+  expect line.board("CUTTING") == "CUTTING planned=25 expected=25 shirts=500 next=60 late=-"
+
+  line.run(["UNPLAN 1 999999999"])
+  expect line.board("SUGGEST") == ""
+  expect line.board("WITHDRAWN 1 ").ends_with(" why=balance")
+}
+
+test "a suggestion can't be taken once a bundle that rules it out is expected" {
+  var line = floor.staffed()
+  line.now = floor.at("08:00")
+  line.run(["OPERATOR shoulder shoulder join", "MACHINE free join", "CUT 1 20", "TAKE shoulder 1"])
+  line.run(["PLAN 2 2 20 2027-01-07T09:00:01Z 0"])
+  expect line.board("SUGGEST").starts_with("SUGGEST 1 operator=shoulder")
+  line.now += 1s
+  expect line.send("ACCEPT 1") == "ERR outdated"
+}
