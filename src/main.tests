@@ -456,10 +456,12 @@ test "whatever fails, a spell whose end is reported twice is counted once" {
 const old_data = embed "samples/saved-0003/"
 const old_data_saved_at = Moment.from_ms(1_799_323_991_644)
 
-fn restart_on_old_data() {
+fn restart_on_old_data() { restart_on(old_data, old_data_saved_at) }
+
+fn restart_on(folder: [(Str, [u8])], saved_at: Moment) {
   send_sigterm()
-  for (name, contents) in old_data { write_file("data/{name}", contents) }
-  move_clock(old_data_saved_at - Clock.now())
+  for (name, contents) in folder { write_file("data/{name}", contents) }
+  move_clock(saved_at - Clock.now())
   start([])
   sign_in("sam")
 }
@@ -579,5 +581,140 @@ test "whatever fails, a repeat that's refused as done already has been saved" {
     sign_in("after")
     was_saved = send("after", "BOARD").contains("PIECES cut=60 ")
     expect was_saved or not replies.any(reply => reply == "OK" or reply == "ERR exists")
+  })
+}
+
+// ## The cutting plan
+
+// Returns the lines of the board that begin with this.
+fn board(connection: Str, prefix: Str) -> Text {
+  send(connection, "BOARD").lines().filter(line => line.starts_with(prefix)).join("\n")
+}
+
+test "the plan and its forecast survive a restart" {
+  with_server(() => {
+    set_clock("08:00")
+    sign_in("before")
+    for station in ["shoulder", "neck", "cuff", "join", "side", "hem", "check"] {
+      run("before", ["MACHINE {station} {station}", "OPERATOR {station} {station}"])
+      run("before", ["IN {station}", "MOVE {station} {station}"])
+    }
+
+    run("before", ["PLAN 1 6 10 2027-01-07T08:00:00Z 600"])
+    shown = "\nOUTPUT shirts=30\nCUTTING planned=6 expected=6 shirts=60 next=0 late=-\n"
+    expect send("before", "BOARD").contains(shown)
+
+    if each(false, true) { power_loss() } else { send_sigterm() }
+    start([])
+    sign_in("after")
+    expect send("after", "BOARD").contains(shown)
+    expect send("after", "BUNDLE 6") == "PLANNED 6 shirts=10 due=2027-01-07T08:50:00Z\nOK"
+  })
+}
+
+// The last build that had no plan wrote this data folder. Bundles 1 to 4 have 20, 30, 40 and 50
+// shirts. Ann has sewn 1 at the shoulder and has just taken 2, and 4 was written off.
+const unplanned_data = embed "samples/saved-0004/"
+
+test "an earlier build's data opens with its piles and an empty plan, and its numbers stay cut" {
+  with_server(() => {
+    restart_on(unplanned_data, Moment.from_ms(1_799_329_728_379))
+    expect board("sam", "PIECES") == "PIECES cut=420 waiting=240 sewing=30 finished=0 scrapped=150"
+    expect board("sam", "PILE") == """
+      PILE shoulder shirts=40 waiting=3 sewing=2
+      PILE neck shirts=20 waiting=1 sewing=-
+      PILE cuff shirts=90 waiting=1,2,3 sewing=-
+      PILE join shirts=0 waiting=- sewing=-
+      PILE side shirts=0 waiting=- sewing=-
+      PILE hem shirts=0 waiting=- sewing=-
+      PILE check shirts=0 waiting=- sewing=-
+      """
+    expect board("sam", "CUTTING") == "CUTTING planned=0 expected=0 shirts=0 next=- late=-"
+
+    run("sam", ["PLAN 1 5 20 2027-01-07T13:45:00Z 0"])
+    expect board("sam", "CUTTING") == "CUTTING planned=1 expected=1 shirts=20 next=0 late=-"
+  })
+}
+
+test "displays and suggestions follow a bundle that becomes expected and then late, unprompted" {
+  with_server(() => {
+    set_clock("08:00")
+    sign_in("sam")
+    run("sam", ["MACHINE m1 shoulder", "OPERATOR bo shoulder", "IN bo"])
+    watch("wall")
+    run("sam", ["PLAN 1 1 20 2027-01-07T09:30:00Z 0"])
+    expect last_board(receive("wall")).ends_with(" expected=0 shirts=0 next=89 late=-\nOK\n")
+
+    set_clock("08:30")
+    wait(10s)
+    expect last_board(receive("wall")).contains(" shirts=20 next=59 late=-\nSUGGEST 1 operator=bo ")
+
+    set_clock("09:40:01")
+    wait(10s)
+    expect last_board(receive("wall")).contains(" next=- late=1\nWITHDRAWN 1 operator=bo ")
+  })
+}
+
+test "a bundle that's planned and cut at once ends up cut, and not planned" {
+  with_server(() => {
+    set_clock("08:00")
+    sign_in("sam")
+    sign_in("line", "terminal")
+    replies = simulate(
+      only: [],
+      () => tasks.all(
+        () => send("sam", "PLAN 1 2 30 2027-01-07T08:00:00Z 0"),
+        () => send("line", "CUT 1 20"),
+      ),
+    )
+    expect replies.0 == "OK" and replies.1 == "OK"
+    expect send("sam", "BUNDLE 1").starts_with("BUNDLE 1 size=20 ")
+    expect board("sam", "CUTTING") == "CUTTING planned=1 expected=1 shirts=30 next=0 late=-"
+  })
+}
+
+test "when two supervisors overfill the plan at once, one is refused and leaves nothing on it" {
+  with_server(() => {
+    set_clock("08:00")
+    for i in 0..2 { sign_in("client-{i}") }
+    replies = simulate(only: [], () => tasks.map_index(2, i => {
+      send("client-{i}", "PLAN {1_000 * i + 1} {1_000 * i + 501} 1 2027-01-08T08:00:00Z 0")
+    }))
+
+    expect replies.sorted() == ["ERR full", "OK"]
+    expect board("client-0", "CUTTING").starts_with("CUTTING planned=501 ")
+  })
+}
+
+test "whatever fails, a PLAN is saved whole or not at all, and is safe to send again" {
+  with_server(() => {
+    set_clock("08:00")
+    sign_in("before")
+    run("before", spare_ann)
+    request = "PLAN 1 4 20 2027-01-08T08:00:00Z 600"
+    reply = simulate(() => send("before", request))
+
+    sign_in("after")
+    finish_saving("after")
+    shown = board("after", "CUTTING")
+    expect shown.contains(" planned=3 ") or (reply != "OK" and shown.contains(" planned=0 "))
+    run("after", [request])
+    expect board("after", "CUTTING").contains(" planned=3 ")
+  })
+}
+
+test "whatever fails, a planned bundle that's being cut is either on the plan or on the line" {
+  with_server(() => {
+    set_clock("08:00")
+    sign_in("before")
+    run("before", spare_ann)
+    run("before", ["PLAN 2 2 20 2027-01-07T08:00:00Z 0"])
+    reply = simulate(() => send("before", "CUT 2 20"))
+
+    sign_in("after")
+    finish_saving("after")
+    was_cut = board("after", "PIECES").contains(" cut=120 ")
+    expect was_cut or reply != "OK"
+    expect board("after", "CUTTING").contains(if was_cut { " planned=0 " } else { " planned=1 " })
   })
 }

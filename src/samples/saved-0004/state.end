@@ -1,0 +1,2 @@
+
+2936989914 4511 16 2 3028
