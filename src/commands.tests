@@ -1,6 +1,7 @@
-// Plays random shifts, and compares the board with a plain model of the bundles and the timings.
-// The model also says which reports have to be accepted, and which refused.
+// Plays random shifts, and compares the board with a plain model of the bundles, the timings and
+// the plan. The model also says which reports have to be accepted, and which refused.
 import random
+import time
 import ./floor { Floor }
 import ./stations
 
@@ -41,7 +42,8 @@ type Model {
   lots: List<Lot> = [],
   spells: List<Spell> = [],  // All but those of bundles that were written off.
   timings: List<Timing> = [],
-  machines: Map<Text, Text> = Map(),  // Where each operator last took a bundle.
+  machines: Map<Text, Text> = Map(),      // Where each operator last took a bundle.
+  plan: Map<Int, (Int, Moment)> = Map(),  // Each planned bundle's shirts, and when it's due.
   bundles: Int = 0,
   cut: Int = 0,
   finished: Int = 0,
@@ -90,6 +92,7 @@ fn Model.pile_lines(self) -> List<Text> {
 
 fn Model.add_bundle(edit self, size: Int) {
   @bundles += 1
+  _ = @plan.swap_remove(@bundles)
   @cut += 3 * size
   @lots.push(Lot { bundle: @bundles, part: "bodies", count: size, at: "shoulder" })
   @lots.push(Lot { bundle: @bundles, part: "sleeves", count: 2 * size, at: "cuff" })
@@ -212,6 +215,18 @@ fn Model.break_machine(edit self, machine: Str) {
   }
 }
 
+fn is_expected(due: Moment, now: Moment) -> Bool { due - 1h <= now <= due + 10m }
+
+fn Model.cutting_line(self) -> Text {
+  expected = @plan.values().filter(it => is_expected(it.1, @now)).map(it => it.0)
+  late = @plan.filter_map((bundle, it) => if @now > it.1 + 10m { bundle } else { none }).sorted()
+  waits = @plan.filter_map((bundle, it) => if late.has(bundle) { none } else { it.1 - @now })
+  next: Text = if waits.min() is some(wait) { "{max(wait.seconds() / 60, 0)}" } else { "-" }
+  listed: Text = if late.is_empty() { "-" } else { late.map(it => "{it}").join(",") }
+  counts = "planned={@plan.size} expected={expected.size} shirts={expected.sum()}"
+  "CUTTING {counts} next={next} late={listed}"
+}
+
 // ## Reading replies
 
 fn field(line: Str, key: Str) -> Text {
@@ -301,6 +316,29 @@ fn replace_operator(edit line: Floor, name: Str) {
   line.run(["OUT {name}", "REMOVE OPERATOR {name}", "OPERATOR {name} {skills}", "IN {name}"])
 }
 
+fn plan_request(first: Int, last: Int, shirts: Int, start: Moment, seconds: Int) -> Text {
+  "PLAN {first} {last} {shirts} {time.Timestamp.of(start)} {seconds}"
+}
+
+// Plans or drops a few numbers, around the next one to be cut.
+fn change_plan(edit line: Floor, edit model: Model, edit rng: random.Rng) {
+  first = max(1, model.bundles - 3 + rng.below(8))
+  last = first + rng.below(5)
+  if rng.below(2) == 0 {
+    line.run(["UNPLAN {first} {last}"])
+    model.plan.retain((bundle, _) => bundle < first or bundle > last)
+    return
+  }
+
+  (shirts, seconds) = (1 + rng.below(4), rng.below(900))
+  start = line.now + 1m * (rng.below(150) - 50)
+  reply = line.send(plan_request(first, last, shirts, start, seconds))
+  expect reply == if last > model.bundles { "OK" } else { "ERR exists" }
+  for bundle in max(first, model.bundles + 1)..=last {
+    model.plan[bundle] = (shirts, start + 1s * ((bundle - first) * seconds))
+  }
+}
+
 // Takes the suggestion on a copy of the line, and looks at what that does to the stations' rates.
 fn try_suggestion(take line: Floor, suggestion: Str) {
   (operator, to) = (field(suggestion, "operator"), field(suggestion, "to"))
@@ -325,6 +363,7 @@ fn try_suggestion(take line: Floor, suggestion: Str) {
 test "a random shift agrees with the model, and its suggestions can be taken and help" (seed: u64) {
   var rng = random.new(seed), model = Model {}
   var line = random_line(edit rng)
+  has_plan = rng.below(2) == 0
   for _ in 0..800 {
     line.now += 1s * rng.below(30)
     if rng.below(100) == 0 { line.now -= 1s * rng.below(300) }  // The clock is set back.
@@ -352,12 +391,14 @@ test "a random shift agrees with the model, and its suggestions can be taken and
         replace_operator(edit line, operator)
         model.remove_operator(operator)
       }
+      11 if has_plan => change_plan(edit line, edit model, edit rng)
       else => report_work(edit line, edit model, edit rng, operator)
     }
 
     board = line.send("BOARD").lines().map(it => copy it)
     expect board[1] == model.pieces_line()
     expect board[2..10] == model.pile_lines()
+    expect board[25] == model.cutting_line()
     own = line.state.balance(line.now).speeds.own
     for station in stations.Station.all {
       expect own.get((operator, station)) == model.speed(operator, station.name)
@@ -381,7 +422,9 @@ fn any_command(edit rng: random.Rng, line: Floor) -> Text {
   part = ["bodies", "sleeves", "shirts"][rng.below(3)]
   had = state.open.get(bundle)
     .map(it => if part == "sleeves" { it.sleeves.pieces } else { it.bodies.pieces })
-  match rng.below(100) {
+  first = state.pieces_cut / 9 + rng.below(3)
+  start = line.now + 1m * (rng.below(120) - 30)
+  match rng.below(104) {
     0..=4 if state.open.size() < 2 => "CUT {state.pieces_cut / 9 + rng.below(2)} 3"
     5..=34 => "TAKE {operator} {bundle} {bundle}"
     35..=44 => "DONE {operator} {bundle}"
@@ -397,12 +440,15 @@ fn any_command(edit rng: random.Rng, line: Floor) -> Text {
     76..=79 => "FIXED {machine}"
     80..=83 => "MACHINE m{position(station)} {station}"
     84..=89 => "ACCEPT {state.suggestions.open?.id else 1}"
+    100 | 101 => plan_request(first, first + rng.below(3), 3, start, rng.below(900))
+    102 | 103 => "UNPLAN {first} {first + rng.below(3)}"
     else => "MOVE {operator} {machine}"
   }
 }
 
 fn everything(edit line: Floor) -> List<Text> {
-  bundles = line.state.open.all().keys().map(number => line.send("BUNDLE {number}"))
+  numbers = line.state.open.all().keys() + line.state.planned.all().keys()
+  bundles = numbers.map(number => line.send("BUNDLE {number}"))
   [line.send("BOARD"), line.send("CREW")] + bundles
 }
 
@@ -425,7 +471,24 @@ fn waiting_at(board: Str, station: Str) -> List<Int> {
   field(line_of(board, "PILE", station), "waiting").split(',').filter_map(it => it.to_int())
 }
 
-test "an hour that's sewn at the expected speeds turns out as it was forecast" (seed: u64) {
+// Plans some bundles among those that were cut. Returns the expected ones' shirts and times.
+fn plan_cutting(edit line: Floor, edit rng: random.Rng) -> Map<Int, (Int, Moment)> {
+  var plan = Map<Int, (Int, Moment)>()
+  for _ in 0..rng.below(4) {
+    (first, shirts, seconds) = (1 + rng.below(40), 1 + rng.below(15), 20 * rng.below(30))
+    start = line.now + 1m * (rng.below(100) - 30)
+    _ = line.send(plan_request(first, first + 9, shirts, start, seconds))
+    for bundle in first..=first + 9 {
+      if line.send("BUNDLE {bundle}").starts_with("BUNDLE") { continue }
+      plan[bundle] = (shirts, start + 1s * ((bundle - first) * seconds))
+    }
+  }
+
+  plan.retain((_, it) => is_expected(it.1, line.now))
+  plan
+}
+
+test "an hour that's cut and sewn as expected turns out as it was forecast" (seed: u64) {
   var rng = random.new(seed)
   var line = random_line(edit rng)
   for bundle in 1..=rng.below(20) { line.run(["CUT {bundle} {1 + rng.below(15)}"]) }
@@ -436,10 +499,17 @@ test "an hour that's sewn at the expected speeds turns out as it was forecast" (
     line.run(["DONE {operator} {bundle}"])
   }
 
+  var coming = plan_cutting(edit line, edit rng)
   (start, forecast, speeds) = (line.now, line.send("BOARD"), line.state.balance(line.now).speeds)
   var jobs = Map<Text, (Int, Moment)>(), dry_in = Map<Text, Int>()
   var idle = Map.of(route, station => (station, 0s))
+  var stretches = Map<Text, (Moment, Int)>()  // Since when each has sewn nonstop, and how much.
   while line.now <= start + 1h {
+    for bundle, (shirts, due) in coming {
+      if due <= line.now { line.run(["CUT {bundle} {shirts}"]) }
+    }
+
+    coming.retain((_, it) => it.1 > line.now)
     for operator, (bundle, ends) in jobs {
       if ends == line.now { line.run(["DONE {operator} {bundle}"]) }
     }
@@ -450,6 +520,7 @@ test "an hour that's sewn at the expected speeds turns out as it was forecast" (
       if jobs.has(operator) { continue }
       bundle = waiting_at(line.board("PILE"), station).min() else {
         _ = dry_in.get_or_insert(station, (line.now - start).seconds() / 60)
+        _ = stretches.swap_remove(operator)
         continue
       }
 
@@ -457,9 +528,17 @@ test "an hour that's sewn at the expected speeds turns out as it was forecast" (
       shirts = number(line.send("BUNDLE {bundle}").lines()[0], "size")
       speed = speeds.expected(operator, stations.Station.all[i % 7])
       jobs[operator] = (bundle, line.now + 1h * shirts / speed)
+
+      // Timing a whole stretch at once says exactly whether it ends as a bundle arrives.
+      edit stretch = stretches.get_or_insert(operator, (line.now, 0))
+      stretch.1 += shirts
+      ends = stretch.0 + 1h * stretch.1 / speed
+      if station is "shoulder" | "cuff" and coming.any((_, it) => it.1 == ends) {
+        jobs[operator] = (bundle, ends)
+      }
     }
 
-    next = jobs.values().map(job => job.1).min() else start + 2h
+    next = (jobs.values() + coming.values()).map(it => it.1).min() else start + 2h
     for i in 0..people {
       if not jobs.has("o{i}") { idle[route[i % 7]] += min(next, start + 1h) - line.now }
     }

@@ -154,7 +154,9 @@ fn Run.start_jobs(edit self, pace: Speeds) {
     // Each sewing time is rounded down by under a microsecond. That mustn't free an operator just
     // before a bundle that arrives as they really finish.
     worker.jobs_started += 1
-    if next_due(@coming, ends) is some(due) and due - ends <= 1us * worker.jobs_started {
+    if seat.station is :shoulder | :cuff
+        and next_due(@coming, ends) is some(due)
+        and due - ends <= 1us * worker.jobs_started {
       ends = due
     }
 
