@@ -19,7 +19,7 @@ pub const options: listener.Options = listener.Options {
   request_read_timeout: 30s,
   shutdown_timeout: 4s,
   files_per_connection: 0,
-  memory_per_connection: 128 << 10,  // The board of a full line is about 30 KB.
+  memory_per_connection: 128 << 10,  // The board of a full line and plan is about 40 KB.
 }
 
 pub fn handle_connection(edit connection: listener.Connection, tokens: Tokens) {

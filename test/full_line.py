@@ -1,6 +1,6 @@
 #!/usr/bin/env python3
-"""Runs the built server at its limits: 200 operators, 200 machines and 1,000 bundles, with 28
-terminals and 100 displays at once. The test runner sets PROGRAM and PORT."""
+"""Runs the built server at its limits: 200 operators, 200 machines, 1,000 bundles and 1,000 more
+planned, with 28 terminals and 100 displays at once. The test runner sets PROGRAM and PORT."""
 import os
 import socket
 import subprocess
@@ -12,6 +12,7 @@ TOKEN = "supervisor-token-for-tests"
 STATIONS = ["shoulder", "neck", "cuff", "join", "side", "hem", "check"]
 NAMES = [f"{i:032}" for i in range(200)]
 BUNDLES = range(999_999_000, 1_000_000_000)
+PLANNED = range(999_998_000, 999_999_000)
 
 
 class Client:
@@ -75,6 +76,28 @@ def start_bundles(boss, name, bundles):
         boss.run(f"PUTBACK {name} {bundle}")
 
 
+def plan(boss, seconds_from_now, gap):
+    start = time.strftime("%Y-%m-%dT%H:%M:%SZ", time.gmtime(time.time() + seconds_from_now))
+    timed("PLAN", lambda: boss.run(f"PLAN {PLANNED[0]} {PLANNED[-1]} 1 {start} {gap}"))
+    return timed("BOARD with a plan", lambda: boss.run("BOARD"))
+
+
+def check_full_plan(boss, shirts_on_line):
+    # Late bundles make the longest board, and expected ones give the forecast the most to do.
+    late = ",".join(map(str, PLANNED))
+    board = plan(boss, -3600, 0)
+    assert f"CUTTING planned=1000 expected=0 shirts=0 next=- late={late}" in board, board
+    assert f"OUTPUT shirts={shirts_on_line}" in board, board
+
+    board = plan(boss, 0, 3)
+    cutting = "CUTTING planned=1000 expected=1000 shirts=1000 next=0 late=-"
+    assert cutting in board and f"OUTPUT shirts={shirts_on_line + 1000}" in board, board
+    displays = [Client() for _ in range(100)]
+    with ThreadPoolExecutor(100) as pool:
+        boards = timed("100 WATCHes", lambda: list(pool.map(lambda it: it.run("WATCH"), displays)))
+    assert all(cutting in it for it in boards)
+
+
 def check_full_line():
     boss = Client()
     timed("1,800 commands", lambda: set_up(boss))
@@ -91,13 +114,17 @@ def check_full_line():
     assert board[1] == pieces, board[1]
     assert f"OUTPUT shirts={1000 - len(teams)}" in board, board
     assert len(timed("CREW", lambda: boss.run("CREW"))) == 400
+    check_full_plan(boss, 1000 - len(teams))
 
     # Removing an operator rewrites each bundle that they've started, which here is the whole line.
     name, left = NAMES[0], [it for at, it in enumerate(BUNDLES) if at not in teams]
     timed(f"{len(left)} spells", lambda: start_bundles(boss, name, left))
     boss.run(f"OUT {name}")
     timed("REMOVE OPERATOR", lambda: boss.run(f"REMOVE OPERATOR {name}"))
-    assert boss.run("BOARD")[1] == pieces
+    timed("UNPLAN", lambda: boss.run("UNPLAN 1 999999999"))
+    board = boss.run("BOARD")
+    assert board[1] == pieces, board[1]
+    assert "CUTTING planned=0 expected=0 shirts=0 next=- late=-" in board, board
 
 
 server = subprocess.Popen(
