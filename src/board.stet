@@ -9,6 +9,11 @@ import ./stations { Station }
 import ./suggestions { Suggestion, Suggestions }
 
 pub fn lines(state: State, now: Moment) -> List<Text> {
+  // The forecast is given every bundle that's expected, and nothing else from the plan.
+  claim before forecast.project(_, coming, _, _, at) {
+    coming == cutting.expected(state.planned, now) and at == now
+  }
+
   open = state.open.all().to_map()
   var board: List<Text> = [
     "BOARD at={time.format(now)}",

@@ -14,6 +14,9 @@ fn carry_out(edit state: State, command: Command, client_name: Str, now: Moment)
   // Taking the commands one at a time keeps this proof short as more are added.
   claim if succeeds { state.keeps_rules(old state) } by { cases command }
 
+  // A bundle stays on the plan until it's cut, dropped or planned again.
+  claim command is :cut(..) | :plan(_) | :unplan(..) or identical(state.planned, old state.planned)
+
   match command {
     :cut(number, size) => state.cut(number, size)
     :pick_up(operator, number, sleeves) => state.pick_up(operator, number, sleeves, now)

@@ -17,15 +17,26 @@ pub data Planned { shirts: Shirts, due: Moment }
 pub Planned is store.Row
 
 pub fn Planned.is_expected(self, now: Moment) -> Bool {
+  claim result == (-600_000_000 <= @due.micros() - now.micros() <= 3_600_000_000)
+
   @due - now <= expected_before and not @is_late(now)
 }
 
-pub fn Planned.is_late(self, now: Moment) -> Bool { now - @due > expected_after }
+pub fn Planned.is_late(self, now: Moment) -> Bool {
+  claim result == (now.micros() - @due.micros() > 600_000_000)
+
+  now - @due > expected_after
+}
 
 pub type Plan = store.Table<BundleNumber, Planned>
 
 // All that the forecast and the suggestions may know of the plan.
 pub fn expected(plan: Plan, now: Moment) -> List<(BundleNumber, Planned)> {
+  claim every row in result { plan.row(row.0) == row.1 and row.1.is_expected(now) }
+  claim every number: BundleNumber {
+    if plan.row(number) is some(it) and it.is_expected(now) { result.has((number, it)) }
+  }
+
   plan.all().to_list().filter(row => row.1.is_expected(now))
 }
 
@@ -36,10 +47,19 @@ pub type Gap = Int where 0 <= it <= 3_600
 pub data Batch { first: BundleNumber, last: BundleNumber, shirts: Shirts, start: Moment, gap: Gap }
 
 pub fn Batch.is_valid(self, now: Moment) -> Bool {
+  spec lead = @start.micros() - now.micros()
+  claim result == (1 <= @last - @first + 1 <= 1_000 and lead.abs() <= 30 * 86_400_000_000)
+
   @first <= @last < @first + max_planned and (@start - now).abs() <= max_lead
 }
 
 pub fn Batch.bundle(self, number: BundleNumber) -> Planned {
+  claim result.shirts == @shirts
+  claim if number >= @first {
+    // A Moment stops at 2^59 microseconds, which is 18,000 years after 1970.
+    result.due.micros() == min(@start.micros() + (number - @first) * @gap * 1_000_000, 1 << 59)
+  }
+
   Planned { shirts: @shirts, due: @start + 1s * ((number - @first) * @gap) }
 }
 

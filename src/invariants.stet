@@ -7,6 +7,7 @@ pub spec fn State.keeps_rules(self, was: State) -> Bool {
   opaque
   @keeps_count(was)
     and (not was.is_attended() or @is_attended())
+    and (not was.plans_nothing_cut() or @plans_nothing_cut())
     and @suggestions.reuses_no_id(was.suggestions)
 }
 
@@ -52,6 +53,26 @@ pub spec fn State.keeps_count(self, was: State) -> Bool {
           (@open.row(number) else @closed.row(number))?.size == bundle.size
         }
     }
+}
+
+// ## The cutting plan
+
+// No bundle is both planned and cut.
+pub spec fn State.plans_nothing_cut(self) -> Bool {
+  every number: BundleNumber { @planned.row(number) is none or @is_uncut(number) }
+}
+
+spec fn State.is_uncut(self, number: BundleNumber) -> Bool {
+  @open.row(number) is none and @closed.row(number) is none
+}
+
+pub proof fn new_state_plans_nothing_cut() { claim State.new().plans_nothing_cut() }
+
+// Every floor report about a bundle, and WRITEOFF, has to find it with `State.bundle`.
+pub proof fn planned_bundle_is_unknown(state: State, number: BundleNumber, operator: Name) {
+  require state.plans_nothing_cut(), state.planned.row(number) is not none
+  claim state.bundle(number) fails Rejection.missing
+  claim state.held_by(operator) != number
 }
 
 // ## Who is sewing

@@ -165,6 +165,11 @@ pub fn State.cut(edit self, number: BundleNumber, size: Shirts) {
     @open.row(number) == Bundle(size) and @pieces_cut == old @pieces_cut + 3 * size
   }
 
+  // It takes that number off the plan, and no other.
+  claim if succeeds {
+    @planned.row(number) is none and @planned.differs_only_at(old @planned, number)
+  }
+
   claim if succeeds { @keeps_rules(old self) }
 
   if @was_cut(number) { fail Rejection.exists }
@@ -290,25 +295,63 @@ fn State.put_back_work(edit self, operator: Name, now: Moment) {
 // ## The cutting plan
 
 pub fn State.plan(edit self, batch: Batch, now: Moment) {
+  // Each number in the range that was never cut is planned afresh, and nothing else changes.
+  claim identical(self, State { ..old self, planned: @planned })
+  claim if batch.is_valid(now) { @has_planned(old self, batch, batch.last + 1) }
+
+  // It's accepted exactly when it's valid, names an uncut number, and doesn't overfill the plan.
+  spec has_uncut = any number: BundleNumber {
+    batch.first <= number <= batch.last and (old self).is_uncut(number)
+  }
+
+  claim succeeds == (batch.is_valid(now) and has_uncut and @planned.size() <= 1_000)
   claim if succeeds { @keeps_rules(old self) }
 
   if not batch.is_valid(now) { fail Rejection.bad }
-  var has_planned = false
+  var is_any_planned = false
   for number in batch.first..batch.last + 1 {
+    invariant @has_planned(old self, batch, number)
+    invariant is_any_planned
+      == any other: BundleNumber { batch.first <= other < number and (old self).is_uncut(other) }
+
     if @was_cut(number) { continue }
     @planned.put(number, batch.bundle(number))
-    has_planned = true
+    is_any_planned = true
   }
 
-  if not has_planned { fail Rejection.exists }
+  if not is_any_planned { fail Rejection.exists }
   if @planned.size() > cutting.max_planned { fail Rejection.full }
 }
 
+// The batch's uncut numbers below `end` are planned as it says, and the rest are as they were.
+spec fn State.has_planned(self, was: State, batch: Batch, end: Int) -> Bool {
+  every number: BundleNumber {
+    if batch.first <= number < end and was.is_uncut(number) {
+      @planned.row(number) == batch.bundle(number)
+    } else {
+      @planned.row(number) == was.planned.row(number)
+    }
+  }
+}
+
 pub fn State.unplan(edit self, first: BundleNumber, last: BundleNumber) {
+  // Just the planned bundles in the range are dropped, and nothing else changes.
+  claim succeeds == (first <= last)
+  claim identical(self, State { ..old self, planned: @planned })
+  claim every number: BundleNumber {
+    @planned.row(number) == if first <= number <= last { none } else { (old @planned).row(number) }
+  }
+
   claim if succeeds { @keeps_rules(old self) }
 
   if last < first { fail Rejection.bad }
-  for number in @planned.all().keys() {
+  numbers = @planned.all().keys()
+  for at, number in numbers {
+    invariant every other: BundleNumber {
+      is_dropped = first <= other <= last and numbers[..at].has(other)
+      @planned.row(other) == if is_dropped { none } else { (old @planned).row(other) }
+    }
+
     if first <= number <= last { @planned.remove(number) }
   }
 }
