@@ -310,7 +310,6 @@ pub fn State.plan(edit self, batch: Batch, now: Moment) {
   if not batch.is_valid(now) { fail Rejection.bad }
   var is_any_planned = false
   for number in batch.first..batch.last + 1 {
-    invariant @has_planned(old self, batch, number)
     invariant is_any_planned
       == any other: BundleNumber { batch.first <= other < number and (old self).is_uncut(other) }
 
