@@ -2,7 +2,8 @@
 
 A TCP server that mirrors the bundles on one T-shirt line. Operators report their work, and the
 server projects the next hour, shows which station will run dry, and suggests whom to move to the
-slowest one. Floor displays are sent the board as it changes.
+slowest one. Supervisors can give it the cutting room's plan, so that it allows for the bundles that
+are still to come. Floor displays are sent the board as it changes.
 
     bodies:   shoulder - neck \
                                join - side - hem - check
@@ -37,7 +38,7 @@ save. The first line has to be `LOGIN role token`. Each role may also do what th
 | display | `BOARD` | Returns the board |
 | | `WATCH` | Sends the board now, within about half a second of each change, and every 10 s. Send nothing after it |
 | | `BUNDLE number`, `CREW` | Shows where a bundle's pieces are, or lists the operators and machines |
-| terminal | `CUT number shirts` | Starts a bundle, with a body and two sleeves for each shirt |
+| terminal | `CUT number shirts` | Starts a bundle, with a body and two sleeves for each shirt, and takes its number off the plan |
 | | `TAKE operator number` | Starts on a bundle from the pile at the operator's station |
 | | `TAKE operator number number` | The same at the join, with the bodies' ticket and the sleeves' |
 | | `DONE operator number` | Passes the bundle on |
@@ -65,10 +66,11 @@ A name is 1 to 32 lower-case letters, digits and hyphens, and doesn't begin with
 has a number from 1 to 999,999,999, and up to 1,000 shirts. The line holds 1,000 bundles at a time,
 200 operators and 200 machines.
 
-The plan holds another 1,000 bundles, and one `PLAN` names up to 1,000. Its `time` is in UTC, in
-just the form `2027-01-07T08:00:00Z`, and within 30 days of now either way. Its `seconds` is from 0
-to 3,600. It passes over numbers that were ever cut, and is `ERR exists` if all were. Until a planned
-bundle is cut, `BUNDLE` answers with the one line `PLANNED number shirts= due=`.
+The plan holds another 1,000 bundles, and a `PLAN` that would go over is `ERR full`. One `PLAN` names
+up to 1,000. Its `time` is in UTC, in just the form `2027-01-07T08:00:00Z`, and within 30 days of
+now either way. Its `seconds` is from 0 to 3,600. It passes over numbers that were ever cut, and is
+`ERR exists` if all were. Until a planned bundle is cut, `BUNDLE` answers with the one line
+`PLANNED number shirts= due=`.
 
 ## The board
 `-` stands for none. There's a `PILE`, a `STATION` and a `FORECAST` line for each station.
@@ -97,6 +99,8 @@ out.
 - Scrapped pieces count as unsewn. Someone who sews 20 and then scraps 10 is timed at half their
   speed.
 - An overdue bundle is forecast as finishing now, however long it has been stuck.
+- A planned bundle that's overdue is forecast as arriving now, and after ten minutes, as not coming
+  at all. If the cutting room falls further behind than that, send `PLAN` again with new times.
 - A late resend is a new report, since reports have no IDs.
 
 ## What's proved
@@ -123,6 +127,19 @@ Pieces
 - A bundle's work for a station is the shirts that are left after scrap, or as many of those as were
   sent back. Adding that up for the piles and the forecast is only tested.
 
+The cutting plan
+- No bundle is ever both planned and cut. So a planned one isn't among the bundles that `PIECES` and
+  the piles are made from, nobody has it in hand, and looking it up for a report finds nothing.
+- `PLAN` is accepted exactly when its range and time are within the limits, some number in it was
+  never cut, and the plan is left with at most 1,000. It gives each such number its size and its own
+  time, and changes no other. Which `ERR` a refusal gets, and that it's then undone, are only tested.
+- `UNPLAN` is accepted unless its range is backward, and drops just the planned bundles in it. An
+  accepted `CUT` takes just its own number off the plan. No other command changes the plan.
+- A bundle is expected exactly from an hour before it's due until ten minutes after, and is late
+  exactly after that.
+- The forecast is handed the expected bundles, and no others from the plan. What it does with them,
+  its idle times and the `CUTTING` line are only tested.
+
 People and machines
 - No machine has two operators, and whoever is at one is trained for it and it isn't broken.
 - Whatever is being sewn has an operator who is in, and a working machine of that station with
@@ -148,8 +165,10 @@ Speeds
 Suggestions
 - After every change, the open suggestion is sound. It names an operator who is in and trained, and
   a working machine that has nobody at it and no bundle on it. Its station is the slowest of those
-  that some bundle has yet to be started at. If the operator's own station has work to come, it
-  stays over 10% faster than that one was.
+  with work to come. If the operator's own station has work to come, it stays over 10% faster than
+  that one was.
+- A station has work to come exactly when some bundle on the line has yet to be started at it, or
+  any planned bundle is expected. The rest of the plan makes no difference to that.
 - After every change, there's a suggestion if any move at all is sound. When one is made, no sound
   move is better, by the measure in NOTES.md.
 - A review withdraws a suggestion exactly when it's no longer sound. Only the open one can be
@@ -166,6 +185,7 @@ As a second defense, these are also checked on every change, and nothing is save
 whole line's pieces add up, a bundle that has left the line stays as it was, no operator or machine
 has two bundles, and the open suggestion uses a trained operator and a free machine.
 
-The rest is only tested. That includes that fair commands other than `CUT` are accepted, that a line
-is safe to send again, the forecast, the board's text, parsing, sign-in, that displays keep up and
-only show what's saved, and that confirmed reports survive crashes and a bad disk.
+The rest is only tested. That includes that fair commands other than `CUT`, `PLAN` and `UNPLAN` are
+accepted, that a line is safe to send again, the forecast, the board's text, parsing, sign-in, that
+displays keep up and only show what's saved, and that confirmed reports and plans survive crashes
+and a bad disk.
