@@ -66,10 +66,10 @@ A name is 1 to 32 lower-case letters, digits and hyphens, and doesn't begin with
 has a number from 1 to 999,999,999, and up to 1,000 shirts. The line holds 1,000 bundles at a time,
 200 operators and 200 machines.
 
-The plan holds another 1,000 bundles, and a `PLAN` that would go over is `ERR full`. One `PLAN` names
-up to 1,000. Its `time` is in UTC, in just the form `2027-01-07T08:00:00Z`, and within 30 days of
-now either way. Its `seconds` is from 0 to 3,600. It passes over numbers that were ever cut, and is
-`ERR exists` if all were. Until a planned bundle is cut, `BUNDLE` answers with the one line
+The plan holds another 1,000 bundles, and a `PLAN` that would go over is `ERR full`. One `PLAN`
+names up to 1,000. Its `time` is in UTC, in just the form `2027-01-07T08:00:00Z`, and within 30 days
+of now either way. Its `seconds` is from 0 to 3,600. It passes over numbers that were ever cut, and
+is `ERR exists` if all were. Until a planned bundle is cut, `BUNDLE` answers with the one line
 `PLANNED number shirts= due=`.
 
 ## The board
@@ -132,7 +132,8 @@ The cutting plan
   the piles are made from, nobody has it in hand, and looking it up for a report finds nothing.
 - `PLAN` is accepted exactly when its range and time are within the limits, some number in it was
   never cut, and the plan is left with at most 1,000. It gives each such number its size and its own
-  time, and changes no other. Which `ERR` a refusal gets, and that it's then undone, are only tested.
+  time, and changes no other. Which `ERR` a refusal gets, and that it's then undone, are only
+  tested.
 - `UNPLAN` is accepted unless its range is backward, and drops just the planned bundles in it. An
   accepted `CUT` takes just its own number off the plan. No other command changes the plan.
 - A bundle is expected exactly from an hour before it's due until ten minutes after, and is late
