@@ -1,7 +1,10 @@
 # Notes
 
 ## Open questions
-None.
+- Is spare the right outcome when `BACK` can't safely seat someone? Its ticket only excepts a broken
+  machine. But while they're away, someone else may be moved to it or be finishing a bundle on it,
+  or they may lose the skill for it. Seating them would break rule 6 or 8, and unseating the other
+  would break rule 16. So for now `BACK` answers `OK` and makes them spare, as if it were broken.
 
 ## Rules that must always hold
 1. Every piece that was cut is waiting, being sewn, finished or scrapped, and only one of those.
@@ -24,6 +27,8 @@ None.
 13. No bundle is ever both planned and cut, so nothing counts it twice.
 14. Until it's cut, a planned bundle is in no `PIECES` or `PILE` line, and nobody can sew it.
 15. A planned bundle that isn't expected has no effect on the forecast or on which moves are sound.
+16. `BACK` changes no other operator's place, and moves no bundle.
+17. Sending `OUT` or `BACK` twice in a row does the same as sending it once.
 
 ## Other rules
 The line
@@ -60,7 +65,16 @@ The cutting plan
 - Both ends of `UNPLAN`'s range have to be bundle numbers, so 0 is `ERR bad`.
 
 People and machines
-- Clocking out gives up the machine. Clocking in makes an operator spare until they're moved.
+- Clocking out gives up the machine, so it may be suggested or given to someone else. `IN` makes an
+  operator spare until they're moved.
+- An operator's own machine is the one that `CREW` showed just before the `OUT` that clocked them
+  out, however long ago. They have none if they were spare then, have never been in, or were clocked
+  out by a build that had no `BACK`. Removing the machine or the operator forgets it, even if the
+  name is added again.
+- `BACK` puts an operator at their own machine if it works, they're trained for it, and it has
+  nobody at it and no bundle on it. Otherwise they're spare, and aren't seated when that changes.
+  Only how things stand at the `BACK` counts. Of two who left one machine, the first back gets it.
+- `IN` and `BACK` change nothing for someone who is already in.
 - A broken machine's operator becomes spare.
 - A bundle goes back on its pile if its operator clocks out or its machine breaks.
 - An operator who is moved finishes their bundle on the old machine, which isn't free until then.
