@@ -45,7 +45,8 @@ save. The first line has to be `LOGIN role token`. Each role may also do what th
 | | `PUTBACK operator number` | Returns it to the pile |
 | | `REWORK operator number station shirts` | Sends it to an earlier station, to have that many shirts' worth sewn again |
 | | `SCRAP operator number part count OF had` | Scraps `bodies`, `sleeves` or `shirts`, as in `SCRAP ann 1 bodies 2 OF 20` |
-| | `IN operator`, `OUT operator` | Clocks in or out |
+| | `IN operator`, `OUT operator` | Clocks in as spare, or clocks out |
+| | `BACK operator` | Clocks in at the machine that they clocked out from. They're spare if there's none, or it's broken or in use, or they're no longer trained for it |
 | | `BROKEN machine`, `FIXED machine` | Takes a machine out of use, or puts it back |
 | supervisor | `ACCEPT id` | Makes the suggested move |
 | | `MOVE operator machine` | Makes any move to a free machine that the operator is trained for |

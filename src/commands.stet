@@ -34,6 +34,7 @@ fn carry_out(edit state: State, command: Command, client_name: Str, now: Moment)
     :remove_operator(operator) => state.remove_operator(operator)
     :clock_in(operator) => state.crew.clock_in(operator)
     :clock_out(operator) => state.clock_out(operator, now)
+    :come_back(operator) => state.come_back(operator)
     :move(operator, machine) => state.move(operator, machine, client_name, now)
     :accept(id) => state.accept(id, client_name, now)
     :add_machine(machine, station) => state.crew.add_machine(machine, station)

@@ -16,7 +16,12 @@ fn is_name(text: Str) -> Bool {
 // A spare operator is on the floor, but has no machine.
 pub type Post = away | spare | at(machine: Name)
 
-pub data Operator { skills: List<Station>, post: Post = :away }
+pub data Operator {
+  skills: List<Station>,
+  post: Post = :away,
+  own_machine: Name? = none,  // Where they were when they last clocked out. It isn't kept free.
+}
+
 pub data Machine { station: Station, is_broken: Bool = false }
 
 pub type Crew {
@@ -70,10 +75,13 @@ pub fn Crew.is_staffed(self, machine: Name) -> Bool {
 
 // Adds an operator, or replaces the list of stations that one is trained for.
 pub fn Crew.set_skills(edit self, name: Name, take skills: List<Station>) {
-  post = @operators.get(name)?.post else :away
-  if post is :at(machine) and not skills.has(@machine(machine).station) { fail Rejection.busy }
+  operator = @operators.get(name) else Operator { skills: [] }
+  if operator.post is :at(machine) and not skills.has(@machine(machine).station) {
+    fail Rejection.busy
+  }
+
   if not @operators.has(name) and @operators.size >= max_operators { fail Rejection.full }
-  @operators[name] = Operator { skills, post }
+  @operators[name] = Operator { ..operator, skills }
 }
 
 pub fn Crew.remove_operator(edit self, name: Name) {
@@ -88,6 +96,12 @@ pub fn Crew.clock_in(edit self, name: Name) {
 
 pub fn Crew.clock_out(edit self, name: Name) {
   edit operator = @operators.get(name) else fail Rejection.missing
+  match operator.post {
+    :away => return
+    :spare => operator.own_machine = none
+    :at(machine) => operator.own_machine = machine
+  }
+
   operator.post = :away
 }
 
@@ -129,6 +143,11 @@ pub fn Crew.remove_machine(edit self, name: Name) {
   if not @machines.has(name) { fail Rejection.missing }
   if @is_staffed(name) { fail Rejection.occupied }
   @machines.retain((other, _) => other != name)
+
+  // The name may be given to another machine.
+  for _, edit operator in @operators {
+    if operator.own_machine == name { operator.own_machine = none }
+  }
 }
 
 // The machine's operator becomes spare.

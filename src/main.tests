@@ -99,6 +99,8 @@ const every_command: List<(Str, Str)> = [
   ("BROKEN m1", "terminal"),
   ("FIXED m1", "terminal"),
   ("OUT ann", "terminal"),
+  ("BACK ann", "terminal"),
+  ("OUT ann", "terminal"),
   ("REMOVE OPERATOR ann", "supervisor"),
   ("REMOVE MACHINE m1", "supervisor"),
 ]

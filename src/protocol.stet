@@ -24,6 +24,7 @@ pub type Command =
   | remove_operator(operator: Name)
   | clock_in(operator: Name)
   | clock_out(operator: Name)
+  | come_back(operator: Name)
   | move(operator: Name, machine: Name)
   | accept(suggestion: Int)
   | add_machine(machine: Name, station: Station)
@@ -39,7 +40,7 @@ pub fn Request.needed_role(self) -> Role {
     :command(command) => match command {
       :cut(..) | :pick_up(..) | :pass_on(..) | :put_back(..) => :terminal
       :send_back(..) | :scrap(..) => :terminal
-      :clock_in(_) | :clock_out(_) | :mark_broken(_) | :mark_fixed(_) => :terminal
+      :clock_in(_) | :clock_out(_) | :come_back(_) | :mark_broken(_) | :mark_fixed(_) => :terminal
       :set_skills(..) | :remove_operator(_) | :add_machine(..) | :remove_machine(_) => :supervisor
       :move(..) | :accept(_) | :write_off(_) | :plan(_) | :unplan(..) => :supervisor
     }
@@ -59,6 +60,7 @@ pub spec fn may_ask(role: Role, request: Request) -> Bool {
       | :scrap(..)
       | :clock_in(_)
       | :clock_out(_)
+      | :come_back(_)
       | :mark_broken(_)
       | :mark_fixed(_)
     :supervisor => true
@@ -74,7 +76,7 @@ pub fn parse_login(line: [u8]) -> (Role, Text)? {
 fn is_verb(word: Str) -> Bool {
   word is "CUT" | "OPERATOR" | "MACHINE" | "REMOVE" | "IN" | "OUT" | "MOVE" | "BROKEN" | "FIXED"
     | "BOARD" | "WATCH" | "CREW" | "BUNDLE" | "TAKE" | "DONE" | "PUTBACK" | "REWORK" | "SCRAP"
-    | "WRITEOFF" | "ACCEPT" | "PLAN" | "UNPLAN"
+    | "WRITEOFF" | "ACCEPT" | "PLAN" | "UNPLAN" | "BACK"
 }
 
 pub fn parse(line: [u8]) -> Request {
@@ -122,6 +124,7 @@ fn parse_command(words: [Str]) -> Command {
     ["REMOVE", "OPERATOR", operator] => :remove_operator(parse_name(operator))
     ["IN", operator] => :clock_in(parse_name(operator))
     ["OUT", operator] => :clock_out(parse_name(operator))
+    ["BACK", operator] => :come_back(parse_name(operator))
     ["MOVE", operator, machine] => :move(parse_name(operator), parse_name(machine))
     ["ACCEPT", id] => :accept(parse_number(id))
     ["MACHINE", machine, station] => :add_machine(parse_name(machine), parse_station(station))

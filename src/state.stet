@@ -78,7 +78,8 @@ pub State is saved_state.Stored {
     is_fixed = after.closed.all_old_rows(before.closed, _ => false)
     tx.guard_rule("a bundle that has left the line never changes", is_fixed)
 
-    is_possible = after.suggestions.open.map(it => after.is_possible(it.move)) else true
+    is_possible =
+      after.suggestions.open.map(it => after.can_seat(it.move.operator, it.move.to)) else true
     tx.guard_rule("a suggestion uses a trained operator and a free machine", is_possible)
 
     // These never run. They're proved for every change, including any that's added later.
@@ -91,16 +92,16 @@ pub State is saved_state.Stored {
   }
 }
 
-// This reads the tables and not a Balance, so that it also catches a change with no review after
-// it.
-fn State.is_possible(self, move: Move) -> Bool {
-  operator = @crew.operators.get(move.operator) else return false
-  machine = @crew.machines.get(move.to) else return false
+// This reads the tables and not a Balance, so that the rules also catch a change with no review
+// after it.
+fn State.can_seat(self, name: Name, to: Name) -> Bool {
+  operator = @crew.operators.get(name) else return false
+  machine = @crew.machines.get(to) else return false
   operator.post is not :away
     and operator.skills.has(machine.station)
     and not machine.is_broken
-    and not @crew.is_staffed(move.to)
-    and @sewing_on(move.to) is none
+    and not @crew.is_staffed(to)
+    and @sewing_on(to) is none
 }
 
 // ## Bundles
@@ -362,6 +363,18 @@ pub fn State.clock_out(edit self, operator: Name, now: Moment) {
 
   @crew.clock_out(operator)
   @put_back_work(operator, now)
+}
+
+// Clocks an operator in at their own machine, or as spare if they can't be seated there.
+pub fn State.come_back(edit self, name: Name) {
+  claim if succeeds { @keeps_rules(old self) }
+
+  operator = @crew.operator(name)
+  if operator.post is not :away { return }
+  @crew.clock_in(name)
+  if operator.own_machine is some(machine) and @can_seat(name, machine) {
+    @crew.move(name, machine)
+  }
 }
 
 pub fn State.remove_operator(edit self, operator: Name) {
