@@ -720,3 +720,106 @@ test "whatever fails, a planned bundle that's being cut is either on the plan or
     expect board("after", "CUTTING").contains(if was_cut { " planned=0 " } else { " planned=1 " })
   })
 }
+
+// ## Going back to one's own machine
+
+// Returns the operator's status and machine, as CREW shows them.
+fn place(connection: Str, operator: Str) -> Text {
+  listed =
+    send(connection, "CREW").lines().first_where(it => it.starts_with("OPERATOR {operator} "))
+  (listed else panic("{operator} isn't listed")).words().list()[2..4].join(" ")
+}
+
+const away = "status=away machine=-"
+const spare = "status=spare machine=-"
+const at_m1 = "status=working machine=m1"
+
+test "an operator's own machine survives a restart" {
+  with_server(() => {
+    sign_in("before")
+    run("before", spare_ann)
+    run("before", ["MOVE ann m1", "OUT ann"])
+
+    if each(false, true) { power_loss() } else { send_sigterm() }
+    start([])
+    sign_in("line", "terminal")
+    run("line", ["BACK ann"])
+    expect place("line", "ann") == at_m1
+  })
+}
+
+// The last build that had no BACK wrote this data folder. Ann is at m1, sewing bundle 1's 20
+// shirts. Bo has clocked out from m2, which put bundle 2's 30 back on the pile.
+const data_before_back = embed "samples/saved-0005/"
+
+test "an earlier build's data opens as it was, and only those who were in have a machine" {
+  with_server(() => {
+    restart_on(data_before_back, Moment.from_ms(1_799_331_338_888))
+    expect send("sam", "CREW") == """
+      OPERATOR ann status=working machine=m1 skills=shoulder,neck
+      OPERATOR bo status=away machine=- skills=shoulder
+      MACHINE m1 station=shoulder status=ok
+      MACHINE m2 station=shoulder status=ok
+      OK
+      """
+    expect board("sam", "PIECES") == "PIECES cut=150 waiting=130 sewing=20 finished=0 scrapped=0"
+    expect board("sam", "PILE shoulder") == "PILE shoulder shirts=30 waiting=2 sewing=1"
+
+    run("sam", ["BACK bo", "OUT ann"])
+    send_sigterm()
+    start([])
+    sign_in("after")
+    run("after", ["BACK ann"])
+    expect (place("after", "ann"), place("after", "bo")) == (at_m1, spare)
+  })
+}
+
+test "if an operator comes back as their machine is given away, only one of the two gets it" {
+  with_server(() => {
+    sign_in("sam")
+    sign_in("line", "terminal")
+    run("sam", spare_ann)
+    run("sam", ["ACCEPT 1", "OPERATOR bo shoulder", "IN bo", "OUT ann"])
+    (request, refusal) = each(("ACCEPT 2", "ERR outdated"), ("MOVE bo m1", "ERR occupied"))
+    (moved, back) = simulate(
+      only: [],
+      () => tasks.all(() => send("sam", request), () => send("line", "BACK ann")),
+    )
+    expect back == "OK"
+    expect moved == "OK" or moved == refusal
+    expect (place("sam", "ann"), place("sam", "bo"))
+      == if moved == "OK" { (spare, at_m1) } else { (at_m1, spare) }
+  })
+}
+
+test "when two who left the same machine come back at once, only one gets it" {
+  with_server(() => {
+    sign_in("sam")
+    run("sam", ["MACHINE m1 hem"])
+    for name in ["ann", "bo"] {
+      sign_in(name, "terminal")
+      run("sam", ["OPERATOR {name} hem", "IN {name}", "MOVE {name} m1", "OUT {name}"])
+    }
+
+    replies = simulate(only: [], () => tasks.map(["ann", "bo"], name => send(name, "BACK {name}")))
+    expect replies == ["OK", "OK"]
+    expect ["ann", "bo"].map(name => place("sam", name)).sorted() == [spare, at_m1]
+  })
+}
+
+test "whatever fails, a confirmed OUT or BACK is kept, and sending it again loses no machine" {
+  with_server(() => {
+    sign_in("before")
+    run("before", spare_ann)
+    run("before", ["OPERATOR bo shoulder", "IN bo", "MOVE bo m1"])
+    (request, from, to) = each(("OUT bo", at_m1, away), ("BACK bo", away, at_m1))
+    if from == away { run("before", ["OUT bo"]) }
+    reply = simulate(() => send("before", request))
+
+    sign_in("after")
+    finish_saving("after")
+    expect place("after", "bo") == to or (reply != "OK" and place("after", "bo") == from)
+    run("after", [request, "BACK bo"])
+    expect place("after", "bo") == at_m1
+  })
+}

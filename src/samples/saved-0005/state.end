@@ -1,0 +1,2 @@
+
+452905023 4734 17 2 3149

@@ -1,0 +1,1 @@
+Z¥ðÀE†Á°yq´/0ªnÙ–¾[ÑîYJºUâzêŠ{úYŸÚ
