@@ -299,7 +299,7 @@ fn report_work(edit line: Floor, edit model: Model, edit rng: random.Rng, operat
     3 => {
       line.run([
         ["PUTBACK {operator} {held.bundle}", "OUT {operator}"][rng.below(2)],
-        "IN {operator}",
+        ["IN {operator}", "BACK {operator}"][rng.below(2)],
       ])
       model.put_back(operator)
     }
@@ -424,7 +424,7 @@ fn any_command(edit rng: random.Rng, line: Floor) -> Text {
     .map(it => if part == "sleeves" { it.sleeves.pieces } else { it.bodies.pieces })
   first = state.pieces_cut / 9 + rng.below(3)
   start = line.now + 1m * (rng.below(120) - 30)
-  match rng.below(104) {
+  match rng.below(107) {
     0..=4 if state.open.size() < 2 => "CUT {state.pieces_cut / 9 + rng.below(2)} 3"
     5..=34 => "TAKE {operator} {bundle} {bundle}"
     35..=44 => "DONE {operator} {bundle}"
@@ -442,6 +442,7 @@ fn any_command(edit rng: random.Rng, line: Floor) -> Text {
     84..=89 => "ACCEPT {state.suggestions.open?.id else 1}"
     100 | 101 => plan_request(first, first + rng.below(3), 3, start, rng.below(900))
     102 | 103 => "UNPLAN {first} {first + rng.below(3)}"
+    104..=106 => "BACK {operator}"
     else => "MOVE {operator} {machine}"
   }
 }
@@ -462,6 +463,68 @@ test "after any commands the board can be drawn, and a repeated line changes not
     once = everything(edit line)
     _ = line.send(command)
     expect (command, everything(edit line)) == (command, once)
+  }
+}
+
+// ## Going back to one's own machine
+
+// Returns a command about three operators who share three machines, and often take breaks.
+fn break_time_command(edit rng: random.Rng) -> Text {
+  (operator, machine, bundle) = ("o{rng.below(3)}", "m{rng.below(3)}", 1 + rng.below(3))
+  match rng.below(40) {
+    0..=4 => "OUT {operator}"
+    5..=11 => "BACK {operator}"
+    12 => "IN {operator}"
+    13..=17 => "TAKE {operator} {bundle}"
+    18 => "PUTBACK {operator} {bundle}"
+    19 => "BROKEN {machine}"
+    20..=22 => "FIXED {machine}"
+    23 => ["REMOVE OPERATOR {operator}", "REMOVE MACHINE {machine}"][rng.below(2)]
+    24..=26 => "MACHINE {machine} {["shoulder", "cuff"][rng.below(2)]}"
+    27 => "OPERATOR {operator} {["shoulder", "cuff"][rng.below(2)]}"
+    28 | 29 => "OPERATOR {operator} shoulder cuff"
+    else => "MOVE {operator} {machine}"
+  }
+}
+
+// Returns what CREW should show after BACK. `loaded` is the machines that have bundles on them.
+fn crew_after_back(crew: Str, operator: Str, own: Str, loaded: [Text]) -> Text {
+  is_seated = own != "-"
+    and field(line_of(crew, "MACHINE", own), "status") == "ok"
+    and field(line_of(crew, "OPERATOR", operator), "skills")
+      .contains(field(line_of(crew, "MACHINE", own), "station"))
+    and not crew.contains(" machine={own} ")
+    and not loaded.has(own)
+  place: Text = if is_seated { "working machine={own}" } else { "spare machine=-" }
+  crew.replace("OPERATOR {operator} status=away machine=-", "OPERATOR {operator} status={place}")
+}
+
+test "after any breaks, BACK seats just whom the model says, and moves nothing else" (seed: u64) {
+  var rng = random.new(seed), line = floor.after(["CUT 1 3", "CUT 2 3", "CUT 3 3"])
+  var own = Map<Text, Text>(), took_at = Map<Text, Text>()
+  for _ in 0..600 {
+    (command, crew) = (break_time_command(edit rng), line.send("CREW"))
+    bundles = [1, 2, 3].map(bundle => line.send("BUNDLE {bundle}"))
+    reply = line.send(command)
+    match command.words().list()[..] {
+      ["BACK", operator] if crew.contains("OPERATOR {operator} ") => {
+        loaded = took_at.filter_map((holder, machine) => {
+          if bundles.any(it => it.contains(" operator={holder} ")) { copy machine } else { none }
+        })
+
+        expect reply == "OK"
+        expect line.send("CREW")
+          == crew_after_back(crew, operator, own.get(operator) else "-", loaded)
+        expect [1, 2, 3].map(bundle => line.send("BUNDLE {bundle}")) == bundles
+      }
+      _ if reply != "OK" => {}
+      ["OUT", operator] if not crew.contains("OPERATOR {operator} status=away") =>
+        own[operator] = field(line_of(crew, "OPERATOR", operator), "machine")
+      ["TAKE", operator, _] => took_at[operator] = machine_of(edit line, operator)
+      ["REMOVE", "OPERATOR", operator] => _ = own.swap_remove(operator)
+      ["REMOVE", "MACHINE", machine] => own.retain((_, it) => it != machine)
+      else => {}
+    }
   }
 }
 
