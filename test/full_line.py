@@ -98,6 +98,24 @@ def check_full_plan(boss, shirts_on_line):
     assert all(cutting in it for it in boards)
 
 
+def check_lunch(boss):
+    terminals = [Client() for _ in range(20)]
+
+    def send_for_everyone(verb):
+        def send(at):
+            for name in NAMES[at::20]:
+                terminals[at].run(f"{verb} {name}")
+
+        with ThreadPoolExecutor(20) as pool:
+            timed(f"200 {verb}s", lambda: list(pool.map(send, range(20))))
+
+    crew = boss.run("CREW")
+    send_for_everyone("OUT")
+    assert sum("status=away machine=-" in line for line in boss.run("CREW")) == 200
+    send_for_everyone("BACK")
+    assert boss.run("CREW") == crew
+
+
 def check_full_line():
     boss = Client()
     timed("1,800 commands", lambda: set_up(boss))
@@ -115,12 +133,14 @@ def check_full_line():
     assert f"OUTPUT shirts={1000 - len(teams)}" in board, board
     assert len(timed("CREW", lambda: boss.run("CREW"))) == 400
     check_full_plan(boss, 1000 - len(teams))
+    check_lunch(boss)
 
     # Removing an operator rewrites each bundle that they've started, which here is the whole line.
     name, left = NAMES[0], [it for at, it in enumerate(BUNDLES) if at not in teams]
     timed(f"{len(left)} spells", lambda: start_bundles(boss, name, left))
     boss.run(f"OUT {name}")
     timed("REMOVE OPERATOR", lambda: boss.run(f"REMOVE OPERATOR {name}"))
+    timed("REMOVE MACHINE", lambda: boss.run(f"REMOVE MACHINE {name}"))
     timed("UNPLAN", lambda: boss.run("UNPLAN 1 999999999"))
     board = boss.run("BOARD")
     assert board[1] == pieces, board[1]
