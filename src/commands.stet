@@ -1,5 +1,6 @@
 // The commands that write. Each one edits a draft of the State, which is discarded if the command
 // is rejected, so a command doesn't have to undo its earlier edits.
+import ./crew { Name }
 import ./protocol { Command }
 import ./state { State }
 
@@ -16,6 +17,20 @@ fn carry_out(edit state: State, command: Command, client_name: Str, now: Moment)
 
   // A bundle stays on the plan until it's cut, dropped or planned again.
   claim command is :cut(..) | :plan(_) | :unplan(..) or identical(state.planned, old state.planned)
+
+  // An operator keeps their own machine until an OUT or a removal, and a new one has none.
+  claim if succeeds and command is not :clock_out(_) | :remove_machine(_) {
+    every name: Name {
+      state.crew.own_machine_of(name)
+        == if command == :remove_operator(name) {
+          none
+        } else {
+          (old state).crew.own_machine_of(name)
+        }
+    }
+  } by {
+    cases command
+  }
 
   match command {
     :cut(number, size) => state.cut(number, size)

@@ -71,6 +71,18 @@ pub fn Crew.is_staffed(self, machine: Name) -> Bool {
   @operators.any((_, operator) => operator.post == :at(machine))
 }
 
+// Someone who isn't on the crew has none.
+pub spec fn Crew.own_machine_of(self, operator: Name) -> Name? {
+  (try @operators.get(operator)).own_machine
+}
+
+// The machines and all the other operators are as they were.
+pub spec fn Crew.differs_only_in(self, was: Crew, operator: Name) -> Bool {
+  identical(@machines, was.machines) and every other: Name {
+    other == operator or @operators.get(other) == was.operators.get(other)
+  }
+}
+
 // ## Operators
 
 // Adds an operator, or replaces the list of stations that one is trained for.

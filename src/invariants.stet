@@ -122,6 +122,17 @@ spec fn State.has_started_nothing(self, was: State) -> Bool {
   }
 }
 
+// The operator is trained for the machine, which works and has nobody and nothing on it.
+spec fn State.is_open_to(self, operator: Operator, name: Name) -> Bool {
+  @crew.machines.get(name) is some(machine)
+    and operator.skills.has(machine.station)
+    and not machine.is_broken
+    and (every _, anyone in @crew.operators { anyone.post != :at(name) })
+    and every number: BundleNumber {
+      if @open.row(number) is some(it) { not it.is_on(name) }
+    }
+}
+
 // ## Suggestions
 
 // The operator is in and is trained for the machine, which works and has nobody and nothing on it.

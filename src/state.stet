@@ -6,7 +6,7 @@ import server/saved_state
 import server/store
 import ./balance { Balance, Move }
 import ./bundles { Bundle, BundleNumber, Hand, Place, Shirts, Tally }
-import ./crew { Crew, Name }
+import ./crew { Crew, Name, Operator }
 import ./cutting { Batch, Plan }
 import ./rejection { Rejection }
 import ./speeds { History, Speed, Speeds }
@@ -359,6 +359,18 @@ pub fn State.unplan(edit self, first: BundleNumber, last: BundleNumber) {
 // ## The crew
 
 pub fn State.clock_out(edit self, operator: Name, now: Moment) {
+  // They're out, and their own machine is the one that they were at. Nobody else's changes.
+  spec was = (old @crew).operators.get(operator)?.post
+  claim if succeeds { @crew.operators.get(operator)?.post == some(:away) }
+  claim if succeeds and was is some(:at(machine)) { @crew.own_machine_of(operator) == machine }
+  claim if succeeds and was is some(:spare) { @crew.own_machine_of(operator) is none }
+  claim if succeeds { @crew.differs_only_in(old @crew, operator) }
+
+  // So a second OUT finds them out, and changes nothing.
+  claim if was is some(:away) and (old self).is_attended() {
+    succeeds and identical(self, old self)
+  }
+
   claim if succeeds { @keeps_rules(old self) }
 
   @crew.clock_out(operator)
@@ -367,6 +379,24 @@ pub fn State.clock_out(edit self, operator: Name, now: Moment) {
 
 // Clocks an operator in at their own machine, or as spare if they can't be seated there.
 pub fn State.come_back(edit self, name: Name) {
+  spec was = (old @crew).operators.get(name)
+  claim succeeds == (was is not none)
+
+  // They're at their own machine exactly when it's fit for them, and are otherwise spare.
+  claim if was is some(it) and it.post is :away {
+    if it.own_machine is some(machine) and (old self).is_open_to(it, machine) {
+      @crew.operators.get(name) == Operator { ..it, post: :at(machine) }
+    } else {
+      @crew.operators.get(name) == Operator { ..it, post: :spare }
+    }
+  }
+
+  // So a second BACK finds them in, and changes nothing.
+  claim if was is some(it) and it.post is not :away { identical(self, old self) }
+
+  // Nobody else's place changes, and no bundle moves.
+  claim identical(self, State { ..old self, crew: @crew })
+    and @crew.differs_only_in(old @crew, name)
   claim if succeeds { @keeps_rules(old self) }
 
   operator = @crew.operator(name)
@@ -378,6 +408,10 @@ pub fn State.come_back(edit self, name: Name) {
 }
 
 pub fn State.remove_operator(edit self, operator: Name) {
+  claim if succeeds {
+    not @crew.operators.has(operator) and @crew.differs_only_in(old @crew, operator)
+  }
+
   claim if succeeds { @keeps_rules(old self) }
   claim if succeeds and (old self).is_filed() {
     every number: BundleNumber { @open.row(number)?.has_spells_by(operator) != true }
@@ -410,6 +444,14 @@ pub fn State.mark_broken(edit self, machine: Name, now: Moment) {
 }
 
 pub fn State.remove_machine(edit self, machine: Name) {
+  // It's nobody's own machine any more, and everyone else keeps theirs.
+  claim if succeeds {
+    every operator: Name {
+      was = (old @crew).own_machine_of(operator)
+      @crew.own_machine_of(operator) == if was == machine { none } else { was }
+    }
+  }
+
   claim if succeeds { @keeps_rules(old self) }
 
   @crew.remove_machine(machine)
