@@ -28,8 +28,6 @@ fn carry_out(edit state: State, command: Command, client_name: Str, now: Moment)
           (old state).crew.own_machine_of(name)
         }
     }
-  } by {
-    cases command
   }
 
   match command {
