@@ -103,6 +103,9 @@ out.
 - A planned bundle that's overdue is forecast as arriving now, and after ten minutes, as not coming
   at all. If the cutting room falls further behind than that, send `PLAN` again with new times.
 - A late resend is a new report, since reports have no IDs.
+- A machine isn't kept for an operator who is out, and the board may suggest it for someone else.
+  `BACK` is `OK` whether or not it seats them, so look at `CREW`. A `TAKE` by someone who came back
+  as spare is `ERR unseated`.
 
 ## What's proved
 The proofs start from a request that has been parsed and a client that has signed in, and stop at
@@ -146,6 +149,14 @@ People and machines
 - No machine has two operators, and whoever is at one is trained for it and it isn't broken.
 - Whatever is being sewn has an operator who is in, and a working machine of that station with
   nobody else at it. No operator or machine has two bundles.
+- `OUT` records the machine that the operator was at as their own, or none if they were spare. A new
+  operator has none. Nothing else changes it but removing that machine or that operator, which
+  forgets it. That it survives a restart, and that older data has none, are only tested.
+- `BACK` is accepted for every operator on the crew. Someone who was out is put at their own machine
+  exactly when it works, they're trained for it, and it has nobody at it and no bundle on it.
+  Otherwise they're spare. It changes no other operator, no machine and no bundle.
+- A second `OUT` or `BACK` in a row changes no operator, machine or bundle. That it leaves the
+  suggestion alone is only tested.
 
 Speeds
 - A bundle's spells at a station add up to a time exactly when one operator had them all, and none
@@ -187,7 +198,7 @@ As a second defense, these are also checked on every change, and nothing is save
 whole line's pieces add up, a bundle that has left the line stays as it was, no operator or machine
 has two bundles, and the open suggestion uses a trained operator and a free machine.
 
-The rest is only tested. That includes that fair commands other than `CUT`, `PLAN` and `UNPLAN` are
-accepted, that a line is safe to send again, the forecast, the board's text, parsing, sign-in, that
-displays keep up and only show what's saved, and that confirmed reports and plans survive crashes
-and a bad disk.
+The rest is only tested. That includes that fair commands other than `CUT`, `PLAN`, `UNPLAN` and
+`BACK` are accepted, that other lines are safe to send again, the forecast, the board's text,
+parsing, sign-in, that displays keep up and only show what's saved, and that confirmed reports and
+plans survive crashes and a bad disk.
