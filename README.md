@@ -119,9 +119,11 @@ Pieces
 - The whole line's waiting, sewing, finished and scrapped pieces add up to those that were cut, and
   so do each bundle's. Each of the line's four figures is the sum of its bundles' own.
 - A piece is being sewn exactly when it's in an operator's hand, and is finished once it has been
-  passed on from the check. Taking a bundle, putting it back or sending it back scraps nothing, and
-  passing it on only scraps what's left over at the join. `SCRAP` scraps just what it names, unless
-  too little is left for a shirt.
+  passed on from the check.
+- `TAKE`, `PUTBACK` and `REWORK` scrap nothing, and `DONE` only scraps what's left over at the join.
+  `SCRAP` scraps just what it names, unless too little is left for a shirt.
+- `OUT` and `BROKEN` take a bundle out of its operator's hands. That they do so as `PUTBACK` would,
+  returning it whole to its pile and ending the spell at that moment, is only tested.
 - No bundle vanishes or changes its size, and one that has left the line stays as it was. `CUT` is
   accepted exactly when its number is new and the line has room.
 - The join refuses tickets from two bundles, and starts only when both halves of the one bundle are
@@ -132,8 +134,8 @@ Pieces
   sent back. Adding that up for the piles and the forecast is only tested.
 
 The cutting plan
-- No bundle is ever both planned and cut. So a planned one isn't among the bundles that `PIECES` and
-  the piles are made from, nobody has it in hand, and looking it up for a report finds nothing.
+- No bundle is ever both planned and cut. So a planned one isn't counted in `PIECES` or the piles,
+  nobody has it in hand, and a floor report can't find it.
 - `PLAN` is accepted exactly when its range and time are within the limits, some number in it was
   never cut, and the plan is left with at most 1,000. It gives each such number its size and its own
   time, and changes no other. Which `ERR` a refusal gets, and that it's then undone, are only
@@ -159,16 +161,17 @@ People and machines
   suggestion alone is only tested.
 
 Speeds
-- A bundle's spells at a station add up to a time exactly when one operator had them all, and none
-  ended before it began. That time is their sum.
-- A bundle starts with no spells at each station, and its bodies and sleeves have their own. Putting
-  it back or sending it back adds the spell that has just ended, unless that was rework. Nothing
-  else changes them but removing an operator, which leaves none under that name. That it spares
-  everyone else's, that `OUT` and `BROKEN` end a spell at the time of the report, and that spells
-  survive a restart or an upgrade are only tested.
-- A bundle that's passed on is timed exactly when it isn't rework and its spells there, with the
-  last, add up to a time. The timing counts the shirts that are left after scrap, dates from the
-  `DONE`, and is kept exactly when it's from a second to ten minutes a shirt.
+- A spell runs from a `TAKE` until the bundle leaves that operator's hands. A bundle starts with no
+  spells at each station, and its bodies and sleeves have their own. `PUTBACK` and `REWORK` add the
+  spell that has just ended, unless it was spent sewing rework. `TAKE` and `SCRAP` leave the earlier
+  ones alone. That other commands do, and that spells survive a restart or an upgrade, are only
+  tested.
+- Removing an operator leaves no spells under that name. That it spares everyone else's is only
+  tested.
+- `DONE` times a bundle exactly when it isn't rework, one operator had all its spells at that
+  station, and none ended before it began, as when the clock is set back. The time is their sum.
+- A timing counts the shirts that are left after scrap, dates from the `DONE`, and is kept exactly
+  when it's from a second to ten minutes a shirt.
 - An operator's own speed is the median of their timings from within two hours, and a station's rate
   is the sum of its operators' speeds. The steps between these are only tested: filing a timing
   under the right operator and station, keeping the last five, using an operator's own speed when
@@ -176,17 +179,20 @@ Speeds
   speed as given.
 
 Suggestions
-- After every change, the open suggestion is sound. It names an operator who is in and trained, and
-  a working machine that has nobody at it and no bundle on it. Its station is the slowest of those
-  with work to come. If the operator's own station has work to come, it stays over 10% faster than
-  that one was.
+- After every change, the open suggestion is sound. That means that it names an operator who is in
+  and trained, and a working machine that has nobody at it and no bundle on it. Its station is the
+  slowest of those with work to come. If the operator's own station has work to come, it stays over
+  10% faster than the slowest was.
 - A station has work to come exactly when some bundle on the line has yet to be started at it, or
   any planned bundle is expected. The rest of the plan makes no difference to that.
 - After every change, there's a suggestion if any move at all is sound. When one is made, no sound
   move is better, by the measure in NOTES.md.
-- A review withdraws a suggestion exactly when it's no longer sound. Only the open one can be
-  accepted, while it's sound, and accepting it makes that move. One that has ended is never open
-  again. That a review runs every 10 s while nobody reports is only tested.
+- The suggestion is reviewed with each command, and a review withdraws it exactly when it's no
+  longer sound. One that has been taken or withdrawn is never open again.
+- Only the open suggestion can be accepted, while its operator is in and trained and its machine is
+  free and works. Accepting it makes that move.
+- Time alone can make a suggestion unsound, as timings get old or planned bundles come due. That a
+  review every 10 s then withdraws it, and that `ACCEPT` refuses it meanwhile, are only tested.
 
 Clients
 - A display can't change anything, and a terminal can only send the commands that are listed for it
@@ -198,7 +204,9 @@ As a second defense, these are also checked on every change, and nothing is save
 whole line's pieces add up, a bundle that has left the line stays as it was, no operator or machine
 has two bundles, and the open suggestion uses a trained operator and a free machine.
 
-The rest is only tested. That includes that fair commands other than `CUT`, `PLAN`, `UNPLAN` and
-`BACK` are accepted, that other lines are safe to send again, the forecast, the board's text,
-parsing, sign-in, that displays keep up and only show what's saved, and that confirmed reports and
-plans survive crashes and a bad disk.
+The rest is only tested. That includes:
+- the forecast, the board's text, parsing and sign-in
+- that a valid command is accepted, apart from `CUT`, `PLAN`, `UNPLAN` and `BACK`
+- that a command is safe to send again, apart from `OUT` and `BACK`
+- that displays keep up, and only show what's saved
+- that confirmed reports and plans survive crashes and a bad disk
