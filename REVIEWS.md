@@ -57,3 +57,59 @@ finishing now, and a planned one drops out of the forecast after ten minutes.
   wrote opens as it was.
 - A full line and plan, with 200 operators at mixed speeds. `BOARD` took 40 ms, and a report took
   under 0.1 s while eight displays asked for boards without a pause.
+
+## 2027-01-07, at 96b9a68
+No new bug. This looked where the review above didn't: displays, crowds of connections, years of
+data, going back a build, and the gaps that NOTES.md names. The forecast's bug above is still open.
+
+### For the owner to decide
+README.md and NOTES.md allow these, but they could hurt. The first three were seen in the built
+server, and the last two through a caller that sets the clock.
+
+- **A slow display falls further and further behind.** With a `CUT` every second, a display that
+  took 2 s over each board still showed a suggestion 61 s after it was withdrawn. At 1 s a board,
+  with two changes a second, it was 120 s behind after four minutes. Only `BOARD at=` gives it away.
+  src/displays.stet says that a slow display skips boards, and a test shows it on the simulated
+  network. But over real TCP, that test's 40 s pause skipped none of 81. Should the server skip
+  them, or should README.md tell displays to read all that has arrived and draw only the last?
+- **A suggestion can pick someone who can't come for an hour, over someone who's free.** Seat Ann
+  and Bo at the shoulder, both also trained for the join, and one operator at each other station.
+  Ann takes a bundle of 200, which is 67 minutes' work, and Bo's hands are empty. With 100 shirts
+  waiting at the join, add a machine there. The board suggests Ann. Once that's accepted, the join
+  has `rate=140 slowest=no`, though nobody more will sew there within the hour. Should a tie go to
+  whoever is free first?
+- **Following a suggestion at the next machine shows it as withdrawn.** With `m1` and `m2` both free
+  at the shoulder, the board suggests Ann for `m1`. After `MOVE ann m2`, displays show
+  `WITHDRAWN 1 … why=operator`, though she went to the station that was asked for.
+- **The slowest station is forgotten while it sews a long bundle.** With two operators at each
+  station, one checker takes four hours over 200 shirts, and starts on another 200. The check has
+  `rate=100 slowest=yes`, and a move to it is suggested. Two hours later, with that bundle still in
+  hand, the timing has expired. The check is back at the standard `rate=220`, the join is called
+  slowest, and the suggestion is withdrawn. Should a timing last until the operator's next `DONE`?
+- **A large bundle that's left in hand overnight is timed.** With two operators at each station, one
+  at the shoulder takes 100 shirts, forgets `OUT`, and sends `DONE` 16 hours later. That's under ten
+  minutes a shirt, and yesterday's timings have expired, so both are taken to sew 6 an hour. The
+  shoulder goes from `rate=360` to `rate=12`, and the board suggests taking someone from the join,
+  which is really the slowest. It's the slow twin of the careless scans above.
+
+One more limit that the owner has already chosen behaves as described. A checker who sews 20 at the
+standard speed and scraps 10 halves the check's rate, which can draw a suggestion.
+
+### What was tried
+All in the built server, and nothing was wrong.
+
+- 40 displays that kept reconnecting under a busy writer. None of 10,000 boards went backward, or
+  began without a confirmed report. On a quiet line, each change arrived within half a second, and a
+  board every 10 s. Also input after `WATCH`, and a display that half-closes or stops reading.
+- 1,200 strangers that sent nothing or one byte, against 704 slots. Terminals still signed in at
+  once, and no client that had signed in was dropped. Empty, malformed and odd token settings.
+- On a full line and plan, batches of 1,000 `BOARD`s and thousands of other requests, sent without
+  waiting. All were answered, and nobody else's report waited over 50 ms. 500 displays that sent
+  `WATCH` at the same moment did hold up a report for 4 s.
+- 800,000 bundles that had left the line, which took 31 MB of memory and 95 MB of disk. After a
+  kill, the server started in 1.2 s with the same totals.
+- A file that couldn't grow and then could. Reports were accepted again with no restart.
+- 40 copies of the data folder, taken during writes. Each opened with all that had been confirmed.
+- Upgrading from the builds before spells, the plan and `BACK`, after a stop and after a kill, and
+  then going back. Once `PLAN` and `OUT` had been used, each old build refused the data unharmed.
+- README.md's example, as it's written.
