@@ -128,6 +128,36 @@ test "a timing that's just outside the limits is left out" {
   expect history.timings == []
 }
 
+test "one careless pair of scans doesn't make the slowest station seem fast" {
+  var line = floor.staffed()
+  line.hire("ed", "join")
+  line.run(["CUT 1 20"])
+  line.sew(1, ["shoulder", "neck", "cuff"])
+  line.sew_for(30s, "join", 1)
+  expect line.board("STATION join").starts_with("STATION join operators=2 rate=140 ")
+  expect line.board("PILE side") == "PILE side shirts=20 waiting=1 sewing=-"
+}
+
+test "a bundle is timed at exactly four times the standard, and not if it's any faster" {
+  expect shoulder_rate(timed([100s])) == 720
+  expect shoulder_rate(timed([100s - each(1ms, 1us)])) == 180
+
+  var line = floor.staffed()
+  line.run(["CUT 1 20"])
+  line.hold_for(50s, "shoulder", 1)
+  line.sew_for(50s, "shoulder", 1)
+  expect shoulder_rate(line) == 720
+}
+
+// A shirt at four times the cuff's standard takes 6.9230769 s.
+test "the fastest timing goes by the station's own standard, and by the exact time" {
+  (time, rate) = each((6_923_077us, 520), (6_923_076us, 130))
+  var line = floor.staffed()
+  line.run(["CUT 1 1"])
+  line.sew_for(time, "cuff", 1)
+  expect line.rate("cuff") == rate
+}
+
 // ## Operators whose real speeds are known
 
 // Each station has two, whose names end with a 0 or a 1.
