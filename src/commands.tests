@@ -6,6 +6,7 @@ import ./floor { Floor }
 import ./stations
 
 const route: List<Str> = ["shoulder", "neck", "cuff", "join", "side", "hem", "check"]
+const standards: List<Int> = [180, 100, 130, 70, 80, 120, 110]
 
 // Some bodies, sleeves or shirts that are tied together.
 data Lot {
@@ -123,7 +124,8 @@ fn Model.add_timing(edit self, operator: Str, station: Str, bundle: Int, shirts:
   here = @spells.filter(spell => spell.bundle == bundle and spell.station == station)
   lengths = here.map(spell => ((spell.ended else panic("it's still held")) - spell.began).ms())
   if here.any(spell => spell.operator != operator) or lengths.any(ms => ms < 0) { return }
-  if 1_000 * shirts <= lengths.sum() <= 600_000 * shirts {
+  is_too_fast = 3_600_000 * shirts > 4 * standards[position(station)] * lengths.sum()
+  if not is_too_fast and lengths.sum() <= 600_000 * shirts {
     @timings.push(Timing { operator, station, at: @now, speed: 3_600_000 * shirts / lengths.sum() })
   }
 }

@@ -9,6 +9,7 @@ pub spec fn State.keeps_rules(self, was: State) -> Bool {
     and (not was.is_attended() or @is_attended())
     and (not was.plans_nothing_cut() or @plans_nothing_cut())
     and @suggestions.reuses_no_id(was.suggestions)
+    and @adds_no_fast_timing(was)
 }
 
 // ## Pieces
@@ -131,6 +132,21 @@ spec fn State.is_open_to(self, operator: Operator, name: Name) -> Bool {
     and every number: BundleNumber {
       if @open.row(number) is some(it) { not it.is_on(name) }
     }
+}
+
+// ## Speeds
+
+// No new timing is over four times its station's standard. One from an earlier build may be.
+spec fn State.adds_no_fast_timing(self, was: State) -> Bool {
+  every station: Station, operator: Name, timing: Timing {
+    if @has_timing(operator, station, timing) and not was.has_timing(operator, station, timing) {
+      timing.speed <= 4 * speeds.standard(station)
+    }
+  }
+}
+
+spec fn State.has_timing(self, operator: Name, station: Station, timing: Timing) -> Bool {
+  @histories.row((station.name, operator)) is some(history) and history.timings.has(timing)
 }
 
 // ## Suggestions

@@ -80,7 +80,7 @@ pub fn Speeds.expected(self, operator: Name, station: Station) -> Speed {
 }
 
 // What a station is taken to do when nobody has been timed at it.
-table standard(station: Station) -> Speed {
+pub table standard(station: Station) -> Speed {
   :shoulder => 180
   :neck     => 100
   :cuff     => 130

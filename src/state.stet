@@ -9,7 +9,7 @@ import ./bundles { Bundle, BundleNumber, Hand, Place, Shirts, Tally }
 import ./crew { Crew, Name, Operator }
 import ./cutting { Batch, Plan }
 import ./rejection { Rejection }
-import ./speeds { History, Speed, Speeds }
+import ./speeds { History, Speed, Speeds, Timing }
 import ./stations { Station }
 import ./suggestions { Suggestions }
 
