@@ -97,6 +97,8 @@ out.
 ## Limits
 - An operator is timed by the sum of their spells on a bundle at a station. A bundle that two
   operators shared there isn't timed, since nobody knows who sewed how much.
+- A bundle isn't timed if it was sewn faster than four times its station's standard, or slower than
+  ten minutes a shirt. A wrong scan within these limits is still believed.
 - Scrapped pieces count as unsewn. Someone who sews 20 and then scraps 10 is timed at half their
   speed.
 - An overdue bundle is forecast as finishing now, however long it has been stuck.
@@ -171,7 +173,8 @@ Speeds
 - `DONE` times a bundle exactly when it isn't rework, one operator had all its spells at that
   station, and none ended before it began, as when the clock is set back. The time is their sum.
 - A timing counts the shirts that are left after scrap, dates from the `DONE`, and is kept exactly
-  when it's from a second to ten minutes a shirt.
+  when it's no faster than four times the station's standard, and no slower than ten minutes a
+  shirt. No change adds a speed of over four times the standard to the saved timings.
 - An operator's own speed is the median of their timings from within two hours, and a station's rate
   is the sum of its operators' speeds. The steps between these are only tested: filing a timing
   under the right operator and station, keeping the last five, using an operator's own speed when

@@ -1,11 +1,13 @@
 // How fast each operator sews, judging by the bundles that they finished lately.
+import ./bundles { Shirts }
 import ./crew { Name }
 import ./stations { Station }
 
 const timings_kept = 5
 const recent = 2h
+const max_times_standard = 4
 
-// In shirts an hour, from ten minutes a shirt to one second.
+// In shirts an hour, from ten minutes a shirt. Earlier builds saved timings of up to one a second.
 pub type Speed = Int where 6 <= it <= 3_600
 
 pub data Timing { at: Moment, speed: Speed }
@@ -13,20 +15,22 @@ pub data Timing { at: Moment, speed: Speed }
 // One operator's latest timings at one station, oldest first.
 pub data History { timings: List<Timing> = [] }
 
-// A timing that's outside Speed's range is left out. It's from a ticket that was scanned twice in a
-// row or left overnight, and not from sewing.
-pub fn History.record(edit self, shirts: Int, spent: Duration, now: Moment) {
-  require shirts >= 1
+// A timing that's too fast for the station, or too slow for a Speed, is left out. It's from a
+// ticket that was scanned twice in a row or forgotten, and not from sewing.
+pub fn History.record(edit self, station: Station, shirts: Shirts, spent: Duration, now: Moment) {
   spec ms = spent.ms()
-  claim if 1_000 * shirts <= ms <= 600_000 * shirts {
+  spec is_too_fast = 3_600_000_000 * shirts > 4 * standard(station) * spent.micros()
+  claim if not is_too_fast and ms <= 600_000 * shirts {
     @timings.last() is some(it) and it.at == now and it.speed == 3_600_000 * shirts / ms
   } else {
     @timings == old @timings
   }
 
-  elapsed_ms = spent.ms()
-  if elapsed_ms < shirts * 1s.ms() { return }  // Rounding the speed down would let some through.
-  speed = Speed.of(shirts * 1h.ms() / elapsed_ms) else return
+  claim every it in @timings { (old @timings).has(it) or it.speed <= 4 * standard(station) }
+
+  // This multiplies, since rounding a speed or a time down would let some through.
+  if spent * (max_times_standard * standard(station)) < 1h * shirts { return }
+  speed = Speed.of(shirts * 1h.ms() / spent.ms()) else return
   if @timings.size == timings_kept { _ = @timings.remove(0) }
   @timings.push(Timing { at: now, speed })
 }

@@ -23,8 +23,7 @@ test "an operator's speed is the median of their last five bundles" {
 }
 
 test "a timing that can't be from sewing is left out" {
-  expect shoulder_rate(timed([each(0s, -5m, 19s, 201m, 24h * 365 * 1_000)])) == 180
-  expect shoulder_rate(timed([20s])) == 3_600
+  expect shoulder_rate(timed([each(0s, -5m, 19s, 20s, 201m, 24h * 365 * 1_000)])) == 180
   expect shoulder_rate(timed([200m])) == 6
 }
 
@@ -117,14 +116,14 @@ test "a newcomer is taken to sew at the median of the others, and only of those 
     line.sew_for(time, operator, number)
   }
 
-  for number in 1..=3 { line.sew_for(1m, "cuff", number) }
+  for number in 1..=3 { line.sew_for(3m, "cuff", number) }
   line.hire("cy", "shoulder")
   expect shoulder_rate(line) == 120 + 240 + 30 + 120
 }
 
 test "a timing that's just outside the limits is left out" {
   var history = History {}
-  history.record(1_000, each(1_000s - 1ms, 10_000m + 1ms), Moment.epoch())
+  history.record(:shoulder, 1_000, each(5_000s - 1ms, 10_000m + 1ms), Moment.epoch())
   expect history.timings == []
 }
 

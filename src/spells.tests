@@ -93,8 +93,8 @@ test "the limits apply to the sum, and not to each spell" {
     (1, 6m, 5m, 180),
     (20, 10m, 0s, 120),
     (20, 0s, 10m, 120),
-    (20, 10s, 10s, 3_600),
-    (20, 10s, 9_999ms, 180),
+    (20, 50s, 50s, 720),
+    (20, 50s, 49_999ms, 180),
   )
   var line = ann_with_bundle(shirts)
   line.hold_for(first, "ann", 1)

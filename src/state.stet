@@ -223,11 +223,12 @@ pub fn State.pick_up(
 pub fn State.pass_on(edit self, operator: Name, number: BundleNumber, now: Moment) {
   // The operator is timed by all their time on the bundle, and the shirts that are left after
   // scrap.
-  claim before History.record(_, shirts, spent, ended) {
+  claim before History.record(_, sewn_at, shirts, spent, ended) {
     (old self).bundle(number) returns bundle
       and bundle.place_held_by(operator) returns held
       and held.rework is none
       and bundle.time_spent(operator, now) returns some(time)
+      and sewn_at == held.station
       and shirts == bundles.shirts_left(bundle, held.station)
       and spent == time
       and ended == now
@@ -246,7 +247,7 @@ pub fn State.pass_on(edit self, operator: Name, number: BundleNumber, now: Momen
   station = before.place_held_by(operator).station
   if before.time_spent(operator, now) is some(spent) {
     var history = @histories.get((station.name, operator)) else History {}
-    history.record(before.shirts_to_sew(station), spent, now)
+    history.record(station, before.shirts_to_sew(station), spent, now)
     @histories.put((station.name, operator), history)
   }
 

@@ -10,6 +10,7 @@ from concurrent.futures import ThreadPoolExecutor
 PORT = int(os.environ["PORT"])
 TOKEN = "supervisor-token-for-tests"
 STATIONS = ["shoulder", "neck", "cuff", "join", "side", "hem", "check"]
+STANDARDS = [180, 100, 130, 70, 80, 120, 110]
 NAMES = [f"{i:032}" for i in range(200)]
 BUNDLES = range(999_999_000, 1_000_000_000)
 PLANNED = range(999_998_000, 999_999_000)
@@ -53,12 +54,14 @@ def set_up(boss):
 
 
 def sew(first):
-    """Takes a bundle down the line with seven operators, one from each station. A second a
-    shirt is the fastest timing that counts, which gives the forecast the most to do."""
+    """Takes a bundle down the line with seven operators, one from each station. One of them is
+    timed at four times the standard, the fastest that counts. The untimed are taken to match
+    those who are timed, which gives the forecast the most to do."""
     terminal, bundle = Client(), BUNDLES[first]
-    for name in NAMES[first : first + 7]:
+    for at, name in enumerate(NAMES[first : first + 7]):
         terminal.run(f"TAKE {name} {bundle} {bundle}")
-        time.sleep(1)
+        if at == first // 7 % 7:
+            time.sleep(3600 / (4 * STANDARDS[at]) + 0.01)
         terminal.run(f"DONE {name} {bundle}")
 
 
@@ -126,7 +129,7 @@ def check_full_line():
     with ThreadPoolExecutor(100 + len(teams)) as pool:
         jobs = [pool.submit(watch, Client(), pieces) for _ in range(100)]
         jobs += [pool.submit(sew, first) for first in teams]
-        timed("seven seconds of sewing", lambda: [job.result() for job in jobs])
+        timed("13 seconds of sewing", lambda: [job.result() for job in jobs])
 
     board = timed("BOARD", lambda: boss.run("BOARD"))
     assert board[1] == pieces, board[1]
