@@ -416,6 +416,25 @@ test "spells are added up across a restart, clocking out, a breakdown and a chan
   })
 }
 
+test "a spell of over 12 hours still keeps its bundle from being timed after a restart" {
+  with_server(() => {
+    set_clock("08:00")
+    sign_in("before")
+    run("before", ["MACHINE m1 shoulder", "OPERATOR ann shoulder", "IN ann", "MOVE ann m1"])
+    run("before", ["CUT 1 120", "TAKE ann 1"])
+    set_clock("21:00")
+    run("before", ["OUT ann"])
+
+    if each(false, true) { power_loss() } else { send_sigterm() }
+    start([])
+    sign_in("after")
+    run("after", ["BACK ann", "TAKE ann 1"])
+    set_clock("22:00")
+    run("after", ["DONE ann 1"])
+    expect rate("after", "shoulder") == 180
+  })
+}
+
 test "setting the clock back shortens a spell, or if it's far enough, leaves the bundle untimed" {
   with_server(() => {
     sign_in("sam")

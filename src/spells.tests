@@ -102,6 +102,34 @@ test "the limits apply to the sum, and not to each spell" {
   expect line.rate("shoulder") == rate
 }
 
+test "a bundle that's left in hand overnight isn't timed" {
+  var line = ann_with_bundle(100)
+  line.hire("bo", "shoulder")
+  line.sew_for(16h, "ann", 1)
+  expect line.rate("shoulder") == 360
+}
+
+test "one spell may be 12 hours and no more, and their sum may be longer" {
+  (shirts, earlier, last, rate) = each<(Int, Duration?, Duration, Int)>(
+    (120, none, 12h, 10),
+    (120, none, 12h + 1s, 180),
+    (120, none, 12h + 1us, 180),
+    (120, 13h, 1h, 180),
+    (120, 1h, 13h, 180),
+    (140, 7h, 7h, 10),
+    (240, 12h, 12h, 10),
+  )
+  var line = ann_with_bundle(shirts)
+  if earlier is some(time) {
+    line.run(["TAKE ann 1"])
+    line.now += time
+    line.run(["OUT ann", "BACK ann"])
+  }
+
+  line.sew_for(last, "ann", 1)
+  expect line.rate("shoulder") == rate
+}
+
 test "a timing's two hours run from the DONE" {
   var line = ann_with_bundle()
   line.hold_for(4m, "ann", 1)
