@@ -123,7 +123,8 @@ fn Model.end_spell(edit self, operator: Str) {
 fn Model.add_timing(edit self, operator: Str, station: Str, bundle: Int, shirts: Int) {
   here = @spells.filter(spell => spell.bundle == bundle and spell.station == station)
   lengths = here.map(spell => ((spell.ended else panic("it's still held")) - spell.began).ms())
-  if here.any(spell => spell.operator != operator) or lengths.any(ms => ms < 0) { return }
+  if here.any(spell => spell.operator != operator) { return }
+  if lengths.any(ms => ms < 0 or ms > 12 * 3_600_000) { return }
   is_too_fast = 3_600_000 * shirts > 4 * standards[position(station)] * lengths.sum()
   if not is_too_fast and lengths.sum() <= 600_000 * shirts {
     @timings.push(Timing { operator, station, at: @now, speed: 3_600_000 * shirts / lengths.sum() })
@@ -365,16 +366,17 @@ fn try_suggestion(take line: Floor, suggestion: Str) {
 test "a random shift agrees with the model, and its suggestions can be taken and help" (seed: u64) {
   var rng = random.new(seed), model = Model {}
   var line = random_line(edit rng)
-  has_plan = rng.below(2) == 0
+  (has_plan, has_nights) = (rng.below(2) == 0, rng.below(2) == 0)
   for _ in 0..800 {
     line.now += 1s * rng.below(30)
     if rng.below(100) == 0 { line.now -= 1s * rng.below(300) }  // The clock is set back.
+    if has_nights and rng.below(60) == 0 { line.now += 1h * rng.below(15) }
     model.now = line.now
     line.state.review(line.now)  // The server does this every few seconds.
     operator = "o{rng.below(people)}"
     match rng.below(40) {
       0 => {
-        size = 1 + rng.below(4)
+        size = 1 + rng.below(if has_nights and rng.below(2) == 0 { 300 } else { 4 })
         line.run(["CUT {model.bundles + 1} {size}"])
         model.add_bundle(size)
       }

@@ -27,7 +27,12 @@ spec fn added_up(spells: [Spell]) -> Spells {
 }
 
 spec fn were_all_sewn_by(spells: [Spell], operator: Name) -> Bool {
-  every spell in spells { spell.operator == operator and spell.began <= spell.ended }
+  every spell in spells { spell.operator == operator and is_believable(spell) }
+}
+
+// It lasted from no time at all to 12 hours.
+spec fn is_believable(spell: Spell) -> Bool {
+  0 <= spell.ended.micros() - spell.began.micros() <= 12 * 3_600_000_000
 }
 
 // In microseconds. A Duration stops at 2^60 of them, which is 36,000 years.
@@ -38,7 +43,8 @@ spec fn time_in_hand(spells: [Spell]) -> Int {
 pub proof fn spells_add_up(spells: [Spell]) {
   claim (added_up(spells) is :unstarted) == (spells.size == 0)
 
-  // Nobody is timed by someone else's work, or by more or less than the time that they had it.
+  // Nobody is timed by someone else's work, by a spell that can't be believed, or by more or less
+  // than the time that they had it.
   claim if added_up(spells) is :alone(operator, time) {
     were_all_sewn_by(spells, operator) and time.micros() == time_in_hand(spells)
   }
