@@ -29,7 +29,8 @@
 15. A planned bundle that isn't expected has no effect on the forecast or on which moves are sound.
 16. `BACK` changes no other operator's place, and moves no bundle.
 17. Sending `OUT` or `BACK` twice in a row does the same as sending it once.
-18. No new timing is faster than four times its station's standard.
+18. No new timing is faster than four times its station's standard, or includes a spell of over 12
+    hours. Only a spell that ended under an earlier build is excepted.
 
 ## Other rules
 The line
@@ -98,9 +99,11 @@ Speeds
 - Sewing rework is never timed. Nor is it a spell at either station, even if it's put back.
 - Each station starts from nothing. Until the join, bodies and sleeves have their own spells.
 - A bundle isn't timed if the exact sum is faster than four times the station's standard, or over
-  ten minutes a shirt. Exactly either is allowed. One spell may be any length. A timing's two hours
-  run from the `DONE`.
-- Timings that an earlier build saved aren't judged again.
+  ten minutes a shirt. Exactly either is allowed. A timing's two hours run from the `DONE`.
+- If any one spell is over 12 hours, the bundle isn't timed at that station. Exactly 12 is allowed,
+  and the sum may be longer.
+- Timings and ended spells that an earlier build saved aren't judged again. A spell that was still
+  running is judged when it ends, and a sum at the `DONE`.
 - If the clock was set back so that a spell ends before it began, the bundle isn't timed at that
   station. A running server's clock stands still through a step back of up to a minute, so such a
   step only shortens a spell.

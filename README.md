@@ -98,7 +98,8 @@ out.
 - An operator is timed by the sum of their spells on a bundle at a station. A bundle that two
   operators shared there isn't timed, since nobody knows who sewed how much.
 - A bundle isn't timed if it was sewn faster than four times its station's standard, or slower than
-  ten minutes a shirt. A wrong scan within these limits is still believed.
+  ten minutes a shirt, or if any one spell was over 12 hours. A wrong scan within these limits is
+  still believed.
 - Scrapped pieces count as unsewn. Someone who sews 20 and then scraps 10 is timed at half their
   speed.
 - An overdue bundle is forecast as finishing now, however long it has been stuck.
@@ -171,7 +172,8 @@ Speeds
 - Removing an operator leaves no spells under that name. That it spares everyone else's is only
   tested.
 - `DONE` times a bundle exactly when it isn't rework, one operator had all its spells at that
-  station, and none ended before it began, as when the clock is set back. The time is their sum.
+  station, and none was over 12 hours or ended before it began, as when the clock is set back. The
+  time is their sum.
 - A timing counts the shirts that are left after scrap, dates from the `DONE`, and is kept exactly
   when it's no faster than four times the station's standard, and no slower than ten minutes a
   shirt. No change adds a speed of over four times the standard to the saved timings.

@@ -2,12 +2,15 @@
 // TAKE until the stack leaves their hands.
 import ./crew { Name }
 
+const max_spell = 12h
+
 // They're `alone` while one operator has had every spell. Once they're `unknown`, they stay so, and
 // nobody is timed by the stack at that station.
 pub type Spells = unstarted | alone(operator: Name, time: Duration) | unknown
 
 pub fn Spells.plus(self, operator: Name, began: Moment, ended: Moment) -> Spells {
-  if ended < began { return :unknown }  // The clock was set back.
+  if ended < began { return :unknown }              // The clock was set back.
+  if ended - began > max_spell { return :unknown }  // It was left in hand after the shift.
   match self {
     :unstarted => :alone(operator, ended - began)
     :alone(earlier, time) if earlier == operator => :alone(operator, time + (ended - began))

@@ -87,7 +87,7 @@ test "an operator can sew another bundle between spells, and is timed by what's 
   expect line.rate("shoulder") == 120
 }
 
-test "the limits apply to the sum, and not to each spell" {
+test "the limits on speed apply to the sum, and not to each spell" {
   (shirts, first, second, rate) = each(
     (1, 6m, 4m, 6),
     (1, 6m, 5m, 180),
@@ -128,6 +128,11 @@ test "one spell may be 12 hours and no more, and their sum may be longer" {
 
   line.sew_for(last, "ann", 1)
   expect line.rate("shoulder") == rate
+}
+
+test "a long spell that an earlier build saved as ended isn't judged again" {
+  saved = Spells.alone("ann", 13h)
+  expect saved.plus("ann", floor.at("21:00"), floor.at("22:00")) == :alone("ann", 14h)
 }
 
 test "a timing's two hours run from the DONE" {
