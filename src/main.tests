@@ -435,6 +435,24 @@ test "a spell of over 12 hours still keeps its bundle from being timed after a r
   })
 }
 
+test "a bundle in hand keeps its operator's timings through a restart" {
+  with_server(() => {
+    set_clock("08:00")
+    sign_in("before")
+    run("before", ["MACHINE m1 shoulder", "OPERATOR ann shoulder", "IN ann", "MOVE ann m1"])
+    run("before", ["CUT 1 200", "CUT 2 200", "TAKE ann 1"])
+    set_clock("12:00")
+    run("before", ["DONE ann 1", "TAKE ann 2"])
+    set_clock("15:00")
+    expect rate("before", "shoulder") == 50
+
+    if each(false, true) { power_loss() } else { send_sigterm() }
+    start([])
+    sign_in("after")
+    expect rate("after", "shoulder") == 50
+  })
+}
+
 test "setting the clock back shortens a spell, or if it's far enough, leaves the bundle untimed" {
   with_server(() => {
     sign_in("sam")

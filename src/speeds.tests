@@ -157,6 +157,67 @@ test "the fastest timing goes by the station's own standard, and by the exact ti
   expect line.rate("cuff") == rate
 }
 
+// ## While a bundle is in hand
+
+test "the slowest station isn't forgotten while it sews a long bundle" {
+  var line = floor.staffed()
+  for station in Station.all { line.hire("{station.name}2", station.name) }
+  line.run(["CUT 1 200", "CUT 2 200", "CUT 3 20", "MACHINE free check", "OPERATOR ann check"])
+  for number in 1..=2 {
+    line.sew(number, ["shoulder", "neck", "cuff", "join", "side", "hem"])
+  }
+
+  line.sew_for(4h, "check", 1)
+  line.run(["TAKE check 2", "IN ann"])
+
+  line.now += 2h + 1s
+  line.state.review(line.now)
+  expect line.board("STATION check") == "STATION check operators=2 rate=100 slowest=yes"
+  expect line.board("SUGGEST") == "SUGGEST 1 operator=ann from=- to=free station=check"
+}
+
+// Returns a line whose shoulder operator was timed at 50, and has had another bundle for 3 hours.
+fn three_hours_into_a_bundle() -> Floor {
+  var line = floor.staffed()
+  line.run(["CUT 1 200", "CUT 2 200"])
+  line.sew_for(4h, "shoulder", 1)
+  line.run(["TAKE shoulder 2"])
+  line.now += 3h
+  line
+}
+
+test "timings count as they did at the TAKE, for untimed colleagues too, until the bundle leaves" {
+  var line = three_hours_into_a_bundle()
+  expect shoulder_rate(line) == 50
+  expect line.board("FORECAST shoulder") == "FORECAST shoulder dry_in=60 pile=0 idle=0"
+  line.hire("bo", "shoulder")
+  expect shoulder_rate(line) == 100
+
+  line.run([each("PUTBACK shoulder 2", "OUT shoulder", "BROKEN shoulder", "WRITEOFF 2")])
+  line.run(["FIXED shoulder", "IN shoulder", "MOVE shoulder shoulder"])
+  expect shoulder_rate(line) == 360
+  _ = line.send("TAKE shoulder 2")
+  expect shoulder_rate(line) == 360
+}
+
+test "a bundle in hand keeps the timings at its own station, and not where its operator is moved" {
+  var line = floor.staffed()
+  line.run(["CUT 1 20", "CUT 2 20", "OPERATOR cuff cuff shoulder", "MACHINE other shoulder"])
+  line.sew_for(20m, "cuff", 1)
+  line.run(["MOVE cuff other"])
+  line.sew_for(30m, "cuff", 1)
+  line.run(["TAKE cuff 2", "MOVE cuff cuff"])
+  line.now += 3h
+  expect (line.rate("shoulder"), line.rate("cuff")) == (40, 130)
+}
+
+test "rework in hand keeps its operator's timings too" {
+  var line = timed([10m])
+  line.run(["TAKE neck 1", "REWORK neck 1 shoulder 1", "TAKE shoulder 1"])
+  line.now += 3h
+  expect shoulder_rate(line) == 120
+}
+
 // ## Operators whose real speeds are known
 
 // Each station has two, whose names end with a 0 or a 1.
