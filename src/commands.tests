@@ -44,6 +44,7 @@ type Model {
   spells: List<Spell> = [],  // All but those of bundles that were written off.
   timings: List<Timing> = [],
   machines: Map<Text, Text> = Map(),      // Where each operator last took a bundle.
+  took_at: Map<Text, Moment> = Map(),     // And when.
   plan: Map<Int, (Int, Moment)> = Map(),  // Each planned bundle's shirts, and when it's due.
   bundles: Int = 0,
   cut: Int = 0,
@@ -109,6 +110,7 @@ fn Model.pick_up(edit self, operator: Str, station: Str, bundle: Int, sleeves: I
   held = @lots.filter(lot => lot.holder == operator)
   expect held.all(lot => lot.bundle == bundle)
   expect held.size == if station == "join" and held[0].part != "shirts" { 2 } else { 1 }
+  @took_at[operator] = @now
   if held[0].back_to == "" {
     @spells.push(Spell { bundle, station, operator, began: @now })
   }
@@ -133,7 +135,9 @@ fn Model.add_timing(edit self, operator: Str, station: Str, bundle: Int, shirts:
 
 fn Model.speed(self, operator: Str, station: Str) -> Int? {
   all = @timings.filter(it => it.operator == operator and it.station == station)
-  speeds = all.last_items(5).filter(it => (@now - it.at).abs() <= 2h).map(it => it.speed).sorted()
+  is_in_hand = @lots.any(lot => lot.holder == operator and lot.at == station)
+  as_of = if is_in_hand { @took_at[operator] } else { @now }
+  speeds = all.last_items(5).filter(it => (as_of - it.at).abs() <= 2h).map(it => it.speed).sorted()
   if speeds.is_empty() { none } else { speeds[(speeds.size - 1) / 2] }
 }
 

@@ -60,7 +60,7 @@ spec fn is_median(found: Speed?, speeds: [Speed]) -> Bool {
 }
 
 // The speeds to expect at one moment.
-pub type Speeds { own: Map<(Name, Station), Speed>, typical: Map<Station, Speed> }
+pub type Speeds { pub readonly own: Map<(Name, Station), Speed>, typical: Map<Station, Speed> }
   // A station's typical speed is the median of those who have been timed at it.
   claim every station: Station {
     is_median(

@@ -488,6 +488,17 @@ fn balance_of(
       == any number: BundleNumber { open.row(number) is some(bundle) and bundle.is_on(machine) }
   }
 
+  claim every operator: Name, station: Station {
+    is_own_speed(
+      result.speeds.own.get((operator, station)),
+      open,
+      histories,
+      operator,
+      station,
+      now,
+    )
+  }
+
   var own = Map<(Name, Station), Speed>()
   for station in Station.all {
     for row in histories.all().under(station.name) {
