@@ -31,6 +31,8 @@
 17. Sending `OUT` or `BACK` twice in a row does the same as sending it once.
 18. No new timing is faster than four times its station's standard, or includes a spell of over 12
     hours. Only a spell that ended under an earlier build is excepted.
+19. A timing that counted at an operator's `TAKE` doesn't expire at that station while they hold the
+    bundle.
 
 ## Other rules
 The line
@@ -89,6 +91,9 @@ Speeds
 - An operator's speed at a station is the median of their last five bundles there, of those in the
   last two hours. Failing that it's the median of the others' there, and then the station's
   standard, which is in src/speeds.stet. Of two in the middle, a median is the slower.
+- While an operator has a bundle in hand, even for rework, their timings at that bundle's station
+  count just as they did at its latest `TAKE`, for untimed colleagues too. At their other stations,
+  and once it leaves their hands, the two hours run up to now.
 - A spell runs from an operator's `TAKE` until the bundle leaves their hands, by `DONE`, `PUTBACK`,
   `REWORK`, `OUT` or `BROKEN`. Time on a pile, or away for rework, is in no spell.
 - When a bundle is passed on from a station, and one operator had every spell on it there, they're

@@ -102,7 +102,8 @@ out.
   still believed.
 - Scrapped pieces count as unsewn. Someone who sews 20 and then scraps 10 is timed at half their
   speed.
-- An overdue bundle is forecast as finishing now, however long it has been stuck.
+- An overdue bundle is forecast as finishing now, however long it has been stuck. Its operator's
+  timings at that station don't get old meanwhile, even if it was left in hand overnight.
 - A planned bundle that's overdue is forecast as arriving now, and after ten minutes, as not coming
   at all. If the cutting room falls further behind than that, send `PLAN` again with new times.
 - A late resend is a new report, since reports have no IDs.
@@ -177,11 +178,12 @@ Speeds
 - A timing counts the shirts that are left after scrap, dates from the `DONE`, and is kept exactly
   when it's no faster than four times the station's standard, and no slower than ten minutes a
   shirt. No change adds a speed of over four times the standard to the saved timings.
-- An operator's own speed is the median of their timings from within two hours, and a station's rate
-  is the sum of its operators' speeds. The steps between these are only tested: filing a timing
-  under the right operator and station, keeping the last five, using an operator's own speed when
-  they have one, and choosing one when they don't. The proofs about suggestions take each operator's
-  speed as given.
+- An operator's own speed at a station is the median of their saved timings there from within two
+  hours. That's two hours of the `TAKE` while they have a bundle in hand there, and of now
+  otherwise. A station's rate is the sum of its operators' speeds. The steps between these are only
+  tested: filing a timing under the right operator and station, keeping the last five until the next
+  `DONE`, using an operator's own speed when they have one, and choosing one when they don't. The
+  proofs about suggestions take each operator's speed as given.
 
 Suggestions
 - After every change, the open suggestion is sound. That means that it names an operator who is in

@@ -159,6 +159,7 @@ spec fn is_own_speed(
   station: Station,
   now: Moment,
 ) -> Bool {
+  opaque
   history = histories.row((station.name, operator)) else return found is none
   if any since: Moment { has_in_hand(open, operator, station, since) } {
     every since: Moment {

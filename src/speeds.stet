@@ -70,6 +70,8 @@ pub type Speeds { pub readonly own: Map<(Name, Station), Speed>, typical: Map<St
   }
 
 pub fn Speeds.new(take own: Map<(Name, Station), Speed>) -> Speeds {
+  claim identical(result.own, own)
+
   var typical = Map<Station, Speed>()
   for station in Station.all {
     timed = own.filter_map(((_, at), speed) => if at == station { speed } else { none })

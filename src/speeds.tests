@@ -193,10 +193,10 @@ test "timings count as they did at the TAKE, for untimed colleagues too, until t
   line.hire("bo", "shoulder")
   expect shoulder_rate(line) == 100
 
-  line.run([each("PUTBACK shoulder 2", "OUT shoulder", "BROKEN shoulder", "WRITEOFF 2")])
-  line.run(["FIXED shoulder", "IN shoulder", "MOVE shoulder shoulder"])
+  request = each("PUTBACK shoulder 2", "OUT shoulder", "BROKEN shoulder", "WRITEOFF 2")
+  line.run([request, "FIXED shoulder", "IN shoulder", "MOVE shoulder shoulder"])
   expect shoulder_rate(line) == 360
-  _ = line.send("TAKE shoulder 2")
+  if request != "WRITEOFF 2" { line.run(["TAKE shoulder 2"]) }
   expect shoulder_rate(line) == 360
 }
 

@@ -499,15 +499,58 @@ fn balance_of(
     )
   }
 
+  expects_cutting = not cutting.expected(planned, now).is_empty()
+  pace = Speeds(own_speeds(open, histories, now))
+  Balance(people, pace, open.all().values(), expects_cutting)
+}
+
+fn own_speeds(open: OpenBundles, histories: Histories, now: Moment) -> Map<(Name, Station), Speed> {
+  claim every name: Name, station: Station {
+    is_own_speed(result.get((name, station)), open, histories, name, station, now)
+  }
+
   var own = Map<(Name, Station), Speed>()
-  for station in Station.all {
+  for at, station in Station.all {
+    invariant every name: Name, each: Station {
+      found = own.get((name, each))
+      if Int(each) < at {
+        is_own_speed(found, open, histories, name, each, now)
+      } else {
+        found is none
+      }
+    }
+
     for row in histories.all().under(station.name) {
-      if row.value().speed(now) is some(speed) { own[(row.key().1, station)] = speed }
+      invariant every name: Name, each: Station {
+        found = own.get((name, each))
+        is_done =
+          Int(each) < at or (each == station and not _rest.rows_left().has((each.name, name)))
+        if is_done { is_own_speed(found, open, histories, name, each, now) } else { found is none }
+      }
+
+      operator = row.key().1
+      timed = row.value().speed(taken_at(open, operator, station) else now)
+      prove is_own_speed(timed, open, histories, operator, station, now)
+      if timed is some(speed) { own[(operator, station)] = speed }
     }
   }
 
-  expects_cutting = not cutting.expected(planned, now).is_empty()
-  Balance(people, Speeds(own), open.all().values(), expects_cutting)
+  own
+}
+
+// When the operator took the bundle that they have in hand at the station, if they have one there.
+fn taken_at(open: OpenBundles, operator: Name, station: Station) -> Moment? {
+  claim if result is some(since) { has_in_hand(open, operator, station, since) }
+  claim every since: Moment {
+    if has_in_hand(open, operator, station, since) { result == since }
+  }
+
+  (_, bundle) = try open.find(it => it.operator, operator)
+  for place in bundle.places() {
+    if place.station == station and place.hand?.operator == operator { return place.hand?.since }
+  }
+
+  none
 }
 
 // ## Moves and suggestions
