@@ -82,6 +82,47 @@ test "a suggestion can't be taken once the speeds behind it are too old" {
   expect line.send("ACCEPT 1") == "ERR outdated"
 }
 
+// ## Operators with a bundle in hand
+
+// Returns a line whose two shoulder operators are also trained for the join. No machine is free.
+fn two_who_can_join() -> Floor {
+  var line = floor.morning()
+  for name in ["ann", "bo"] {
+    line.hire(name, "shoulder")
+    line.run(["OPERATOR {name} shoulder join"])
+  }
+
+  for station in ["neck", "cuff", "join", "side", "hem", "check"] { line.hire(station, station) }
+  line
+}
+
+test "of two equal moves, the one with empty hands is suggested, and stays when they get busy" {
+  (busy, free) = each(("ann", "bo"), ("bo", "ann"))
+  var line = two_who_can_join()
+  line.run(["CUT 1 200", "CUT 2 20", "TAKE {busy} 1", "MACHINE m9 join"])
+  suggestion = "SUGGEST 1 operator={free} from={free} to=m9 station=join"
+  expect line.board("SUGGEST") == suggestion
+  line.run(["TAKE {free} 2", "PUTBACK {busy} 1"])
+  expect line.board("SUGGEST") == suggestion
+}
+
+test "a better move is suggested even if its operator has a bundle in hand" {
+  var line = two_who_can_join()
+  line.run(["CUT 1 20", "CUT 2 30", "CUT 3 200", "CUT 4 20", "TAKE ann 1", "TAKE bo 2"])
+  line.now = floor.at("08:10")
+  line.run(["DONE ann 1", "DONE bo 2", "TAKE ann 3", "MACHINE m9 join"])
+  expect line.rate("shoulder") == 300
+  expect line.board("SUGGEST") == "SUGGEST 1 operator=ann from=ann to=m9 station=join"
+}
+
+test "someone who is finishing a bundle on their old machine counts as busy, even if they're spare" {
+  var line = two_who_can_join()
+  line.hire("cy", "shoulder")
+  line.run(["CUT 1 200", "CUT 2 20", "TAKE ann 1", "MACHINE other shoulder", "MOVE ann other"])
+  line.run(["BROKEN other", "OUT bo", "IN bo", "MACHINE m9 join"])
+  expect line.board("SUGGEST") == "SUGGEST 1 operator=bo from=- to=m9 station=join"
+}
+
 // ## Cutting that's still to come
 
 // Does what the server's timed review does at that time.
