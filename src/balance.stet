@@ -15,6 +15,7 @@ pub type Balance {
   rates: Map<Station, Size>,
   pub readonly needed: Set<Station>,  // The stations that have work to come.
   pub readonly loaded: Set<Name>,     // The machines that have a bundle on them.
+  pub readonly busy: Set<Name>,       // The operators who have a bundle in hand.
 }
   claim every station: Station {
     (@rates.get(station) else 0) == rate_of(@crew, @speeds, station)
@@ -44,6 +45,10 @@ pub fn Balance.new(
     result.loaded.has(machine) == any bundle in open { bundle.is_on(machine) }
   }
 
+  claim every operator: Name {
+    result.busy.has(operator) == any bundle in open { bundle.is_held_by(operator) }
+  }
+
   var rates = Map<Station, Size>()
   for name, _ in people.operators {
     invariant every each: Station {
@@ -58,20 +63,28 @@ pub fn Balance.new(
   needed = Set.of(
     Station.all.filter(station => expects_cutting or open.any(bundle => bundle.needs(station)))
   )
-  Balance { crew: people, speeds: pace, rates, needed, loaded: loaded_machines(open) }
+  (loaded, busy) = machines_and_operators_sewing(open)
+  Balance { crew: people, speeds: pace, rates, needed, loaded, busy }
 }
 
-fn loaded_machines(open: [Bundle]) -> Set<Name> {
+fn machines_and_operators_sewing(open: [Bundle]) -> (Set<Name>, Set<Name>) {
   claim every machine: Name {
-    result.has(machine) == any bundle in open { bundle.is_on(machine) }
+    result.0.has(machine) == any bundle in open { bundle.is_on(machine) }
   }
 
-  var loaded = Set<Name>()
+  claim every operator: Name {
+    result.1.has(operator) == any bundle in open { bundle.is_held_by(operator) }
+  }
+
+  var machines = Set<Name>(), operators = Set<Name>()
   for bundle in open {
-    for hand in bundle.hands() { loaded.add(hand.machine) }
+    for hand in bundle.hands() {
+      machines.add(hand.machine)
+      operators.add(hand.operator)
+    }
   }
 
-  loaded
+  (machines, operators)
 }
 
 // The shirts an hour that the station's operators can sew between them.
@@ -236,9 +249,14 @@ spec fn rate_after(line: Balance, move: Move) -> Int {
 }
 
 // It leaves the slower of its two stations faster, or else as fast and its operator is missed less.
+// If they tie on both, its operator has empty hands and the other's doesn't.
 pub spec fn is_better(line: Balance, move: Move, other: Move) -> Bool {
   if rate_after(line, move) != rate_after(line, other) {
     return rate_after(line, move) > rate_after(line, other)
+  }
+
+  if left_behind(line, move.operator) == left_behind(line, other.operator) {
+    return not line.busy.has(move.operator) and line.busy.has(other.operator)
   }
 
   other_left = left_behind(line, other.operator) else return false

@@ -178,6 +178,10 @@ pub fn Bundle.hands(self) -> List<Hand> {
     @is_on(machine) == any hand in result { hand.machine == machine }
   }
 
+  claim every operator: Name {
+    @is_held_by(operator) == any hand in result { hand.operator == operator }
+  }
+
   @places().filter_map(place => place.hand)
 }
 

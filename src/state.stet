@@ -473,8 +473,8 @@ fn balance_of(
   histories: Histories,
   now: Moment,
 ) -> Balance {
-  // The work to come and the machines with bundles on them are those of the bundles on the line,
-  // except that an expected bundle is work to come for every station.
+  // The work to come, and the machines and operators that are sewing, are those of the bundles on
+  // the line, except that an expected bundle is work to come for every station.
   claim identical(result.crew, people)
   claim every station: Station {
     result.needed.has(station) == any number: BundleNumber {
@@ -486,6 +486,11 @@ fn balance_of(
   claim every machine: Name {
     result.loaded.has(machine)
       == any number: BundleNumber { open.row(number) is some(bundle) and bundle.is_on(machine) }
+  }
+
+  claim every operator: Name {
+    result.busy.has(operator)
+      == any number: BundleNumber { open.row(number) is some(it) and it.is_held_by(operator) }
   }
 
   claim every operator: Name, station: Station {
