@@ -33,6 +33,8 @@
     hours. Only a spell that ended under an earlier build is excepted.
 19. A timing that counted at an operator's `TAKE` doesn't expire at that station while they hold the
     bundle.
+20. When a suggestion is made for someone with a bundle in hand, no equally good move uses someone
+    without one.
 
 ## Other rules
 The line
@@ -136,7 +138,7 @@ Suggestions
   so it keeps its last one.
 - Only being unsound withdraws a suggestion. Age alone doesn't, and nor does a better move.
 - The best move leaves the slower of its two stations fastest. If moves tie, it's the one whose
-  operator is missed least.
+  operator is missed least. If they still tie, one whose operator has no bundle in hand comes first.
 - A suggestion is reviewed in each command's own change, when it's accepted, and every 10 s. So when
   time alone changes which moves are sound, because timings get old or a planned bundle becomes
   expected or late, the suggestion can be up to 10 s behind.

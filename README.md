@@ -193,7 +193,8 @@ Suggestions
 - A station has work to come exactly when some bundle on the line has yet to be started at it, or
   any planned bundle is expected. The rest of the plan makes no difference to that.
 - After every change, there's a suggestion if any move at all is sound. When one is made, no sound
-  move is better, by the measure in NOTES.md.
+  move is better, by the measure in NOTES.md. If its operator has a bundle in hand, so has the
+  operator of every equally good move.
 - The suggestion is reviewed with each command, and a review withdraws it exactly when it's no
   longer sound. One that has been taken or withdrawn is never open again.
 - Only the open suggestion can be accepted, while its operator is in and trained and its machine is

@@ -169,11 +169,12 @@ spec fn has_match(line: Balance, moves: [Move], move: Move) -> Bool {
   }
 }
 
-// Of two moves that help equally, the better is the one whose operator is missed less.
-fn Balance.merit(self, move: Move) -> (Int, Int) {
+// Of two moves that help equally, the better is the one whose operator is missed less, and failing
+// that, the one whose operator can come at once.
+fn Balance.merit(self, move: Move) -> (Int, Int, Bool) {
   relieved = @rate(move.station) + @speeds.expected(move.operator, move.station)
   left = @rate_left_by(move.operator) else Int.max_value()
-  (min(relieved, left), left)
+  (min(relieved, left), left, not @busy.has(move.operator))
 }
 
 fn Balance.is_free(self, name: Name, station: Station) -> Bool {
