@@ -105,6 +105,24 @@ test "a bundle that takes over an hour doesn't make up for another operator's id
   expect line.board("FORECAST shoulder") == "FORECAST shoulder dry_in=0 pile=0 idle=60"
 }
 
+test "work that ends exactly on a minute does so however it's bundled" {
+  (sizes, minutes) = each(("65", 30), ("25 40", 30), ("6 7", 6), ("60 70", 60))
+  var line = floor.morning()
+  line.hire("cy", "cuff")
+  for at, shirts in sizes.words().list() { line.run(["CUT {at + 1} {shirts}"]) }
+  expect line.board("FORECAST cuff") == "FORECAST cuff dry_in={minutes} pile=0 idle={60 - minutes}"
+}
+
+// The join's 35 shirts take 30 minutes, and so do the neck's 50.
+test "a bundle that's passed on just as the next operator comes free is there for them" {
+  var line = floor.morning()
+  for station in ["shoulder", "neck", "cuff", "join"] { line.hire(station, station) }
+  line.run(["CUT 1 15", "CUT 2 20", "CUT 3 50"])
+  for number in 1..=3 { line.sew(number, ["shoulder", "cuff"]) }
+  for number in 1..=2 { line.sew(number, ["neck"]) }
+  expect line.board("FORECAST join") == "FORECAST join dry_in=- pile=0 idle=0"
+}
+
 // ## Cutting that's still to come
 
 fn ann_at_shoulder() -> Floor {
