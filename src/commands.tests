@@ -542,6 +542,10 @@ fn waiting_at(board: Str, station: Str) -> List<Int> {
   field(line_of(board, "PILE", station), "waiting").split(',').filter_map(it => it.to_int())
 }
 
+fn size_of(edit line: Floor, bundle: Int) -> Int {
+  number(line.send("BUNDLE {bundle}").lines()[0], "size")
+}
+
 // Plans some bundles among those that were cut. Returns the expected ones' shirts and times.
 fn plan_cutting(edit line: Floor, edit rng: random.Rng) -> Map<Int, (Int, Moment)> {
   var plan = Map<Int, (Int, Moment)>()
@@ -559,69 +563,92 @@ fn plan_cutting(edit line: Floor, edit rng: random.Rng) -> Map<Int, (Int, Moment
   plan
 }
 
+// Times every station at 70, 140 or 210. No shirt then takes a whole number of microseconds, but
+// work often ends exactly on a minute, or just as other work does.
+fn time_for_ties(edit line: Floor, edit rng: random.Rng) {
+  line.run(["CUT 100 7"])
+  for i in 0..7 { line.sew_for(6m / (1 + rng.below(3)), "o{i}", 100) }
+}
+
 test "an hour that's cut and sewn as expected turns out as it was forecast" (seed: u64) {
   var rng = random.new(seed)
   var line = random_line(edit rng)
+  has_ties = rng.below(2) == 0
+  if has_ties { time_for_ties(edit line, edit rng) }
   for bundle in 1..=rng.below(20) { line.run(["CUT {bundle} {1 + rng.below(15)}"]) }
   for _ in 0..rng.below(150) {
     (operator, bundle) = ("o{rng.below(people)}", 1 + rng.below(4))
     if line.send("TAKE {operator} {bundle} {bundle}") != "OK" { continue }
-    line.now += 1s * rng.below(300)
+    if not has_ties { line.now += 1s * rng.below(300) }
     line.run(["DONE {operator} {bundle}"])
   }
 
-  var coming = plan_cutting(edit line, edit rng)
-  (start, forecast, speeds) = (line.now, line.send("BOARD"), line.state.balance(line.now).speeds)
-  var jobs = Map<Text, (Int, Moment)>(), dry_in = Map<Text, Int>()
-  var idle = Map.of(route, station => (station, 0s))
-  var stretches = Map<Text, (Moment, Int)>()  // Since when each has sewn nonstop, and how much.
-  while line.now <= start + 1h {
+  // Some have had a bundle in hand for a few minutes.
+  var in_hand = Map<Int, Int>()
+  for i in 0..people {
+    bundle = rng.choice(waiting_at(line.board("PILE"), route[i % 7])) else continue
+    if rng.below(3) > 0 { continue }
+    line.run(["TAKE o{i} {bundle} {bundle}"])
+    in_hand[i] = bundle
+  }
+
+  minutes_held = rng.below(5)
+  line.now += 1m * minutes_held
+  plan = plan_cutting(edit line, edit rng)
+  (forecast, pace) = (line.send("BOARD"), line.state.balance(line.now).speeds)
+  speeds = List.filled_by(people, i => pace.expected("o{i}", stations.Station.all[i % 7]))
+
+  // These times are exact, since every speed divides the number that stands for a second.
+  var second: i128 = 1
+  for speed in speeds { second *= speed }
+  (minute, hour) = (60 * second, 3_600 * second)
+
+  var coming = Map<Int, (Int, i128)>(), jobs = Map<Int, (Int, i128)>()
+  for bundle, (shirts, due) in plan {
+    coming[bundle] = (shirts, second * (due - line.now).seconds())
+  }
+
+  for i, bundle in in_hand {
+    jobs[i] = (bundle, hour * size_of(edit line, bundle) / speeds[i] - minute * minutes_held)
+  }
+
+  var clock: i128 = 0, dry_in = Map<Text, Int>()
+  var idle = Map.of(route, station => (station, i128(0)))
+  while clock <= hour {
     for bundle, (shirts, due) in coming {
-      if due <= line.now { line.run(["CUT {bundle} {shirts}"]) }
+      if due <= clock { line.run(["CUT {bundle} {shirts}"]) }
     }
 
-    coming.retain((_, it) => it.1 > line.now)
-    for operator, (bundle, ends) in jobs {
-      if ends == line.now { line.run(["DONE {operator} {bundle}"]) }
+    coming.retain((_, it) => it.1 > clock)
+    for i, (bundle, ends) in jobs {
+      if ends <= clock { line.run(["DONE o{i} {bundle}"]) }
     }
 
-    jobs.retain((_, job) => job.1 > line.now)
+    jobs.retain((_, job) => job.1 > clock)
     for i in 0..people {
-      (operator, station) = ("o{i}", route[i % 7])
-      if jobs.has(operator) { continue }
-      bundle = waiting_at(line.board("PILE"), station).min() else {
-        _ = dry_in.get_or_insert(station, (line.now - start).seconds() / 60)
-        _ = stretches.swap_remove(operator)
+      if jobs.has(i) { continue }
+      bundle = waiting_at(line.board("PILE"), route[i % 7]).min() else {
+        _ = dry_in.get_or_insert(route[i % 7], Int(clock / minute))
         continue
       }
 
-      line.run(["TAKE {operator} {bundle} {bundle}"])
-      shirts = number(line.send("BUNDLE {bundle}").lines()[0], "size")
-      speed = speeds.expected(operator, stations.Station.all[i % 7])
-      jobs[operator] = (bundle, line.now + 1h * shirts / speed)
-
-      // Timing a whole stretch at once says exactly whether it ends as a bundle arrives.
-      edit stretch = stretches.get_or_insert(operator, (line.now, 0))
-      stretch.1 += shirts
-      ends = stretch.0 + 1h * stretch.1 / speed
-      if station is "shoulder" | "cuff" and coming.any((_, it) => it.1 == ends) {
-        jobs[operator] = (bundle, ends)
-      }
+      line.run(["TAKE o{i} {bundle} {bundle}"])
+      jobs[i] = (bundle, clock + hour * size_of(edit line, bundle) / speeds[i])
     }
 
-    next = (jobs.values() + coming.values()).map(it => it.1).min() else start + 2h
+    next = (jobs.values() + coming.values()).map(it => it.1).min() else (2 * hour)
     for i in 0..people {
-      if not jobs.has("o{i}") { idle[route[i % 7]] += min(next, start + 1h) - line.now }
+      if not jobs.has(i) { idle[route[i % 7]] += min(next, hour) - clock }
     }
 
-    line.now = next
+    clock = next
   }
 
   board = line.send("BOARD")
   for station in route {
     expected = line_of(forecast, "FORECAST", station)
     expect field(expected, "dry_in").to_int() == dry_in.get(station)
-    expect number(expected, "idle") == idle[station].seconds() / 60
+    expect number(expected, "idle") == Int(idle[station] / minute)
     expect field(expected, "pile") == field(line_of(board, "PILE", station), "shirts")
   }
 
