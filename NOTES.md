@@ -122,8 +122,10 @@ The forecast
 - It supposes that just the expected bundles are cut, that nothing is scrapped or sent back, that
   nobody moves, and that each operator takes the lowest number in their pile, planned or not.
 - An expected bundle joins the shoulder's and the cuff's piles when it's due, or now if that has
-  passed, even if the line is full. One that arrives just as an operator comes free is there for
-  them.
+  passed, even if the line is full.
+- Sewing times are exact, at each operator's speed in whole shirts an hour. Only the printed minutes
+  are rounded down.
+- At every station, work that arrives just as an operator comes free is there for them.
 - A bundle that's overdue is taken to be finished now, however long it has been stuck.
 - A bundle that was interrupted counts as wholly unsewn at that station, here and in its pile.
 - A station with nobody at it is never shown as running dry, and has no idle time.

@@ -85,6 +85,13 @@ pub fn Speeds.expected(self, operator: Name, station: Station) -> Speed {
   @own.get((operator, station)) else @typical.get(station) else standard(station)
 }
 
+// Every speed that `expected` can return. A typical speed is someone's own.
+pub fn Speeds.all(self) -> Set<Speed> {
+  claim every operator: Name, station: Station { result.has(@expected(operator, station)) }
+
+  Set.of(@own.values() + Station.all.map(station => standard(station)))
+}
+
 // What a station is taken to do when nobody has been timed at it.
 pub table standard(station: Station) -> Speed {
   :shoulder => 180
