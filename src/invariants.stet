@@ -162,8 +162,8 @@ spec fn is_own_speed(
   opaque
   history = histories.row((station.name, operator)) else return found is none
   if any since: Moment { has_in_hand(open, operator, station, since) } {
-    every since: Moment {
-      if has_in_hand(open, operator, station, since) { found == history.speed(since) }
+    any since: Moment {
+      has_in_hand(open, operator, station, since) and found == history.speed(since)
     }
   } else {
     found == history.speed(now)

@@ -514,6 +514,7 @@ fn own_speeds(open: OpenBundles, histories: Histories, now: Moment) -> Map<(Name
     is_own_speed(result.get((name, station)), open, histories, name, station, now)
   }
 
+  taken = take_times(open)
   var own = Map<(Name, Station), Speed>()
   for at, station in Station.all {
     invariant every name: Name, each: Station {
@@ -534,7 +535,7 @@ fn own_speeds(open: OpenBundles, histories: Histories, now: Moment) -> Map<(Name
       }
 
       operator = row.key().1
-      timed = row.value().speed(taken_at(open, operator, station) else now)
+      timed = row.value().speed(taken.get((operator, station)) else now)
       prove is_own_speed(timed, open, histories, operator, station, now)
       if timed is some(speed) { own[(operator, station)] = speed }
     }
@@ -543,19 +544,33 @@ fn own_speeds(open: OpenBundles, histories: Histories, now: Moment) -> Map<(Name
   own
 }
 
-// When the operator took the bundle that they have in hand at the station, if they have one there.
-fn taken_at(open: OpenBundles, operator: Name, station: Station) -> Moment? {
-  claim if result is some(since) { has_in_hand(open, operator, station, since) }
-  claim every since: Moment {
-    if has_in_hand(open, operator, station, since) { result == since }
+// When each operator took the bundle that they have in hand, and at which station.
+fn take_times(open: OpenBundles) -> Map<(Name, Station), Moment> {
+  claim every name: Name, station: Station {
+    if result.get((name, station)) is some(since) { has_in_hand(open, name, station, since) }
   }
 
-  (_, bundle) = try open.find(it => it.operator, operator)
-  for place in bundle.places() {
-    if place.station == station and place.hand?.operator == operator { return place.hand?.since }
+  claim every name: Name, station: Station, since: Moment {
+    if has_in_hand(open, name, station, since) { result.has((name, station)) }
   }
 
-  none
+  var times = Map<(Name, Station), Moment>()
+  on_line = open.all().values()
+  for at, bundle in on_line {
+    invariant every done in on_line[..at] {
+      every place: Place {
+        if done.is_sewn_in(place) and place.hand is some(hand) {
+          times.has((hand.operator, place.station))
+        }
+      }
+    }
+
+    for place in bundle.places() {
+      if place.hand is some(hand) { times[(hand.operator, place.station)] = hand.since }
+    }
+  }
+
+  times
 }
 
 // ## Moves and suggestions
