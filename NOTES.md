@@ -1,10 +1,7 @@
 # Notes
 
 ## Open questions
-- Is spare the right outcome when `BACK` can't safely seat someone? Its ticket only excepts a broken
-  machine. But while they're away, someone else may be moved to it or be finishing a bundle on it,
-  or they may lose the skill for it. Seating them would break rule 6 or 8, and unseating the other
-  would break rule 16. So for now `BACK` answers `OK` and makes them spare, as if it were broken.
+None.
 
 ## Rules that must always hold
 1. Every piece that was cut is waiting, being sewn, finished or scrapped, and only one of those.
@@ -16,7 +13,8 @@
 5. Following a suggestion never just shifts the trouble: if the station that gives up an operator
    has work to come, it stays faster than the slowest one was.
 6. No machine has two operators, and nobody is put on a machine that they aren't trained for.
-7. A report that was answered with OK is never lost, and a display only shows what has been saved.
+7. A report that was answered with OK is never lost, unless the data file itself is cut short, and a
+   display only shows what has been saved.
 8. Whatever is being sewn has an operator who is in and a machine that works, and neither has a
    second bundle.
 9. A display can't change anything, and a terminal can't do what's for supervisors.
@@ -35,6 +33,7 @@
     bundle.
 20. When a suggestion is made for someone with a bundle in hand, no equally good move uses someone
     without one.
+21. When `BACK` can't safely seat someone, it answers `OK` and leaves them spare.
 
 ## Other rules
 The line
@@ -144,4 +143,4 @@ Suggestions
 - A suggestion is reviewed in each command's own change, when it's accepted, and every 10 s. So when
   time alone changes which moves are sound, because timings get old or a planned bundle becomes
   expected or late, the suggestion can be up to 10 s behind.
-- Making the suggested move with MOVE counts as taking it.
+- Making the suggested move with `MOVE` counts as taking it, but only to the machine that it names.

@@ -110,6 +110,12 @@ out.
 - A machine isn't kept for an operator who is out, and the board may suggest it for someone else.
   `BACK` is `OK` whether or not it seats them, so look at `CREW`. A `TAKE` by someone who came back
   as spare is `ERR unseated`.
+- A slow display is sent old boards. It should read all that has arrived and draw the last, or ask
+  by `BOARD`.
+- A `MOVE` to a different machine doesn't count as taking the suggestion, even at the same station.
+- A mistyped `CUT` can only be written off. Its pieces then count as scrapped, and its number can't
+  be used again.
+- After a kill, a data file that was cut short, as by a bad copy, may open with reports missing.
 
 ## What's proved
 The proofs start from a request that has been parsed and a client that has signed in, and stop at
@@ -216,5 +222,5 @@ The rest is only tested. That includes:
 - the forecast, the board's text, parsing and sign-in
 - that a valid command is accepted, apart from `CUT`, `PLAN`, `UNPLAN` and `BACK`
 - that a command is safe to send again, apart from `OUT` and `BACK`
-- that displays keep up, and only show what's saved
+- that a display is sent the latest board, and only shows what's saved
 - that confirmed reports and plans survive crashes and a bad disk

@@ -1,5 +1,6 @@
 // Keeps floor displays up to date. One task draws the board for all of them, and each display's own
-// task sends it the latest. So a slow display skips boards, and holds up nobody.
+// task sends it the latest, so a slow display holds up nobody. But the network can hold many boards
+// that were already sent, and a slow display still gets those, however old they are.
 import shared_state { SharedState, Visitor }
 import tasks
 import server/listener

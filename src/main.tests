@@ -248,7 +248,7 @@ test "a display hears from a quiet line every ten seconds" {
   })
 }
 
-test "a display that stops reading holds up nobody, and then skips to the latest board" {
+test "a display that stops reading holds up nobody, and ends on the latest board" {
   with_server(() => {
     watch("stuck")
     sign_in("sam")
@@ -257,6 +257,8 @@ test "a display that stops reading holds up nobody, and then skips to the latest
       wait(400ms)
     }
 
+    // The count shows that the server's writes were held up. That takes far more boards over real
+    // TCP, so a display can't rely on missing any.
     boards = receive("stuck") + receive("stuck")
     expect boards.count("BOARD at=") < 80
     expect last_board(boards).contains("PIECES cut=300 ")
