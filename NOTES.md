@@ -143,4 +143,4 @@ Suggestions
 - A suggestion is reviewed in each command's own change, when it's accepted, and every 10 s. So when
   time alone changes which moves are sound, because timings get old or a planned bundle becomes
   expected or late, the suggestion can be up to 10 s behind.
-- Making the suggested move with `MOVE` counts as taking it, but only to the machine that it names.
+- Making the suggested move with `MOVE` counts as taking it. A move to another machine doesn't.

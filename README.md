@@ -187,9 +187,9 @@ Speeds
 - An operator's own speed at a station is the median of their saved timings there from within two
   hours. That's two hours of the `TAKE` while they have a bundle in hand there, and of now
   otherwise. A station's rate is the sum of its operators' speeds. The steps between these are only
-  tested: filing a timing under the right operator and station, keeping the last five until the next
-  `DONE`, using an operator's own speed when they have one, and choosing one when they don't. The
-  proofs about suggestions take each operator's speed as given.
+  tested: filing a timing under the right operator and station, keeping the last five, that other
+  commands leave them alone, using an operator's own speed when they have one, and choosing one when
+  they don't. The proofs about suggestions take each operator's speed as given.
 
 Suggestions
 - After every change, the open suggestion is sound. That means that it names an operator who is in
@@ -200,7 +200,7 @@ Suggestions
   any planned bundle is expected. The rest of the plan makes no difference to that.
 - After every change, there's a suggestion if any move at all is sound. When one is made, no sound
   move is better, by the measure in NOTES.md. If its operator has a bundle in hand, so has the
-  operator of every equally good move.
+  operator of every sound move that's as good.
 - The suggestion is reviewed with each command, and a review withdraws it exactly when it's no
   longer sound. One that has been taken or withdrawn is never open again.
 - Only the open suggestion can be accepted, while its operator is in and trained and its machine is

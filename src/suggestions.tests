@@ -115,7 +115,7 @@ test "a better move is suggested even if its operator has a bundle in hand" {
   expect line.board("SUGGEST") == "SUGGEST 1 operator=ann from=ann to=m9 station=join"
 }
 
-test "someone who is finishing a bundle on their old machine counts as busy, even if they're spare" {
+test "someone who is finishing a bundle on their old machine is busy, even if they're spare" {
   var line = two_who_can_join()
   line.hire("cy", "shoulder")
   line.run(["CUT 1 200", "CUT 2 20", "TAKE ann 1", "MACHINE other shoulder", "MOVE ann other"])
