@@ -442,6 +442,15 @@ pub fn State.mark_broken(edit self, machine: Name, now: Moment) {
 
   @crew.mark_broken(machine)
   if @sewing_on(machine) is some(operator) { @put_back_work(operator, now) }
+
+  // Nothing is left on the machine. Saying so keeps the proof quick.
+  prove if (old self).is_attended() {
+    every number: BundleNumber, place: Place {
+      if @is_sewing(number, place) {
+        (old self).is_sewing(number, place) and place.hand?.machine != machine
+      }
+    }
+  }
 }
 
 pub fn State.remove_machine(edit self, machine: Name) {
