@@ -123,6 +123,18 @@ test "a bundle that's passed on just as the next operator comes free is there fo
   expect line.board("FORECAST join") == "FORECAST join dry_in=- pile=0 idle=0"
 }
 
+test "of two operators who are free at once, the one who was added first takes the lower number" {
+  (first, second, outlook) =
+    each(("ann", "bo", "dry_in=10 pile=0 idle=80"), ("bo", "ann", "dry_in=5 pile=0 idle=55"))
+  var line = floor.morning()
+  for name in [first, second] { line.hire(name, "shoulder") }
+  line.run(["CUT 1 20", "CUT 2 10", "TAKE ann 1", "TAKE bo 2"])
+  line.now = floor.at("08:10")
+  line.run(["DONE ann 1", "DONE bo 2", "CUT 3 60", "CUT 4 10"])
+  expect line.rate("shoulder") == 180
+  expect line.board("FORECAST shoulder") == "FORECAST shoulder {outlook}"
+}
+
 // ## Cutting that's still to come
 
 fn ann_at_shoulder() -> Floor {

@@ -312,6 +312,21 @@ test "a line that isn't a command closes the connection, and the lines after it 
   })
 }
 
+test "every verb with the wrong number of arguments is refused, and the connection stays open" {
+  with_server(() => {
+    sign_in("sam")
+    for request in [
+      "CUT", "TAKE", "DONE", "PUTBACK", "REWORK", "SCRAP", "WRITEOFF", "PLAN", "UNPLAN", "OPERATOR",
+      "MACHINE", "REMOVE", "IN", "OUT", "BACK", "MOVE", "ACCEPT", "BROKEN", "FIXED", "BUNDLE",
+      "BOARD x", "WATCH x", "CREW x",
+    ] {
+      expect (request, send("sam", request)[..]) == (request, "ERR args")
+    }
+
+    run("sam", ["CUT 1 20"])
+  })
+}
+
 test "a shutdown doesn't wait for an idle client" {
   with_server(() => {
     sign_in("client")

@@ -200,6 +200,20 @@ test "timings count as they did at the TAKE, for untimed colleagues too, until t
   expect shoulder_rate(line) == 360
 }
 
+test "a timing is kept by a TAKE exactly two hours after it, and not by a later one" {
+  (taken_at, rate, outlook) =
+    each(("10:10:00", 120, "dry_in=- pile=0 idle=0"), ("10:10:01", 180, "dry_in=30 pile=0 idle=29"))
+  var line = floor.morning()
+  line.hire("ann", "shoulder")
+  line.run(["CUT 1 20", "CUT 2 600"])
+  line.sew_for(10m, "ann", 1)
+  line.now = floor.at(taken_at)
+  line.run(["TAKE ann 2"])
+  line.now = floor.at("13:00")
+  expect line.rate("shoulder") == rate
+  expect line.board("FORECAST shoulder") == "FORECAST shoulder {outlook}"
+}
+
 test "a bundle in hand keeps the timings at its own station, and not where its operator is moved" {
   var line = floor.staffed()
   line.run(["CUT 1 20", "CUT 2 20", "OPERATOR cuff cuff shoulder", "MACHINE other shoulder"])

@@ -62,6 +62,22 @@ test "clocking out and a breakdown each end a spell" {
   expect line.rate("shoulder") == 100
 }
 
+test "when the machine that an operator was moved from breaks, their spell ends and they stay put" {
+  var line = floor.morning()
+  line.run(["MACHINE m1 shoulder", "MACHINE m2 neck", "OPERATOR ann shoulder neck", "IN ann"])
+  line.run(["MOVE ann m1", "CUT 1 20", "TAKE ann 1", "MOVE ann m2"])
+  line.now = floor.at("08:04")
+  line.run(["BROKEN m1"])
+  expect line.send("CREW").starts_with("OPERATOR ann status=working machine=m2 ")
+  expect line.board("PILE shoulder") == "PILE shoulder shirts=20 waiting=1 sewing=-"
+  expect line.send("DONE ann 1") == "ERR unheld"
+
+  line.now = floor.at("08:30")
+  line.run(["FIXED m1", "MOVE ann m1"])
+  line.sew_for(6m, "ann", 1)
+  expect line.rate("shoulder") == 120
+}
+
 test "nobody is timed at a station where a second operator had a spell, however short" {
   var line = ann_with_bundle()
   line.hire("bo", "shoulder")

@@ -65,6 +65,31 @@ test "a suggestion is taken once, by accepting it or by making the move" {
   expect line.send("ACCEPT 1") == "ERR taken"
 }
 
+test "a tie goes to the operator and machine added first, and another machine doesn't take it" {
+  var line = floor.morning()
+  line.run(["MACHINE m2 shoulder", "MACHINE m1 shoulder"])
+  line.run(["OPERATOR bo shoulder", "OPERATOR ann shoulder", "IN ann", "IN bo", "CUT 1 20"])
+  move = "1 operator=bo from=- to=m2 station=shoulder"
+  expect line.board("SUGGEST") == "SUGGEST {move}"
+
+  line.run(["MOVE bo m1"])
+  expect line.board("SUGGEST") == "" and line.board("TAKEN") == ""
+  expect line.board("WITHDRAWN") == "WITHDRAWN {move} at=2027-01-07T08:00:00.000Z why=operator"
+}
+
+test "the board ends with the suggestion, the last ten taken and the last ten withdrawn" {
+  var line = floor.morning()
+  line.run(["MACHINE m1 shoulder", "OPERATOR ann shoulder", "IN ann", "CUT 1 20"])
+  for id in 1..=11 { line.run(["ACCEPT {id}", "OUT ann", "IN ann"]) }
+  for _ in 0..11 { line.run(["BROKEN m1", "FIXED m1"]) }
+
+  taken = List.filled_by(10, i => "TAKEN {11 - i}")
+  withdrawn = List.filled_by(10, i => "WITHDRAWN {22 - i}")
+  shown = line.send("BOARD").lines().map(it => it.words().list()[..2].join(" "))
+  expect shown.last_items(22) == ["CUTTING planned=0", "SUGGEST 23"] + taken + withdrawn
+  expect line.send("ACCEPT 2") == "ERR taken"
+}
+
 test "a suggestion that was withdrawn can't be taken, even if the move is sound again" {
   var line = suggesting()
   line.run(["BROKEN free", "FIXED free"])
