@@ -3,6 +3,7 @@
 import random
 import time
 import ./floor { Floor }
+import ./replies { field, line_of, number }
 import ./stations
 
 const route: List<Str> = ["shoulder", "neck", "cuff", "join", "side", "hem", "check"]
@@ -235,20 +236,6 @@ fn Model.cutting_line(self) -> Text {
 }
 
 // ## Reading replies
-
-fn field(line: Str, key: Str) -> Text {
-  line.words().filter_map(word => word.strip_prefix("{key}=")).first()
-    else panic("no {key} in {line}")
-}
-
-fn number(line: Str, key: Str) -> Int {
-  field(line, key).to_int() else panic("{key} isn't a number")
-}
-
-fn line_of(reply: Str, kind: Str, name: Str) -> Text {
-  reply.lines().first_where(line => line.starts_with("{kind} {name} "))
-    else panic("no {kind} {name}")
-}
 
 fn machine_of(edit line: Floor, operator: Str) -> Text {
   field(line_of(line.send("CREW"), "OPERATOR", operator), "machine")

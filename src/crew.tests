@@ -1,4 +1,5 @@
 import ./floor
+import ./replies { at_m1, away, spare }
 
 fn two_machines() -> floor.Floor {
   floor.after([
@@ -74,25 +75,16 @@ fn ann_at_m1() -> floor.Floor {
   line
 }
 
-// Returns the operator's status and machine, as CREW shows them.
-fn place(edit line: floor.Floor, operator: Str) -> Text {
-  listed = line.send("CREW").lines().first_where(it => it.starts_with("OPERATOR {operator} "))
-  (listed else panic("{operator} isn't listed")).words().list()[2..4].join(" ")
-}
-
-const spare = "status=spare machine=-"
-const at_m1 = "status=working machine=m1"
-
 test "an operator who is back from lunch counts at once, and is timed by both spells" {
   var line = ann_at_m1()
   line.run(["CUT 1 30", "TAKE ann 1"])
   line.now = floor.at("08:04")
   line.run(["OUT ann"])
-  expect place(edit line, "ann") == "status=away machine=-"
+  expect line.place("ann") == away
 
   line.now = floor.at("08:49")
   line.run(["BACK ann"])
-  expect place(edit line, "ann") == at_m1
+  expect line.place("ann") == at_m1
   expect line.board("STATION shoulder") == "STATION shoulder operators=1 rate=180 slowest=no"
   expect line.board("PILE shoulder") == "PILE shoulder shirts=30 waiting=1 sewing=-"
   expect line.board("FORECAST shoulder") == "FORECAST shoulder dry_in=10 pile=0 idle=50"
@@ -104,10 +96,10 @@ test "an operator who is back from lunch counts at once, and is timed by both sp
 test "OUT and BACK can be repeated, and someone who left as spare comes back as spare" {
   var line = ann_at_m1()
   line.run(["OUT ann", "OUT ann", "BACK ann", "BACK ann"])
-  expect place(edit line, "ann") == at_m1
+  expect line.place("ann") == at_m1
   for requests in [["OUT ann", "IN ann"], ["BACK ann", "BACK ann"], ["OUT ann", "BACK ann"]] {
     line.run(requests)
-    expect place(edit line, "ann") == spare
+    expect line.place("ann") == spare
   }
 }
 
@@ -115,15 +107,15 @@ test "BACK makes a newcomer spare, and leaves someone who is sewing to it" {
   var line = ann_at_m1()
   line.run(["MACHINE m2 shoulder", "OPERATOR bo shoulder", "CUT 1 20", "TAKE ann 1"])
   line.run(["BACK bo", "BACK ann"])
-  expect place(edit line, "bo") == spare
-  expect place(edit line, "ann") == at_m1
+  expect line.place("bo") == spare
+  expect line.place("ann") == at_m1
   line.run(["DONE ann 1"])
 }
 
 test "an operator who was moved in the middle of a bundle goes back to the new machine" {
   var line = ann_at_m1()
   line.run(["MACHINE m2 neck", "CUT 1 20", "TAKE ann 1", "MOVE ann m2", "OUT ann", "BACK ann"])
-  expect place(edit line, "ann") == "status=working machine=m2"
+  expect line.place("ann") == "status=working machine=m2"
   expect line.board("STATION neck") == "STATION neck operators=1 rate=100 slowest=no"
   expect line.board("PILE shoulder") == "PILE shoulder shirts=20 waiting=1 sewing=-"
 }
@@ -131,21 +123,21 @@ test "an operator who was moved in the middle of a bundle goes back to the new m
 test "an operator's own machine only has to work at the moment that they come back" {
   var line = ann_at_m1()
   line.run(["OUT ann", "BROKEN m1", "FIXED m1", "BACK ann"])
-  expect place(edit line, "ann") == at_m1
+  expect line.place("ann") == at_m1
   line.run(["OUT ann", "BROKEN m1", "BACK ann"])
-  expect place(edit line, "ann") == spare
+  expect line.place("ann") == spare
   line.run(["FIXED m1"])
-  expect place(edit line, "ann") == spare
+  expect line.place("ann") == spare
   line.run(["BACK ann"])
-  expect place(edit line, "ann") == spare
+  expect line.place("ann") == spare
 }
 
 test "removing the machine or the operator forgets it, even if the name is added again" {
   var line = ann_at_m1()
   line.run(["OUT ann", "REMOVE MACHINE m1", "MACHINE m1 shoulder", "BACK ann"])
-  expect place(edit line, "ann") == spare
+  expect line.place("ann") == spare
   line.run(["MOVE ann m1", "OUT ann", "REMOVE OPERATOR ann", "OPERATOR ann shoulder", "BACK ann"])
-  expect place(edit line, "ann") == spare
+  expect line.place("ann") == spare
 }
 
 test "an operator's own machine outlasts a year away, new skills and other removals" {
@@ -153,7 +145,7 @@ test "an operator's own machine outlasts a year away, new skills and other remov
   line.run(["OUT ann", "OPERATOR ann shoulder hem", "MACHINE m2 hem", "REMOVE MACHINE m2"])
   line.now += 24h * 365
   line.run(["OPERATOR bo hem", "REMOVE OPERATOR bo", "BACK ann"])
-  expect place(edit line, "ann") == at_m1
+  expect line.place("ann") == at_m1
 }
 
 test "coming back withdraws a suggestion that would give the machine to someone else" {
@@ -163,10 +155,10 @@ test "coming back withdraws a suggestion that would give the machine to someone 
   expect line.board("SUGGEST") == "SUGGEST {move}"
 
   line.run(["BACK ann"])
-  expect place(edit line, "ann") == at_m1
+  expect line.place("ann") == at_m1
   expect line.board("WITHDRAWN") == "WITHDRAWN {move} at=2027-01-07T08:00:00.000Z why=machine"
   expect line.send("ACCEPT 1") == "ERR outdated"
-  expect place(edit line, "bo") == spare
+  expect line.place("bo") == spare
 }
 
 test "BACK needs the name of one operator" {
@@ -186,9 +178,9 @@ fn bo_at_m1() -> floor.Floor {
 test "an operator whose machine was given to someone else comes back as spare" {
   var line = bo_at_m1()
   line.run(["BACK ann"])
-  expect (place(edit line, "ann"), place(edit line, "bo")) == (spare, at_m1)
+  expect (line.place("ann"), line.place("bo")) == (spare, at_m1)
   line.run(["OUT bo", "BACK ann"])
-  expect place(edit line, "ann") == spare
+  expect line.place("ann") == spare
 }
 
 test "an operator's own machine isn't free until someone else's bundle is off it" {
@@ -197,7 +189,7 @@ test "an operator's own machine isn't free until someone else's bundle is off it
   is_done = each(false, true)
   if is_done { line.run(["DONE bo 1"]) }
   line.run(["BACK ann"])
-  expect place(edit line, "ann") == if is_done { at_m1 } else { spare }
+  expect line.place("ann") == if is_done { at_m1 } else { spare }
   if not is_done { line.run(["DONE bo 1"]) }
 }
 
@@ -205,13 +197,13 @@ test "of two who left the same machine, the first back gets it" {
   var line = bo_at_m1()
   (first, second) = each(("ann", "bo"), ("bo", "ann"))
   line.run(["OUT bo", "BACK {first}", "BACK {second}"])
-  expect (place(edit line, first), place(edit line, second)) == (at_m1, spare)
+  expect (line.place(first), line.place(second)) == (at_m1, spare)
 }
 
 test "an operator has to be trained for their own machine at the moment that they come back" {
   var line = ann_at_m1()
   line.run(["OUT ann", "OPERATOR ann neck", "OPERATOR ann shoulder", "BACK ann"])
-  expect place(edit line, "ann") == at_m1
+  expect line.place("ann") == at_m1
   line.run(["OUT ann", "OPERATOR ann neck", "BACK ann"])
-  expect place(edit line, "ann") == spare
+  expect line.place("ann") == spare
 }

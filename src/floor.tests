@@ -4,6 +4,7 @@ import server/saved_state
 import ./commands
 import ./protocol
 import ./queries
+import ./replies
 import ./state { State }
 import ./stations { Station }
 
@@ -58,12 +59,6 @@ pub fn Floor.hold_for(edit self, time: Duration, operator: Str, bundle: Int) {
   @run(["PUTBACK {operator} {bundle}"])
 }
 
-// Returns the rate that the board shows for the station.
-pub fn Floor.rate(edit self, station: Str) -> Int? {
-  line = @board("STATION {station} ")
-  (try line.words().filter_map(word => word.strip_prefix("rate=")).first()).to_int()
-}
-
 pub fn Floor.run(edit self, requests: [Str]) {
   for request in requests { expect (request, @send(request)[..]) == (request, "OK") }
 }
@@ -74,13 +69,17 @@ pub fn Floor.send(edit self, request: Str) -> Text {
 }
 
 // Returns the lines of the board that begin with this.
-pub fn Floor.board(edit self, prefix: Str) -> Text {
-  @send("BOARD").lines().filter(line => line.starts_with(prefix)).join("\n")
-}
+pub fn Floor.board(self, prefix: Str) -> Text { replies.lines_of(@ask(:board), prefix) }
+
+pub fn Floor.rate(self, station: Str) -> Int { replies.rate(@ask(:board), station) }
+
+pub fn Floor.place(self, operator: Str) -> Text { replies.place(@ask(:crew), operator) }
+
+fn Floor.ask(self, query: protocol.Query) -> Text { queries.run(@state, query, @now).join("\n") }
 
 fn Floor.respond(edit self, request: Str) -> Text {
   match protocol.parse(request) {
-    :query(query) => queries.run(@state, query, @now).join("\n")
+    :query(query) => @ask(query)
     :watch => panic("WATCH needs a connection")
     :command(command) => {
       var draft = copy @state, tx = saved_state.fake_tx("", @now)

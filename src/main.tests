@@ -5,6 +5,7 @@ import server/scenarios {
   write_file,
 }
 import ./floor
+import ./replies { at_m1, away, lines_of, place, rate, spare }
 
 with scenarios
 
@@ -406,12 +407,6 @@ test "the whole board survives a power failure" {
   })
 }
 
-// Returns the rate that the board shows for the station.
-fn rate(connection: Str, station: Str) -> Int? {
-  (_, line) = send(connection, "BOARD").cut_text("STATION {station} ")
-  (try (try line).words().filter_map(word => word.strip_prefix("rate=")).first()).to_int()
-}
-
 test "spells are added up across a restart, clocking out, a breakdown and a change of machine" {
   with_server(() => {
     sign_in("before")
@@ -429,7 +424,7 @@ test "spells are added up across a restart, clocking out, a breakdown and a chan
     run("after", ["BROKEN m1", "MOVE ann m2", "TAKE ann 1"])
     move_clock(4m - 1s)  // The requests take some time too, and a rate is rounded down.
     run("after", ["DONE ann 1"])
-    expect rate("after", "shoulder") == 100
+    expect rate(send("after", "BOARD"), "shoulder") == 100
   })
 }
 
@@ -448,7 +443,7 @@ test "a spell of over 12 hours still keeps its bundle from being timed after a r
     run("after", ["BACK ann", "TAKE ann 1"])
     set_clock("22:00")
     run("after", ["DONE ann 1"])
-    expect rate("after", "shoulder") == 180
+    expect rate(send("after", "BOARD"), "shoulder") == 180
   })
 }
 
@@ -461,12 +456,12 @@ test "a bundle in hand keeps its operator's timings through a restart" {
     set_clock("12:00")
     run("before", ["DONE ann 1", "TAKE ann 2"])
     set_clock("15:00")
-    expect rate("before", "shoulder") == 50
+    expect rate(send("before", "BOARD"), "shoulder") == 50
 
     if each(false, true) { power_loss() } else { send_sigterm() }
     start([])
     sign_in("after")
-    expect rate("after", "shoulder") == 50
+    expect rate(send("after", "BOARD"), "shoulder") == 50
   })
 }
 
@@ -482,7 +477,7 @@ test "setting the clock back shortens a spell, or if it's far enough, leaves the
     (step, expected) = each((-30s, 122), (-2m, 180))
     move_clock(step)
     run("sam", ["DONE ann 1"])
-    expect rate("sam", "shoulder") == expected
+    expect rate(send("sam", "BOARD"), "shoulder") == expected
   })
 }
 
@@ -499,7 +494,7 @@ test "whatever fails, a spell whose end is reported twice is counted once" {
     run("after", ["TAKE ann 1"])
     move_clock(10m)
     run("after", ["DONE ann 1"])
-    expect rate("after", "shoulder") == 10
+    expect rate(send("after", "BOARD"), "shoulder") == 10
   })
 }
 
@@ -531,13 +526,13 @@ test "a bundle that an earlier build saved as interrupted isn't timed at that st
       run("sam", ["DONE {operator} {bundle}"])
     }
 
-    expect rate("sam", "shoulder") == 180
-    expect rate("sam", "neck") == 100
+    expect rate(send("sam", "BOARD"), "shoulder") == 180
+    expect rate(send("sam", "BOARD"), "neck") == 100
 
     run("sam", ["TAKE neck 1"])
     move_clock(10m - 1s)
     run("sam", ["DONE neck 1"])
-    expect rate("sam", "neck") == 120
+    expect rate(send("sam", "BOARD"), "neck") == 120
   })
 }
 
@@ -553,7 +548,7 @@ test "an earlier build's data keeps its pieces, and a spell that began under it 
     run("sam", ["PUTBACK cuff 1", "TAKE cuff 1"])
     move_clock(10m - 10s)
     run("sam", ["DONE cuff 1"])
-    expect rate("sam", "cuff") == 60
+    expect rate(send("sam", "BOARD"), "cuff") == 60
   })
 }
 
@@ -642,11 +637,6 @@ test "whatever fails, a repeat that's refused as done already has been saved" {
 
 // ## The cutting plan
 
-// Returns the lines of the board that begin with this.
-fn board(connection: Str, prefix: Str) -> Text {
-  send(connection, "BOARD").lines().filter(line => line.starts_with(prefix)).join("\n")
-}
-
 test "the plan and its forecast survive a restart" {
   with_server(() => {
     set_clock("08:00")
@@ -675,8 +665,10 @@ const unplanned_data = embed "samples/saved-0004/"
 test "an earlier build's data opens with its piles and an empty plan, and its numbers stay cut" {
   with_server(() => {
     restart_on(unplanned_data, Moment.from_ms(1_799_329_728_379))
-    expect board("sam", "PIECES") == "PIECES cut=420 waiting=240 sewing=30 finished=0 scrapped=150"
-    expect board("sam", "PILE") == """
+    board = send("sam", "BOARD")
+    expect lines_of(board, "PIECES")
+      == "PIECES cut=420 waiting=240 sewing=30 finished=0 scrapped=150"
+    expect lines_of(board, "PILE") == """
       PILE shoulder shirts=40 waiting=3 sewing=2
       PILE neck shirts=20 waiting=1 sewing=-
       PILE cuff shirts=90 waiting=1,2,3 sewing=-
@@ -685,10 +677,11 @@ test "an earlier build's data opens with its piles and an empty plan, and its nu
       PILE hem shirts=0 waiting=- sewing=-
       PILE check shirts=0 waiting=- sewing=-
       """
-    expect board("sam", "CUTTING") == "CUTTING planned=0 expected=0 shirts=0 next=- late=-"
+    expect lines_of(board, "CUTTING") == "CUTTING planned=0 expected=0 shirts=0 next=- late=-"
 
     run("sam", ["PLAN 1 5 20 2027-01-07T13:45:00Z 0"])
-    expect board("sam", "CUTTING") == "CUTTING planned=1 expected=1 shirts=20 next=0 late=-"
+    expect lines_of(send("sam", "BOARD"), "CUTTING")
+      == "CUTTING planned=1 expected=1 shirts=20 next=0 late=-"
   })
 }
 
@@ -725,7 +718,8 @@ test "a bundle that's planned and cut at once ends up cut, and not planned" {
     )
     expect replies.0 == "OK" and replies.1 == "OK"
     expect send("sam", "BUNDLE 1").starts_with("BUNDLE 1 size=20 ")
-    expect board("sam", "CUTTING") == "CUTTING planned=1 expected=1 shirts=30 next=0 late=-"
+    expect lines_of(send("sam", "BOARD"), "CUTTING")
+      == "CUTTING planned=1 expected=1 shirts=30 next=0 late=-"
   })
 }
 
@@ -738,7 +732,7 @@ test "when two supervisors overfill the plan at once, one is refused and leaves 
     }))
 
     expect replies.sorted() == ["ERR full", "OK"]
-    expect board("client-0", "CUTTING").starts_with("CUTTING planned=501 ")
+    expect lines_of(send("client-0", "BOARD"), "CUTTING").starts_with("CUTTING planned=501 ")
   })
 }
 
@@ -752,10 +746,10 @@ test "whatever fails, a PLAN is saved whole or not at all, and is safe to send a
 
     sign_in("after")
     finish_saving("after")
-    shown = board("after", "CUTTING")
+    shown = lines_of(send("after", "BOARD"), "CUTTING")
     expect shown.contains(" planned=3 ") or (reply != "OK" and shown.contains(" planned=0 "))
     run("after", [request])
-    expect board("after", "CUTTING").contains(" planned=3 ")
+    expect lines_of(send("after", "BOARD"), "CUTTING").contains(" planned=3 ")
   })
 }
 
@@ -769,24 +763,14 @@ test "whatever fails, a planned bundle that's being cut is either on the plan or
 
     sign_in("after")
     finish_saving("after")
-    was_cut = board("after", "PIECES").contains(" cut=120 ")
+    was_cut = lines_of(send("after", "BOARD"), "PIECES").contains(" cut=120 ")
     expect was_cut or reply != "OK"
-    expect board("after", "CUTTING").contains(if was_cut { " planned=0 " } else { " planned=1 " })
+    expect lines_of(send("after", "BOARD"), "CUTTING")
+      .contains(if was_cut { " planned=0 " } else { " planned=1 " })
   })
 }
 
 // ## Going back to one's own machine
-
-// Returns the operator's status and machine, as CREW shows them.
-fn place(connection: Str, operator: Str) -> Text {
-  listed =
-    send(connection, "CREW").lines().first_where(it => it.starts_with("OPERATOR {operator} "))
-  (listed else panic("{operator} isn't listed")).words().list()[2..4].join(" ")
-}
-
-const away = "status=away machine=-"
-const spare = "status=spare machine=-"
-const at_m1 = "status=working machine=m1"
 
 test "an operator's own machine survives a restart" {
   with_server(() => {
@@ -798,7 +782,7 @@ test "an operator's own machine survives a restart" {
     start([])
     sign_in("line", "terminal")
     run("line", ["BACK ann"])
-    expect place("line", "ann") == at_m1
+    expect place(send("line", "CREW"), "ann") == at_m1
   })
 }
 
@@ -816,15 +800,17 @@ test "an earlier build's data opens as it was, and only those who were in have a
       MACHINE m2 station=shoulder status=ok
       OK
       """
-    expect board("sam", "PIECES") == "PIECES cut=150 waiting=130 sewing=20 finished=0 scrapped=0"
-    expect board("sam", "PILE shoulder") == "PILE shoulder shirts=30 waiting=2 sewing=1"
+    board = send("sam", "BOARD")
+    expect lines_of(board, "PIECES") == "PIECES cut=150 waiting=130 sewing=20 finished=0 scrapped=0"
+    expect lines_of(board, "PILE shoulder") == "PILE shoulder shirts=30 waiting=2 sewing=1"
 
     run("sam", ["BACK bo", "OUT ann"])
     send_sigterm()
     start([])
     sign_in("after")
     run("after", ["BACK ann"])
-    expect (place("after", "ann"), place("after", "bo")) == (at_m1, spare)
+    crew = send("after", "CREW")
+    expect (place(crew, "ann"), place(crew, "bo")) == (at_m1, spare)
   })
 }
 
@@ -841,7 +827,8 @@ test "if an operator comes back as their machine is given away, only one of the 
     )
     expect back == "OK"
     expect moved == "OK" or moved == refusal
-    expect (place("sam", "ann"), place("sam", "bo"))
+    crew = send("sam", "CREW")
+    expect (place(crew, "ann"), place(crew, "bo"))
       == if moved == "OK" { (spare, at_m1) } else { (at_m1, spare) }
   })
 }
@@ -857,7 +844,7 @@ test "when two who left the same machine come back at once, only one gets it" {
 
     replies = simulate(only: [], () => tasks.map(["ann", "bo"], name => send(name, "BACK {name}")))
     expect replies == ["OK", "OK"]
-    expect ["ann", "bo"].map(name => place("sam", name)).sorted() == [spare, at_m1]
+    expect ["ann", "bo"].map(name => place(send("sam", "CREW"), name)).sorted() == [spare, at_m1]
   })
 }
 
@@ -872,8 +859,9 @@ test "whatever fails, a confirmed OUT or BACK is kept, and sending it again lose
 
     sign_in("after")
     finish_saving("after")
-    expect place("after", "bo") == to or (reply != "OK" and place("after", "bo") == from)
+    shown = place(send("after", "CREW"), "bo")
+    expect shown == to or (reply != "OK" and shown == from)
     run("after", [request, "BACK bo"])
-    expect place("after", "bo") == at_m1
+    expect place(send("after", "CREW"), "bo") == at_m1
   })
 }

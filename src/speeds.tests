@@ -12,44 +12,42 @@ fn timed(times: [Duration]) -> Floor {
   line
 }
 
-fn shoulder_rate(line: Floor) -> Int { line.state.balance(line.now).rate(:shoulder) }
-
 test "an operator's speed is the median of their last five bundles" {
-  expect shoulder_rate(timed([10m])) == 120
-  expect shoulder_rate(timed([10m, 5m])) == 120
-  expect shoulder_rate(timed([10m, 50m, 12m])) == 100
-  expect shoulder_rate(timed([10m, 10m, 10m, 10m, 10m, 5m, 5m])) == 120
-  expect shoulder_rate(timed([10m, 10m, 10m, 10m, 10m, 5m, 5m, 5m])) == 240
+  expect timed([10m]).rate("shoulder") == 120
+  expect timed([10m, 5m]).rate("shoulder") == 120
+  expect timed([10m, 50m, 12m]).rate("shoulder") == 100
+  expect timed([10m, 10m, 10m, 10m, 10m, 5m, 5m]).rate("shoulder") == 120
+  expect timed([10m, 10m, 10m, 10m, 10m, 5m, 5m, 5m]).rate("shoulder") == 240
 }
 
 test "a timing that can't be from sewing is left out" {
-  expect shoulder_rate(timed([each(0s, -5m, 19s, 20s, 201m, 24h * 365 * 1_000)])) == 180
-  expect shoulder_rate(timed([200m])) == 6
+  expect timed([each(0s, -5m, 19s, 20s, 201m, 24h * 365 * 1_000)]).rate("shoulder") == 180
+  expect timed([200m]).rate("shoulder") == 6
 }
 
 test "a timing counts for two hours, whichever way the clock goes" {
   var line = timed([10m])
   direction = each(1, -1)
   line.now += 2h * direction
-  expect shoulder_rate(line) == 120
+  expect line.rate("shoulder") == 120
   line.now += 1s * direction
-  expect shoulder_rate(line) == 180
+  expect line.rate("shoulder") == 180
 }
 
 test "an operator who hasn't been timed is taken to match those who have" {
   var line = timed([10m])
   line.hire("ann", "shoulder")
-  expect shoulder_rate(line) == 240
+  expect line.rate("shoulder") == 240
 
   line.run(["OUT shoulder", "REMOVE OPERATOR shoulder"])
-  expect shoulder_rate(line) == 180
+  expect line.rate("shoulder") == 180
 }
 
 test "rework isn't timed" {
   var line = timed([10m])
   line.run(["TAKE neck 1", "REWORK neck 1 shoulder 1"])
   line.sew_for(5m, "shoulder", 1)
-  expect shoulder_rate(line) == 120
+  expect line.rate("shoulder") == 120
 }
 
 test "an operator is timed by the shirts that are left after scrap" {
@@ -61,8 +59,7 @@ test "an operator is timed by the shirts that are left after scrap" {
   for operator in ["neck", "join", "side"] { line.sew_for(10m, operator, 1) }
 
   // There are 15 bodies, and sleeves for 12 shirts.
-  rates =
-    [Station.shoulder, :neck, :cuff, :join, :side].map(it => line.state.balance(line.now).rate(it))
+  rates = ["shoulder", "neck", "cuff", "join", "side"].map(it => line.rate(it))
   expect rates == [90, 90, 72, 72, 72]
 }
 
@@ -72,9 +69,9 @@ test "a bundle that was put back is timed by both spells, and the next station s
   line.now += 30m
   line.run(["PUTBACK shoulder 1"])
   line.sew_for(10m, "shoulder", 1)
-  expect shoulder_rate(line) == 30
+  expect line.rate("shoulder") == 30
   line.sew_for(10m, "neck", 1)
-  expect line.state.balance(line.now).rate(:neck) == 120
+  expect line.rate("neck") == 120
 }
 
 test "looking over one mended shirt doesn't make the slowest station seem to have people to spare" {
@@ -105,7 +102,7 @@ test "an operator who was moved is timed at the station where they sewed the bun
   line.run(["DONE shoulder 1"])
   expect line.board("STATION hem").starts_with("STATION hem operators=1 rate=120 ")
   line.run(["MOVE shoulder shoulder"])
-  expect shoulder_rate(line) == 60
+  expect line.rate("shoulder") == 60
 }
 
 test "a newcomer is taken to sew at the median of the others, and only of those at that station" {
@@ -118,7 +115,7 @@ test "a newcomer is taken to sew at the median of the others, and only of those 
 
   for number in 1..=3 { line.sew_for(3m, "cuff", number) }
   line.hire("cy", "shoulder")
-  expect shoulder_rate(line) == 120 + 240 + 30 + 120
+  expect line.rate("shoulder") == 120 + 240 + 30 + 120
 }
 
 test "a timing that's just outside the limits is left out" {
@@ -138,14 +135,14 @@ test "one careless pair of scans doesn't make the slowest station seem fast" {
 }
 
 test "a bundle is timed at exactly four times the standard, and not if it's any faster" {
-  expect shoulder_rate(timed([100s])) == 720
-  expect shoulder_rate(timed([100s - each(1ms, 1us)])) == 180
+  expect timed([100s]).rate("shoulder") == 720
+  expect timed([100s - each(1ms, 1us)]).rate("shoulder") == 180
 
   var line = floor.staffed()
   line.run(["CUT 1 20"])
   line.hold_for(50s, "shoulder", 1)
   line.sew_for(50s, "shoulder", 1)
-  expect shoulder_rate(line) == 720
+  expect line.rate("shoulder") == 720
 }
 
 // A shirt at four times the cuff's standard takes 6.9230769 s.
@@ -188,16 +185,16 @@ fn three_hours_into_a_bundle() -> Floor {
 
 test "timings count as they did at the TAKE, for untimed colleagues too, until the bundle leaves" {
   var line = three_hours_into_a_bundle()
-  expect shoulder_rate(line) == 50
+  expect line.rate("shoulder") == 50
   expect line.board("FORECAST shoulder") == "FORECAST shoulder dry_in=60 pile=0 idle=0"
   line.hire("bo", "shoulder")
-  expect shoulder_rate(line) == 100
+  expect line.rate("shoulder") == 100
 
   request = each("PUTBACK shoulder 2", "OUT shoulder", "BROKEN shoulder", "WRITEOFF 2")
   line.run([request, "FIXED shoulder", "IN shoulder", "MOVE shoulder shoulder"])
-  expect shoulder_rate(line) == 360
+  expect line.rate("shoulder") == 360
   if request != "WRITEOFF 2" { line.run(["TAKE shoulder 2"]) }
-  expect shoulder_rate(line) == 360
+  expect line.rate("shoulder") == 360
 }
 
 test "a timing is kept by a TAKE exactly two hours after it, and not by a later one" {
@@ -229,7 +226,7 @@ test "rework in hand keeps its operator's timings too" {
   var line = timed([10m])
   line.run(["TAKE neck 1", "REWORK neck 1 shoulder 1", "TAKE shoulder 1"])
   line.now += 3h
-  expect shoulder_rate(line) == 120
+  expect line.rate("shoulder") == 120
 }
 
 // ## Operators whose real speeds are known
