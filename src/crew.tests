@@ -69,14 +69,8 @@ test "a report about an operator or a machine that doesn't exist is refused" {
 
 // ## Going back to one's own machine
 
-fn ann_at_m1() -> floor.Floor {
-  var line = floor.morning()
-  line.run(["MACHINE m1 shoulder", "OPERATOR ann shoulder neck", "IN ann", "MOVE ann m1"])
-  line
-}
-
 test "an operator who is back from lunch counts at once, and is timed by both spells" {
-  var line = ann_at_m1()
+  var line = floor.ann_at_m1()
   line.run(["CUT 1 30", "TAKE ann 1"])
   line.now = floor.at("08:04")
   line.run(["OUT ann"])
@@ -94,17 +88,17 @@ test "an operator who is back from lunch counts at once, and is timed by both sp
 }
 
 test "OUT and BACK can be repeated, and someone who left as spare comes back as spare" {
-  var line = ann_at_m1()
+  var line = floor.ann_at_m1()
   line.run(["OUT ann", "OUT ann", "BACK ann", "BACK ann"])
   expect line.place("ann") == at_m1
-  for requests in [["OUT ann", "IN ann"], ["BACK ann", "BACK ann"], ["OUT ann", "BACK ann"]] {
-    line.run(requests)
+  for (first, second) in [("OUT", "IN"), ("BACK", "BACK"), ("OUT", "BACK")] {
+    line.run(["{first} ann", "{second} ann"])
     expect line.place("ann") == spare
   }
 }
 
 test "BACK makes a newcomer spare, and leaves someone who is sewing to it" {
-  var line = ann_at_m1()
+  var line = floor.ann_at_m1()
   line.run(["MACHINE m2 shoulder", "OPERATOR bo shoulder", "CUT 1 20", "TAKE ann 1"])
   line.run(["BACK bo", "BACK ann"])
   expect line.place("bo") == spare
@@ -113,7 +107,7 @@ test "BACK makes a newcomer spare, and leaves someone who is sewing to it" {
 }
 
 test "an operator who was moved in the middle of a bundle goes back to the new machine" {
-  var line = ann_at_m1()
+  var line = floor.ann_at_m1()
   line.run(["MACHINE m2 neck", "CUT 1 20", "TAKE ann 1", "MOVE ann m2", "OUT ann", "BACK ann"])
   expect line.place("ann") == "status=working machine=m2"
   expect line.board("STATION neck") == "STATION neck operators=1 rate=100 slowest=no"
@@ -121,7 +115,7 @@ test "an operator who was moved in the middle of a bundle goes back to the new m
 }
 
 test "an operator's own machine only has to work at the moment that they come back" {
-  var line = ann_at_m1()
+  var line = floor.ann_at_m1()
   line.run(["OUT ann", "BROKEN m1", "FIXED m1", "BACK ann"])
   expect line.place("ann") == at_m1
   line.run(["OUT ann", "BROKEN m1", "BACK ann"])
@@ -133,7 +127,7 @@ test "an operator's own machine only has to work at the moment that they come ba
 }
 
 test "removing the machine or the operator forgets it, even if the name is added again" {
-  var line = ann_at_m1()
+  var line = floor.ann_at_m1()
   line.run(["OUT ann", "REMOVE MACHINE m1", "MACHINE m1 shoulder", "BACK ann"])
   expect line.place("ann") == spare
   line.run(["MOVE ann m1", "OUT ann", "REMOVE OPERATOR ann", "OPERATOR ann shoulder", "BACK ann"])
@@ -141,7 +135,7 @@ test "removing the machine or the operator forgets it, even if the name is added
 }
 
 test "an operator's own machine outlasts a year away, new skills and other removals" {
-  var line = ann_at_m1()
+  var line = floor.ann_at_m1()
   line.run(["OUT ann", "OPERATOR ann shoulder hem", "MACHINE m2 hem", "REMOVE MACHINE m2"])
   line.now += 24h * 365
   line.run(["OPERATOR bo hem", "REMOVE OPERATOR bo", "BACK ann"])
@@ -149,7 +143,7 @@ test "an operator's own machine outlasts a year away, new skills and other remov
 }
 
 test "coming back withdraws a suggestion that would give the machine to someone else" {
-  var line = ann_at_m1()
+  var line = floor.ann_at_m1()
   line.run(["OPERATOR bo shoulder", "IN bo", "CUT 1 20", "OUT ann"])
   move = "1 operator=bo from=- to=m1 station=shoulder"
   expect line.board("SUGGEST") == "SUGGEST {move}"
@@ -162,7 +156,7 @@ test "coming back withdraws a suggestion that would give the machine to someone 
 }
 
 test "BACK needs the name of one operator" {
-  var line = ann_at_m1()
+  var line = floor.ann_at_m1()
   expect line.send("BACK cy") == "ERR missing"
   expect line.send("BACK Ann") == "ERR bad"
   expect line.send(each("BACK", "BACK ann m1")) == "ERR args"
@@ -170,7 +164,7 @@ test "BACK needs the name of one operator" {
 
 // Ann is out, and Bo has been given her machine.
 fn bo_at_m1() -> floor.Floor {
-  var line = ann_at_m1()
+  var line = floor.ann_at_m1()
   line.run(["OUT ann", "OPERATOR bo shoulder", "IN bo", "MOVE bo m1"])
   line
 }
@@ -201,7 +195,7 @@ test "of two who left the same machine, the first back gets it" {
 }
 
 test "an operator has to be trained for their own machine at the moment that they come back" {
-  var line = ann_at_m1()
+  var line = floor.ann_at_m1()
   line.run(["OUT ann", "OPERATOR ann neck", "OPERATOR ann shoulder", "BACK ann"])
   expect line.place("ann") == at_m1
   line.run(["OUT ann", "OPERATOR ann neck", "BACK ann"])

@@ -2,7 +2,7 @@
 import time
 import server/saved_state
 import ./commands
-import ./protocol
+import ./protocol { Query }
 import ./queries
 import ./replies
 import ./state { State }
@@ -10,21 +10,37 @@ import ./stations { Station }
 
 pub type Floor { pub state: State = State.new(), pub now: Moment = Moment.epoch() }
 
+// ## Requests that set up a line. main.tests sends them too.
+
+// These add an operator, and a machine with the same name for them to sit at.
+pub fn hiring(name: Str, station: Str) -> List<Text> {
+  ["MACHINE {name} {station}", "OPERATOR {name} {station}", "IN {name}", "MOVE {name} {name}"]
+}
+
+// These hire one operator for each station, who is named after it.
+pub fn staffing() -> List<Text> {
+  Station.all.flat_map(station => hiring(station.name, station.name))
+}
+
+pub const seating_ann: List<Text> = [
+  "MACHINE m1 shoulder",
+  "OPERATOR ann shoulder neck",
+  "IN ann",
+  "MOVE ann m1",
+]
+
+// ## Lines to start from
+
 // Returns a line that has been sent these requests, all of which have to succeed.
-pub fn after(requests: [Str]) -> Floor {
+pub fn after(requests: [Text]) -> Floor {
   var floor = Floor {}
   floor.run(requests)
   floor
 }
 
-// Returns a line with one operator at each station. Both they and their machine are named after it.
-pub fn staffed() -> Floor {
-  var floor = Floor {}
-  for station in Station.all { floor.hire(station.name, station.name) }
-  floor
-}
+pub fn staffed() -> Floor { after(staffing()) }
 
-// Returns this time, such as "08:05" or "08:10:01", on the day that the plan's tests take place.
+// Returns this time, such as "08:05" or "08:10:01", on the day that most tests take place.
 pub fn at(clock: Str) -> Moment {
   seconds = if clock.size == 5 { ":00" } else { "" }
   time.parse("2027-01-07T{clock}{seconds}Z") else panic("{clock} isn't a time")
@@ -33,10 +49,17 @@ pub fn at(clock: Str) -> Moment {
 // Returns a new line at 08:00 on that day.
 pub fn morning() -> Floor { Floor { now: at("08:00") } }
 
-// Adds an operator, and a machine with the same name for them to sit at.
-pub fn Floor.hire(edit self, name: Str, station: Str) {
-  @run(["MACHINE {name} {station}", "OPERATOR {name} {station}", "IN {name}", "MOVE {name} {name}"])
+// Returns that morning's line, with Ann at the shoulder, once it has been sent these requests.
+pub fn ann_at_m1(requests: [Text] = []) -> Floor {
+  var floor = morning()
+  floor.run(seating_ann)
+  floor.run(requests)
+  floor
 }
+
+// ## Driving it
+
+pub fn Floor.hire(edit self, name: Str, station: Str) { @run(hiring(name, station)) }
 
 // Has each of these operators sew the bundle in turn.
 pub fn Floor.sew(edit self, bundle: Int, operators: [Str]) {
@@ -59,8 +82,8 @@ pub fn Floor.hold_for(edit self, time: Duration, operator: Str, bundle: Int) {
   @run(["PUTBACK {operator} {bundle}"])
 }
 
-pub fn Floor.run(edit self, requests: [Str]) {
-  for request in requests { expect (request, @send(request)[..]) == (request, "OK") }
+pub fn Floor.run(edit self, requests: [Text]) {
+  for request in requests { expect (request, @send(request)) == (request, "OK") }
 }
 
 // Returns "OK" or the rejection for a command, and a query's lines without the last.
@@ -75,7 +98,7 @@ pub fn Floor.rate(self, station: Str) -> Int { replies.rate(@ask(:board), statio
 
 pub fn Floor.place(self, operator: Str) -> Text { replies.place(@ask(:crew), operator) }
 
-fn Floor.ask(self, query: protocol.Query) -> Text { queries.run(@state, query, @now).join("\n") }
+fn Floor.ask(self, query: Query) -> Text { queries.run(@state, query, @now).join("\n") }
 
 fn Floor.respond(edit self, request: Str) -> Text {
   match protocol.parse(request) {

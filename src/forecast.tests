@@ -137,14 +137,8 @@ test "of two operators who are free at once, the one who was added first takes t
 
 // ## Cutting that's still to come
 
-fn ann_at_shoulder() -> Floor {
-  var line = floor.morning()
-  line.hire("ann", "shoulder")
-  line
-}
-
 test "a bundle that arrives just as an operator comes free is there for them" {
-  var line = ann_at_shoulder()
+  var line = floor.ann_at_m1()
   expect line.board("FORECAST shoulder") == "FORECAST shoulder dry_in=0 pile=0 idle=60"
   line.run(["PLAN 1 10 30 2027-01-07T08:00:00Z 600"])
   expect line.board("FORECAST shoulder") == "FORECAST shoulder dry_in=- pile=0 idle=0"
@@ -152,7 +146,7 @@ test "a bundle that arrives just as an operator comes free is there for them" {
 }
 
 test "each wait for the next bundle is idle time" {
-  var line = ann_at_shoulder()
+  var line = floor.ann_at_m1()
   line.run(["PLAN 1 4 30 2027-01-07T08:05:00Z 900"])
   expect line.board("FORECAST shoulder") == "FORECAST shoulder dry_in=0 pile=0 idle=20"
   expect line.board("CUTTING") == "CUTTING planned=4 expected=4 shirts=120 next=5 late=-"
@@ -161,7 +155,7 @@ test "each wait for the next bundle is idle time" {
 }
 
 test "an overdue bundle arrives now until it's late, and one that's cut only counts as it was cut" {
-  var line = ann_at_shoulder()
+  var line = floor.ann_at_m1()
   line.run(["PLAN 1 2 30 2027-01-07T08:00:00Z 1800"])
   line.now = floor.at("08:10:00")
   expect line.board("FORECAST shoulder") == "FORECAST shoulder dry_in=10 pile=0 idle=40"
@@ -178,14 +172,14 @@ test "an overdue bundle arrives now until it's late, and one that's cut only cou
 }
 
 test "the lowest number in a pile is taken first, whether it was planned or cut" {
-  var line = ann_at_shoulder()
+  var line = floor.ann_at_m1()
   (planned, pile) = each((1, 300), (3, 200))
   line.run(["CUT 2 300", "PLAN {planned} {planned} 200 2027-01-07T08:00:00Z 0"])
   expect line.board("FORECAST shoulder") == "FORECAST shoulder dry_in=- pile={pile} idle=0"
 }
 
 test "bundles arrive in the order that they're due, whatever their numbers" {
-  var line = ann_at_shoulder()
+  var line = floor.ann_at_m1()
   line.run(["PLAN 1 1 30 2027-01-07T08:10:00Z 0", "PLAN 2 2 30 2027-01-07T08:00:00Z 0"])
   expect line.board("FORECAST shoulder") == "FORECAST shoulder dry_in=20 pile=0 idle=40"
 }

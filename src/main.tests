@@ -26,7 +26,7 @@ fn send(connection: Str, request: Str) -> Text {
   write_bytes(connection, "{request}\n", 10s).bytes().utf8_lossy().trim_end()
 }
 
-fn run(connection: Str, requests: [Str]) {
+fn run(connection: Str, requests: [Text]) {
   for request in requests { expect send(connection, request) == "OK" }
 }
 
@@ -144,7 +144,7 @@ test "when two supervisors fill one machine at once, only one succeeds" {
 }
 
 // These lead to suggestion 1, which puts Ann on m1.
-const spare_ann: List<Str> = ["CUT 1 20", "MACHINE m1 shoulder", "OPERATOR ann shoulder", "IN ann"]
+const spare_ann: List<Text> = ["CUT 1 20", "MACHINE m1 shoulder", "OPERATOR ann shoulder", "IN ann"]
 
 test "when two supervisors accept a suggestion at once, only one takes it" {
   with_server(() => {
@@ -204,11 +204,7 @@ test "every display is sent the piles, the forecast and the suggestions as they 
 // Leads to suggestion 1, which rests on one slow bundle at the cuff, and has a display watch it.
 fn suggest_from_a_timing() {
   sign_in("sam")
-  for station in ["shoulder", "neck", "cuff", "join", "side", "hem", "check"] {
-    run("sam", ["MACHINE {station} {station}", "OPERATOR {station} {station}", "IN {station}"])
-    run("sam", ["MOVE {station} {station}"])
-  }
-
+  run("sam", floor.staffing())
   run("sam", ["CUT 1 20", "CUT 2 20", "MACHINE free cuff", "TAKE cuff 1"])
   move_clock(30m)
   run("sam", ["DONE cuff 1", "OPERATOR ann cuff", "IN ann"])
@@ -365,7 +361,7 @@ test "when two operators reach for one bundle at once, only one gets it" {
   with_server(() => {
     for name in ["a", "b"] {
       sign_in(name)
-      run(name, ["MACHINE {name} cuff", "OPERATOR {name} cuff", "IN {name}", "MOVE {name} {name}"])
+      run(name, floor.hiring(name, "cuff"))
     }
 
     run("a", ["CUT 1 20"])
@@ -432,7 +428,7 @@ test "a spell of over 12 hours still keeps its bundle from being timed after a r
   with_server(() => {
     set_clock("08:00")
     sign_in("before")
-    run("before", ["MACHINE m1 shoulder", "OPERATOR ann shoulder", "IN ann", "MOVE ann m1"])
+    run("before", floor.seating_ann)
     run("before", ["CUT 1 120", "TAKE ann 1"])
     set_clock("21:00")
     run("before", ["OUT ann"])
@@ -451,7 +447,7 @@ test "a bundle in hand keeps its operator's timings through a restart" {
   with_server(() => {
     set_clock("08:00")
     sign_in("before")
-    run("before", ["MACHINE m1 shoulder", "OPERATOR ann shoulder", "IN ann", "MOVE ann m1"])
+    run("before", floor.seating_ann)
     run("before", ["CUT 1 200", "CUT 2 200", "TAKE ann 1"])
     set_clock("12:00")
     run("before", ["DONE ann 1", "TAKE ann 2"])
@@ -641,11 +637,7 @@ test "the plan and its forecast survive a restart" {
   with_server(() => {
     set_clock("08:00")
     sign_in("before")
-    for station in ["shoulder", "neck", "cuff", "join", "side", "hem", "check"] {
-      run("before", ["MACHINE {station} {station}", "OPERATOR {station} {station}"])
-      run("before", ["IN {station}", "MOVE {station} {station}"])
-    }
-
+    run("before", floor.staffing())
     run("before", ["PLAN 1 6 10 2027-01-07T08:00:00Z 600"])
     shown = "\nOUTPUT shirts=30\nCUTTING planned=6 expected=6 shirts=60 next=0 late=-\n"
     expect send("before", "BOARD").contains(shown)

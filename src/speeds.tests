@@ -200,9 +200,7 @@ test "timings count as they did at the TAKE, for untimed colleagues too, until t
 test "a timing is kept by a TAKE exactly two hours after it, and not by a later one" {
   (taken_at, rate, outlook) =
     each(("10:10:00", 120, "dry_in=- pile=0 idle=0"), ("10:10:01", 180, "dry_in=30 pile=0 idle=29"))
-  var line = floor.morning()
-  line.hire("ann", "shoulder")
-  line.run(["CUT 1 20", "CUT 2 600"])
+  var line = floor.ann_at_m1(["CUT 1 20", "CUT 2 600"])
   line.sew_for(10m, "ann", 1)
   line.now = floor.at(taken_at)
   line.run(["TAKE ann 2"])

@@ -1,11 +1,4 @@
-import ./floor { Floor }
-
-// Returns a line with Ann at the shoulder, and one bundle of this many shirts.
-fn ann_with_bundle(shirts: Int = 20) -> Floor {
-  var line = floor.after(["CUT 1 {shirts}"])
-  line.hire("ann", "shoulder")
-  line
-}
+import ./floor
 
 test "a checker who sends a shirt back is timed by their spells before and after" {
   var line = floor.staffed()
@@ -40,7 +33,7 @@ test "rework isn't a spell at either station, even if it's put back" {
 }
 
 test "time on the pile doesn't count" {
-  var line = ann_with_bundle()
+  var line = floor.ann_at_m1(["CUT 1 20"])
   line.hold_for(4m, "ann", 1)
   line.now += 30m
   line.sew_for(6m, "ann", 1)
@@ -48,14 +41,14 @@ test "time on the pile doesn't count" {
 }
 
 test "clocking out and a breakdown each end a spell" {
-  var line = ann_with_bundle()
+  var line = floor.ann_at_m1(["CUT 1 20"])
   line.run(["MACHINE other shoulder", "TAKE ann 1"])
   line.now += 5m
   line.run(["OUT ann"])
   line.now += 3h
-  line.run(["IN ann", "MOVE ann ann", "TAKE ann 1"])
+  line.run(["IN ann", "MOVE ann m1", "TAKE ann 1"])
   line.now += 3m
-  line.run(["BROKEN ann"])
+  line.run(["BROKEN m1"])
   line.now += 20m
   line.run(["MOVE ann other"])
   line.sew_for(4m, "ann", 1)
@@ -63,9 +56,7 @@ test "clocking out and a breakdown each end a spell" {
 }
 
 test "when the machine that an operator was moved from breaks, their spell ends and they stay put" {
-  var line = floor.morning()
-  line.run(["MACHINE m1 shoulder", "MACHINE m2 neck", "OPERATOR ann shoulder neck", "IN ann"])
-  line.run(["MOVE ann m1", "CUT 1 20", "TAKE ann 1", "MOVE ann m2"])
+  var line = floor.ann_at_m1(["MACHINE m2 neck", "CUT 1 20", "TAKE ann 1", "MOVE ann m2"])
   line.now = floor.at("08:04")
   line.run(["BROKEN m1"])
   expect line.send("CREW").starts_with("OPERATOR ann status=working machine=m2 ")
@@ -79,7 +70,7 @@ test "when the machine that an operator was moved from breaks, their spell ends 
 }
 
 test "nobody is timed at a station where a second operator had a spell, however short" {
-  var line = ann_with_bundle()
+  var line = floor.ann_at_m1(["CUT 1 20"])
   line.hire("bo", "shoulder")
   line.hire("cy", "neck")
   line.hold_for(4m, "ann", 1)
@@ -91,8 +82,7 @@ test "nobody is timed at a station where a second operator had a spell, however 
 }
 
 test "an operator can sew another bundle between spells, and is timed by what's left after scrap" {
-  var line = ann_with_bundle()
-  line.run(["CUT 2 20"])
+  var line = floor.ann_at_m1(["CUT 1 20", "CUT 2 20"])
   line.hold_for(5m, "ann", 1)
   line.sew_for(5m, "ann", 2)
   expect line.rate("shoulder") == 240
@@ -112,14 +102,14 @@ test "the limits on speed apply to the sum, and not to each spell" {
     (20, 50s, 50s, 720),
     (20, 50s, 49_999ms, 180),
   )
-  var line = ann_with_bundle(shirts)
+  var line = floor.ann_at_m1(["CUT 1 {shirts}"])
   line.hold_for(first, "ann", 1)
   line.sew_for(second, "ann", 1)
   expect line.rate("shoulder") == rate
 }
 
 test "a bundle that's left in hand overnight isn't timed" {
-  var line = ann_with_bundle(100)
+  var line = floor.ann_at_m1(["CUT 1 100"])
   line.hire("bo", "shoulder")
   line.sew_for(16h, "ann", 1)
   expect line.rate("shoulder") == 360
@@ -135,7 +125,7 @@ test "one spell may be 12 hours and no more, and their sum may be longer" {
     (140, 7h, 7h, 10),
     (240, 12h, 12h, 10),
   )
-  var line = ann_with_bundle(shirts)
+  var line = floor.ann_at_m1(["CUT 1 {shirts}"])
   if earlier is some(time) {
     line.run(["TAKE ann 1"])
     line.now += time
@@ -152,7 +142,7 @@ test "a long spell that an earlier build saved as ended isn't judged again" {
 }
 
 test "a timing's two hours run from the DONE" {
-  var line = ann_with_bundle()
+  var line = floor.ann_at_m1(["CUT 1 20"])
   line.hold_for(4m, "ann", 1)
   line.now += 24h
   line.sew_for(6m, "ann", 1)
@@ -163,7 +153,7 @@ test "a timing's two hours run from the DONE" {
 }
 
 test "a bundle isn't timed at a station where any spell ended before it began" {
-  var line = ann_with_bundle()
+  var line = floor.ann_at_m1(["CUT 1 20"])
   line.hire("cy", "neck")
   backward = each(0..3)
   times = [0, 1, 2].map(at => if at == backward { -1ms } else { 5m })
@@ -188,12 +178,12 @@ test "until the join, bodies and sleeves have their own spells" {
 }
 
 test "someone who is given a removed operator's name isn't timed by that operator's spells" {
-  var line = ann_with_bundle()
+  var line = floor.ann_at_m1(["CUT 1 20"])
   line.hire("bo", "cuff")
   line.run(["CUT 2 20"])
   line.hold_for(5m, "bo", 1)
   for bundle in [1, 2] { line.hold_for(5m, "ann", bundle) }
-  line.run(["OUT ann", "REMOVE OPERATOR ann", "OPERATOR ann shoulder", "IN ann", "MOVE ann ann"])
+  line.run(["OUT ann", "REMOVE OPERATOR ann", "OPERATOR ann shoulder", "IN ann", "MOVE ann m1"])
   for bundle in [1, 2] { line.sew_for(5m, "ann", bundle) }
   expect line.rate("shoulder") == 180
 
