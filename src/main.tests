@@ -36,6 +36,18 @@ fn sign_in(connection: Str, role: Str = "supervisor") {
 
 fn set_clock(clock: Str) { move_clock(floor.at(clock) - Clock.now()) }
 
+type Stop = power_loss | signal
+
+// Every connection is closed, so clients have to sign in again.
+fn restart(stop: Stop) {
+  match stop {
+    :power_loss => power_loss()
+    :signal => send_sigterm()
+  }
+
+  start([])
+}
+
 test "a client has to sign in first, with a token for the role that it asks for" {
   with_server(() => {
     first_line = each(
@@ -283,8 +295,7 @@ test "a bundle that was cut survives a power failure" {
   with_server(() => {
     sign_in("before")
     expect send("before", "CUT 1 20") == "OK"
-    power_loss()
-    start([])
+    restart(:power_loss)
     sign_in("after")
     expect send("after", "CUT 1 20") == "ERR exists"
   })
@@ -395,8 +406,7 @@ test "the whole board survives a power failure" {
     run("before", ["DONE ann 1", "MACHINE m2 cuff", "OPERATOR bo cuff", "IN bo"])
     (_, board) = send("before", "BOARD").cut('\n')
 
-    power_loss()
-    start([])
+    restart(:power_loss)
     sign_in("after")
     expect send("after", "BOARD").cut('\n').1 == board
     run("after", ["ACCEPT 2"])
@@ -411,8 +421,7 @@ test "spells are added up across a restart, clocking out, a breakdown and a chan
     move_clock(5m)
     run("before", ["OUT ann"])
 
-    if each(false, true) { power_loss() } else { send_sigterm() }
-    start([])
+    restart(each(Stop.all))
     move_clock(3h)
     sign_in("after")
     run("after", ["IN ann", "MOVE ann m1", "TAKE ann 1"])
@@ -433,8 +442,7 @@ test "a spell of over 12 hours still keeps its bundle from being timed after a r
     set_clock("21:00")
     run("before", ["OUT ann"])
 
-    if each(false, true) { power_loss() } else { send_sigterm() }
-    start([])
+    restart(each(Stop.all))
     sign_in("after")
     run("after", ["BACK ann", "TAKE ann 1"])
     set_clock("22:00")
@@ -454,8 +462,7 @@ test "a bundle in hand keeps its operator's timings through a restart" {
     set_clock("15:00")
     expect rate(send("before", "BOARD"), "shoulder") == 50
 
-    if each(false, true) { power_loss() } else { send_sigterm() }
-    start([])
+    restart(each(Stop.all))
     sign_in("after")
     expect rate(send("after", "BOARD"), "shoulder") == 50
   })
@@ -494,28 +501,30 @@ test "whatever fails, a spell whose end is reported twice is counted once" {
   })
 }
 
+// A data folder that an earlier build wrote.
+data Sample { files: [(Str, [u8])], saved_at: Moment }
+
+// Starts the server on the sample, at the time that it was saved, and signs in as "sam".
+fn upgrade_from(sample: Sample) {
+  send_sigterm()
+  for (name, contents) in sample.files { write_file("data/{name}", contents) }
+  move_clock(sample.saved_at - Clock.now())
+  start([])
+  sign_in("sam")
+}
+
 // The last build that kept no spells wrote this data folder. Ann, neck and cuff are each at a
 // machine of the same name, and the bundles have 20 shirts.
 // - Ann had bundle 1 at the shoulder for 4 minutes, and put it back. Cuff has just taken its
 //   sleeves.
 // - The neck had bundle 2 for 4 minutes, and sent it back to the shoulder.
 // - Bundle 3 was written off.
-const old_data = embed "samples/saved-0003/"
-const old_data_saved_at = Moment.from_ms(1_799_323_991_644)
-
-fn restart_on_old_data() { restart_on(old_data, old_data_saved_at) }
-
-fn restart_on(folder: [(Str, [u8])], saved_at: Moment) {
-  send_sigterm()
-  for (name, contents) in folder { write_file("data/{name}", contents) }
-  move_clock(saved_at - Clock.now())
-  start([])
-  sign_in("sam")
-}
+const before_spells = Sample { files: saved_0003, saved_at: Moment.from_ms(1_799_323_991_644) }
+const saved_0003 = embed "samples/saved-0003/"
 
 test "a bundle that an earlier build saved as interrupted isn't timed at that station" {
   with_server(() => {
-    restart_on_old_data()
+    upgrade_from(before_spells)
     for (operator, bundle) in [("ann", 1), ("ann", 2), ("neck", 2)] {
       run("sam", ["TAKE {operator} {bundle}"])
       move_clock(6m)
@@ -534,7 +543,7 @@ test "a bundle that an earlier build saved as interrupted isn't timed at that st
 
 test "an earlier build's data keeps its pieces, and a spell that began under it counts" {
   with_server(() => {
-    restart_on_old_data()
+    upgrade_from(before_spells)
     expect send("sam", "BOARD")
       .contains("PIECES cut=180 waiting=80 sewing=40 finished=0 scrapped=60\n")
     expect send("sam", "BUNDLE 2").contains("station=shoulder operator=- rework=1\n")
@@ -611,8 +620,7 @@ test "whatever fails, what a display has shown is kept" {
       receive("wall")
     })
 
-    power_loss()
-    start([])
+    restart(:power_loss)
     sign_in("after")
     expect send("after", "BOARD").contains("PIECES cut=60 ") or not shown.contains("PIECES cut=60 ")
   })
@@ -623,8 +631,7 @@ test "whatever fails, a repeat that's refused as done already has been saved" {
     for i in 0..2 { sign_in("client-{i}") }
     replies = simulate(() => tasks.map_index(2, i => send("client-{i}", "CUT 1 20")))
 
-    power_loss()
-    start([])
+    restart(:power_loss)
     sign_in("after")
     was_saved = send("after", "BOARD").contains("PIECES cut=60 ")
     expect was_saved or not replies.any(reply => reply == "OK" or reply == "ERR exists")
@@ -642,8 +649,7 @@ test "the plan and its forecast survive a restart" {
     shown = "\nOUTPUT shirts=30\nCUTTING planned=6 expected=6 shirts=60 next=0 late=-\n"
     expect send("before", "BOARD").contains(shown)
 
-    if each(false, true) { power_loss() } else { send_sigterm() }
-    start([])
+    restart(each(Stop.all))
     sign_in("after")
     expect send("after", "BOARD").contains(shown)
     expect send("after", "BUNDLE 6") == "PLANNED 6 shirts=10 due=2027-01-07T08:50:00Z\nOK"
@@ -652,11 +658,12 @@ test "the plan and its forecast survive a restart" {
 
 // The last build that had no plan wrote this data folder. Bundles 1 to 4 have 20, 30, 40 and 50
 // shirts. Ann has sewn 1 at the shoulder and has just taken 2, and 4 was written off.
-const unplanned_data = embed "samples/saved-0004/"
+const before_plans = Sample { files: saved_0004, saved_at: Moment.from_ms(1_799_329_728_379) }
+const saved_0004 = embed "samples/saved-0004/"
 
 test "an earlier build's data opens with its piles and an empty plan, and its numbers stay cut" {
   with_server(() => {
-    restart_on(unplanned_data, Moment.from_ms(1_799_329_728_379))
+    upgrade_from(before_plans)
     board = send("sam", "BOARD")
     expect lines_of(board, "PIECES")
       == "PIECES cut=420 waiting=240 sewing=30 finished=0 scrapped=150"
@@ -770,8 +777,7 @@ test "an operator's own machine survives a restart" {
     run("before", spare_ann)
     run("before", ["MOVE ann m1", "OUT ann"])
 
-    if each(false, true) { power_loss() } else { send_sigterm() }
-    start([])
+    restart(each(Stop.all))
     sign_in("line", "terminal")
     run("line", ["BACK ann"])
     expect place(send("line", "CREW"), "ann") == at_m1
@@ -780,11 +786,12 @@ test "an operator's own machine survives a restart" {
 
 // The last build that had no BACK wrote this data folder. Ann is at m1, sewing bundle 1's 20
 // shirts. Bo has clocked out from m2, which put bundle 2's 30 back on the pile.
-const data_before_back = embed "samples/saved-0005/"
+const before_back = Sample { files: saved_0005, saved_at: Moment.from_ms(1_799_331_338_888) }
+const saved_0005 = embed "samples/saved-0005/"
 
 test "an earlier build's data opens as it was, and only those who were in have a machine" {
   with_server(() => {
-    restart_on(data_before_back, Moment.from_ms(1_799_331_338_888))
+    upgrade_from(before_back)
     expect send("sam", "CREW") == """
       OPERATOR ann status=working machine=m1 skills=shoulder,neck
       OPERATOR bo status=away machine=- skills=shoulder
@@ -797,8 +804,7 @@ test "an earlier build's data opens as it was, and only those who were in have a
     expect lines_of(board, "PILE shoulder") == "PILE shoulder shirts=30 waiting=2 sewing=1"
 
     run("sam", ["BACK bo", "OUT ann"])
-    send_sigterm()
-    start([])
+    restart(:signal)
     sign_in("after")
     run("after", ["BACK ann"])
     crew = send("after", "CREW")
