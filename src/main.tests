@@ -9,6 +9,8 @@ import ./replies { at_m1, away, lines_of, place, rate, spare }
 
 with scenarios
 
+// ## Helpers
+
 fn with_server(scenario: fn()) {
   settings = [
     "--listen",
@@ -47,6 +49,24 @@ fn restart(stop: Stop) {
 
   start([])
 }
+
+fn watch(connection: Str) {
+  sign_in(connection, "display")
+  expect send(connection, "WATCH").starts_with("BOARD at=")
+}
+
+// Returns what has been sent to the connection, and what arrives in the next second.
+fn receive(connection: Str) -> Text {
+  wait(1s)
+  write_bytes(connection, "", 10ms).bytes().utf8_lossy()
+}
+
+fn last_board(boards: Str) -> Text { boards.split_text("BOARD at=").last() else "" }
+
+// These lead to suggestion 1, which puts Ann on m1.
+const spare_ann: List<Text> = ["CUT 1 20", "MACHINE m1 shoulder", "OPERATOR ann shoulder", "IN ann"]
+
+// ## Signing in, and roles
 
 test "a client has to sign in first, with a token for the role that it asks for" {
   with_server(() => {
@@ -145,55 +165,76 @@ test "each command works for its own role and those above, and changes nothing f
   })
 }
 
-test "when two supervisors fill one machine at once, only one succeeds" {
+// ## Requests and connections
+
+test "a line that isn't a command closes the connection, and the lines after it aren't run" {
   with_server(() => {
-    sign_in("setup")
-    run("setup", ["MACHINE m1 hem", "OPERATOR o0 hem", "OPERATOR o1 hem", "IN o0", "IN o1"])
-    for i in 0..2 { sign_in("client-{i}") }
-    replies = simulate(only: [], () => tasks.map_index(2, i => send("client-{i}", "MOVE o{i} m1")))
-    expect replies.sorted() == ["ERR occupied", "OK"]
+    sign_in("stranger")
+    sign_in("client")
+    reply = write_bytes("stranger", "{each("HELLO", "CUT 1 ".repeat(100))}\nCUT 1 20\n", 1s)
+    expect reply.bytes() == "ERR unknown\n"
+    expect reply.is_closed()
+    expect send("client", "CUT 1 20") == "OK"
   })
 }
 
-// These lead to suggestion 1, which puts Ann on m1.
-const spare_ann: List<Text> = ["CUT 1 20", "MACHINE m1 shoulder", "OPERATOR ann shoulder", "IN ann"]
-
-test "when two supervisors accept a suggestion at once, only one takes it" {
-  with_server(() => {
-    for i in 0..2 { sign_in("client-{i}") }
-    run("client-0", spare_ann)
-    replies = simulate(only: [], () => tasks.map_index(2, i => send("client-{i}", "ACCEPT 1")))
-    expect replies.sorted() == ["ERR taken", "OK"]
-  })
-}
-
-test "if a machine breaks as its suggestion is accepted, nobody ends up on it" {
+test "every verb with the wrong number of arguments is refused, and the connection stays open" {
   with_server(() => {
     sign_in("sam")
-    sign_in("line", "terminal")
-    run("sam", spare_ann)
-    (accepted, broken) = simulate(
-      only: [],
-      () => tasks.all(() => send("sam", "ACCEPT 1"), () => send("line", "BROKEN m1")),
-    )
-    expect broken == "OK"
-    expect send("sam", "CREW").starts_with("OPERATOR ann status=spare")
-    expect accepted == if send("sam", "BOARD").contains("TAKEN 1") { "OK" } else { "ERR outdated" }
+    for request in [
+      "CUT", "TAKE", "DONE", "PUTBACK", "REWORK", "SCRAP", "WRITEOFF", "PLAN", "UNPLAN", "OPERATOR",
+      "MACHINE", "REMOVE", "IN", "OUT", "BACK", "MOVE", "ACCEPT", "BROKEN", "FIXED", "BUNDLE",
+      "BOARD x", "WATCH x", "CREW x",
+    ] {
+      expect (request, send("sam", request)[..]) == (request, "ERR args")
+    }
+
+    run("sam", ["CUT 1 20"])
   })
 }
 
-// Returns what has been sent to the connection, and what arrives in the next second.
-fn receive(connection: Str) -> Text {
-  wait(1s)
-  write_bytes(connection, "", 10ms).bytes().utf8_lossy()
+test "a report that's cut off in the middle isn't run" {
+  with_server(() => {
+    sign_in("line", "terminal")
+    _ = write_bytes("line", "CUT 1 2", 1s)
+    close("line")
+    sign_in("sam")
+    expect send("sam", "BUNDLE 1") == "ERR missing"
+  })
 }
 
-fn watch(connection: Str) {
-  sign_in(connection, "display")
-  expect send(connection, "WATCH").starts_with("BOARD at=")
+test "a command that's rejected partway changes nothing" {
+  with_server(() => {
+    sign_in("sam")
+    run("sam", spare_ann)
+    run("sam", ["ACCEPT 1", "TAKE ann 1", "MACHINE m2 shoulder", "MOVE ann m2"])
+    before = send("sam", "CREW")
+    expect send("sam", "REMOVE MACHINE m1") == "ERR occupied"
+    expect send("sam", "CREW") == before
+  })
 }
 
-fn last_board(boards: Str) -> Text { boards.split_text("BOARD at=").last() else "" }
+test "a terminal stays connected while it's silent" {
+  with_server(() => {
+    sign_in("line", "terminal")
+    wait(2h, jumps: 10)
+    expect send("line", "CUT 1 20") == "OK"
+  })
+}
+
+test "a shutdown doesn't wait for an idle client" {
+  with_server(() => {
+    sign_in("client")
+    watch("wall")
+    since = checkpoint()
+    send_sigterm()
+    expect since.exit_codes() == [0]
+    elapsed_ms = checkpoint().at - since.at
+    expect elapsed_ms < 1000
+  })
+}
+
+// ## Displays, and what changes with the clock
 
 test "every display is sent the piles, the forecast and the suggestions as they change" {
   with_server(() => {
@@ -210,42 +251,6 @@ test "every display is sent the piles, the forecast and the suggestions as they 
       expect shown.contains("\nTAKEN 1 operator=ann") and shown.ends_with(" by=sam\nOK\n")
       expect not shown.contains("SUGGEST")
     }
-  })
-}
-
-// Leads to suggestion 1, which rests on one slow bundle at the cuff, and has a display watch it.
-fn suggest_from_a_timing() {
-  sign_in("sam")
-  run("sam", floor.staffing())
-  run("sam", ["CUT 1 20", "CUT 2 20", "MACHINE free cuff", "TAKE cuff 1"])
-  move_clock(30m)
-  run("sam", ["DONE cuff 1", "OPERATOR ann cuff", "IN ann"])
-  watch("wall")
-  wait(11s)
-  expect last_board(receive("wall")).contains("\nSUGGEST 1 operator=ann")
-}
-
-test "a timed review that can't be saved is tried again" {
-  with_server(() => {
-    suggest_from_a_timing()
-    set_disk_fault(:full)
-    move_clock(2h)
-    wait(20s)
-    expect not last_board(receive("wall")).contains("WITHDRAWN")
-
-    set_disk_fault(:ok)
-    wait(20s)
-    expect last_board(receive("wall")).contains("\nWITHDRAWN 1 operator=ann")
-  })
-}
-
-test "a suggestion is withdrawn when its timings get old, though nobody reports anything" {
-  with_server(() => {
-    suggest_from_a_timing()
-    move_clock(2h)
-    wait(10s)
-    shown = last_board(receive("wall"))
-    expect shown.contains("\nWITHDRAWN 1 operator=ann") and not shown.contains("SUGGEST")
   })
 }
 
@@ -283,88 +288,84 @@ test "a display that sends anything after WATCH is disconnected" {
   })
 }
 
-test "a terminal stays connected while it's silent" {
+// Leads to suggestion 1, which rests on one slow bundle at the cuff, and has a display watch it.
+fn suggest_from_a_timing() {
+  sign_in("sam")
+  run("sam", floor.staffing())
+  run("sam", ["CUT 1 20", "CUT 2 20", "MACHINE free cuff", "TAKE cuff 1"])
+  move_clock(30m)
+  run("sam", ["DONE cuff 1", "OPERATOR ann cuff", "IN ann"])
+  watch("wall")
+  wait(11s)
+  expect last_board(receive("wall")).contains("\nSUGGEST 1 operator=ann")
+}
+
+test "a suggestion is withdrawn when its timings get old, though nobody reports anything" {
   with_server(() => {
-    sign_in("line", "terminal")
-    wait(2h, jumps: 10)
-    expect send("line", "CUT 1 20") == "OK"
+    suggest_from_a_timing()
+    move_clock(2h)
+    wait(10s)
+    shown = last_board(receive("wall"))
+    expect shown.contains("\nWITHDRAWN 1 operator=ann") and not shown.contains("SUGGEST")
   })
 }
 
-test "a bundle that was cut survives a power failure" {
+test "a timed review that can't be saved is tried again" {
   with_server(() => {
-    sign_in("before")
-    expect send("before", "CUT 1 20") == "OK"
-    restart(:power_loss)
-    sign_in("after")
-    expect send("after", "CUT 1 20") == "ERR exists"
+    suggest_from_a_timing()
+    set_disk_fault(:full)
+    move_clock(2h)
+    wait(20s)
+    expect not last_board(receive("wall")).contains("WITHDRAWN")
+
+    set_disk_fault(:ok)
+    wait(20s)
+    expect last_board(receive("wall")).contains("\nWITHDRAWN 1 operator=ann")
   })
 }
+
+test "displays and suggestions follow a bundle that becomes expected and then late, unprompted" {
+  with_server(() => {
+    set_clock("08:00")
+    sign_in("sam")
+    run("sam", ["MACHINE m1 shoulder", "OPERATOR bo shoulder", "IN bo"])
+    watch("wall")
+    run("sam", ["PLAN 1 1 20 2027-01-07T09:30:00Z 0"])
+    expect last_board(receive("wall")).ends_with(" expected=0 shirts=0 next=89 late=-\nOK\n")
+
+    set_clock("08:30")
+    wait(10s)
+    expect last_board(receive("wall")).contains(" shirts=20 next=59 late=-\nSUGGEST 1 operator=bo ")
+
+    set_clock("09:40:01")
+    wait(10s)
+    expect last_board(receive("wall")).contains(" next=- late=1\nWITHDRAWN 1 operator=bo ")
+  })
+}
+
+test "setting the clock back shortens a spell, or if it's far enough, leaves the bundle untimed" {
+  with_server(() => {
+    sign_in("sam")
+    run("sam", spare_ann)
+    run("sam", ["MOVE ann m1", "TAKE ann 1"])
+    move_clock(590s)
+    run("sam", ["PUTBACK ann 1", "TAKE ann 1"])
+
+    // The store's clock stands still through a step back of up to a minute.
+    (step, expected) = each((-30s, 122), (-2m, 180))
+    move_clock(step)
+    run("sam", ["DONE ann 1"])
+    expect rate(send("sam", "BOARD"), "shoulder") == expected
+  })
+}
+
+// ## Races
 
 test "when two clients cut the same bundle at once, only one succeeds" {
   with_server(() => {
     for i in 0..2 { sign_in("client-{i}") }
     replies = simulate(only: [], () => tasks.map_index(2, i => send("client-{i}", "CUT 1 20")))
     expect replies.sorted() == ["ERR exists", "OK"]
-  })
-}
-
-test "a line that isn't a command closes the connection, and the lines after it aren't run" {
-  with_server(() => {
-    sign_in("stranger")
-    sign_in("client")
-    reply = write_bytes("stranger", "{each("HELLO", "CUT 1 ".repeat(100))}\nCUT 1 20\n", 1s)
-    expect reply.bytes() == "ERR unknown\n"
-    expect reply.is_closed()
-    expect send("client", "CUT 1 20") == "OK"
-  })
-}
-
-test "every verb with the wrong number of arguments is refused, and the connection stays open" {
-  with_server(() => {
-    sign_in("sam")
-    for request in [
-      "CUT", "TAKE", "DONE", "PUTBACK", "REWORK", "SCRAP", "WRITEOFF", "PLAN", "UNPLAN", "OPERATOR",
-      "MACHINE", "REMOVE", "IN", "OUT", "BACK", "MOVE", "ACCEPT", "BROKEN", "FIXED", "BUNDLE",
-      "BOARD x", "WATCH x", "CREW x",
-    ] {
-      expect (request, send("sam", request)[..]) == (request, "ERR args")
-    }
-
-    run("sam", ["CUT 1 20"])
-  })
-}
-
-test "a shutdown doesn't wait for an idle client" {
-  with_server(() => {
-    sign_in("client")
-    watch("wall")
-    since = checkpoint()
-    send_sigterm()
-    expect since.exit_codes() == [0]
-    elapsed_ms = checkpoint().at - since.at
-    expect elapsed_ms < 1000
-  })
-}
-
-test "a report that's cut off in the middle isn't run" {
-  with_server(() => {
-    sign_in("line", "terminal")
-    _ = write_bytes("line", "CUT 1 2", 1s)
-    close("line")
-    sign_in("sam")
-    expect send("sam", "BUNDLE 1") == "ERR missing"
-  })
-}
-
-test "a command that's rejected partway changes nothing" {
-  with_server(() => {
-    sign_in("sam")
-    run("sam", spare_ann)
-    run("sam", ["ACCEPT 1", "TAKE ann 1", "MACHINE m2 shoulder", "MOVE ann m2"])
-    before = send("sam", "CREW")
-    expect send("sam", "REMOVE MACHINE m1") == "ERR occupied"
-    expect send("sam", "CREW") == before
   })
 }
 
@@ -381,19 +382,115 @@ test "when two operators reach for one bundle at once, only one gets it" {
   })
 }
 
-test "a report that can't be saved isn't shown" {
+test "when two supervisors fill one machine at once, only one succeeds" {
   with_server(() => {
-    watch("wall")
-    sign_in("line", "terminal")
-    set_disk_fault(:full)
-    expect send("line", "CUT 1 20") == "ERR down"
-    wait(10s)
-    expect last_board(receive("wall")).contains("PIECES cut=0 ")
+    sign_in("setup")
+    run("setup", ["MACHINE m1 hem", "OPERATOR o0 hem", "OPERATOR o1 hem", "IN o0", "IN o1"])
+    for i in 0..2 { sign_in("client-{i}") }
+    replies = simulate(only: [], () => tasks.map_index(2, i => send("client-{i}", "MOVE o{i} m1")))
+    expect replies.sorted() == ["ERR occupied", "OK"]
+  })
+}
 
-    set_disk_fault(:ok)
-    sign_in("again", "terminal")
-    run("again", ["CUT 1 20"])
-    expect last_board(receive("wall")).contains("PIECES cut=60 ")
+test "when two supervisors accept a suggestion at once, only one takes it" {
+  with_server(() => {
+    for i in 0..2 { sign_in("client-{i}") }
+    run("client-0", spare_ann)
+    replies = simulate(only: [], () => tasks.map_index(2, i => send("client-{i}", "ACCEPT 1")))
+    expect replies.sorted() == ["ERR taken", "OK"]
+  })
+}
+
+test "if a machine breaks as its suggestion is accepted, nobody ends up on it" {
+  with_server(() => {
+    sign_in("sam")
+    sign_in("line", "terminal")
+    run("sam", spare_ann)
+    (accepted, broken) = simulate(
+      only: [],
+      () => tasks.all(() => send("sam", "ACCEPT 1"), () => send("line", "BROKEN m1")),
+    )
+    expect broken == "OK"
+    expect send("sam", "CREW").starts_with("OPERATOR ann status=spare")
+    expect accepted == if send("sam", "BOARD").contains("TAKEN 1") { "OK" } else { "ERR outdated" }
+  })
+}
+
+test "a bundle that's planned and cut at once ends up cut, and not planned" {
+  with_server(() => {
+    set_clock("08:00")
+    sign_in("sam")
+    sign_in("line", "terminal")
+    replies = simulate(
+      only: [],
+      () => tasks.all(
+        () => send("sam", "PLAN 1 2 30 2027-01-07T08:00:00Z 0"),
+        () => send("line", "CUT 1 20"),
+      ),
+    )
+    expect replies.0 == "OK" and replies.1 == "OK"
+    expect send("sam", "BUNDLE 1").starts_with("BUNDLE 1 size=20 ")
+    expect lines_of(send("sam", "BOARD"), "CUTTING")
+      == "CUTTING planned=1 expected=1 shirts=30 next=0 late=-"
+  })
+}
+
+test "when two supervisors overfill the plan at once, one is refused and leaves nothing on it" {
+  with_server(() => {
+    set_clock("08:00")
+    for i in 0..2 { sign_in("client-{i}") }
+    replies = simulate(only: [], () => tasks.map_index(2, i => {
+      send("client-{i}", "PLAN {1_000 * i + 1} {1_000 * i + 501} 1 2027-01-08T08:00:00Z 0")
+    }))
+
+    expect replies.sorted() == ["ERR full", "OK"]
+    expect lines_of(send("client-0", "BOARD"), "CUTTING").starts_with("CUTTING planned=501 ")
+  })
+}
+
+test "if an operator comes back as their machine is given away, only one of the two gets it" {
+  with_server(() => {
+    sign_in("sam")
+    sign_in("line", "terminal")
+    run("sam", spare_ann)
+    run("sam", ["ACCEPT 1", "OPERATOR bo shoulder", "IN bo", "OUT ann"])
+    (request, refusal) = each(("ACCEPT 2", "ERR outdated"), ("MOVE bo m1", "ERR occupied"))
+    (moved, back) = simulate(
+      only: [],
+      () => tasks.all(() => send("sam", request), () => send("line", "BACK ann")),
+    )
+    expect back == "OK"
+    expect moved == "OK" or moved == refusal
+    crew = send("sam", "CREW")
+    expect (place(crew, "ann"), place(crew, "bo"))
+      == if moved == "OK" { (spare, at_m1) } else { (at_m1, spare) }
+  })
+}
+
+test "when two who left the same machine come back at once, only one gets it" {
+  with_server(() => {
+    sign_in("sam")
+    run("sam", ["MACHINE m1 hem"])
+    for name in ["ann", "bo"] {
+      sign_in(name, "terminal")
+      run("sam", ["OPERATOR {name} hem", "IN {name}", "MOVE {name} m1", "OUT {name}"])
+    }
+
+    replies = simulate(only: [], () => tasks.map(["ann", "bo"], name => send(name, "BACK {name}")))
+    expect replies == ["OK", "OK"]
+    expect ["ann", "bo"].map(name => place(send("sam", "CREW"), name)).sorted() == [spare, at_m1]
+  })
+}
+
+// ## Restarts
+
+test "a bundle that was cut survives a power failure" {
+  with_server(() => {
+    sign_in("before")
+    expect send("before", "CUT 1 20") == "OK"
+    restart(:power_loss)
+    sign_in("after")
+    expect send("after", "CUT 1 20") == "ERR exists"
   })
 }
 
@@ -468,38 +565,36 @@ test "a bundle in hand keeps its operator's timings through a restart" {
   })
 }
 
-test "setting the clock back shortens a spell, or if it's far enough, leaves the bundle untimed" {
+test "the plan and its forecast survive a restart" {
   with_server(() => {
-    sign_in("sam")
-    run("sam", spare_ann)
-    run("sam", ["MOVE ann m1", "TAKE ann 1"])
-    move_clock(590s)
-    run("sam", ["PUTBACK ann 1", "TAKE ann 1"])
+    set_clock("08:00")
+    sign_in("before")
+    run("before", floor.staffing())
+    run("before", ["PLAN 1 6 10 2027-01-07T08:00:00Z 600"])
+    shown = "\nOUTPUT shirts=30\nCUTTING planned=6 expected=6 shirts=60 next=0 late=-\n"
+    expect send("before", "BOARD").contains(shown)
 
-    // The store's clock stands still through a step back of up to a minute.
-    (step, expected) = each((-30s, 122), (-2m, 180))
-    move_clock(step)
-    run("sam", ["DONE ann 1"])
-    expect rate(send("sam", "BOARD"), "shoulder") == expected
+    restart(each(Stop.all))
+    sign_in("after")
+    expect send("after", "BOARD").contains(shown)
+    expect send("after", "BUNDLE 6") == "PLANNED 6 shirts=10 due=2027-01-07T08:50:00Z\nOK"
   })
 }
 
-test "whatever fails, a spell whose end is reported twice is counted once" {
+test "an operator's own machine survives a restart" {
   with_server(() => {
     sign_in("before")
     run("before", spare_ann)
-    run("before", ["MOVE ann m1", "TAKE ann 1"])
-    move_clock(100m)
-    _ = simulate(() => send("before", "PUTBACK ann 1"))
+    run("before", ["MOVE ann m1", "OUT ann"])
 
-    sign_in("after")
-    expect send("after", "PUTBACK ann 1") is "OK" | "ERR unheld"
-    run("after", ["TAKE ann 1"])
-    move_clock(10m)
-    run("after", ["DONE ann 1"])
-    expect rate(send("after", "BOARD"), "shoulder") == 10
+    restart(each(Stop.all))
+    sign_in("line", "terminal")
+    run("line", ["BACK ann"])
+    expect place(send("line", "CREW"), "ann") == at_m1
   })
 }
+
+// ## Earlier builds' data
 
 // A data folder that an earlier build wrote.
 data Sample { files: [(Str, [u8])], saved_at: Moment }
@@ -521,6 +616,16 @@ fn upgrade_from(sample: Sample) {
 // - Bundle 3 was written off.
 const before_spells = Sample { files: saved_0003, saved_at: Moment.from_ms(1_799_323_991_644) }
 const saved_0003 = embed "samples/saved-0003/"
+
+// The last build that had no plan wrote this data folder. Bundles 1 to 4 have 20, 30, 40 and 50
+// shirts. Ann has sewn 1 at the shoulder and has just taken 2, and 4 was written off.
+const before_plans = Sample { files: saved_0004, saved_at: Moment.from_ms(1_799_329_728_379) }
+const saved_0004 = embed "samples/saved-0004/"
+
+// The last build that had no BACK wrote this data folder. Ann is at m1, sewing bundle 1's 20
+// shirts. Bo has clocked out from m2, which put bundle 2's 30 back on the pile.
+const before_back = Sample { files: saved_0005, saved_at: Moment.from_ms(1_799_331_338_888) }
+const saved_0005 = embed "samples/saved-0005/"
 
 test "a bundle that an earlier build saved as interrupted isn't timed at that station" {
   with_server(() => {
@@ -557,6 +662,74 @@ test "an earlier build's data keeps its pieces, and a spell that began under it 
   })
 }
 
+test "an earlier build's data opens with its piles and an empty plan, and its numbers stay cut" {
+  with_server(() => {
+    upgrade_from(before_plans)
+    board = send("sam", "BOARD")
+    expect lines_of(board, "PIECES")
+      == "PIECES cut=420 waiting=240 sewing=30 finished=0 scrapped=150"
+    expect lines_of(board, "PILE") == """
+      PILE shoulder shirts=40 waiting=3 sewing=2
+      PILE neck shirts=20 waiting=1 sewing=-
+      PILE cuff shirts=90 waiting=1,2,3 sewing=-
+      PILE join shirts=0 waiting=- sewing=-
+      PILE side shirts=0 waiting=- sewing=-
+      PILE hem shirts=0 waiting=- sewing=-
+      PILE check shirts=0 waiting=- sewing=-
+      """
+    expect lines_of(board, "CUTTING") == "CUTTING planned=0 expected=0 shirts=0 next=- late=-"
+
+    run("sam", ["PLAN 1 5 20 2027-01-07T13:45:00Z 0"])
+    expect lines_of(send("sam", "BOARD"), "CUTTING")
+      == "CUTTING planned=1 expected=1 shirts=20 next=0 late=-"
+  })
+}
+
+test "an earlier build's data opens as it was, and only those who were in have a machine" {
+  with_server(() => {
+    upgrade_from(before_back)
+    expect send("sam", "CREW") == """
+      OPERATOR ann status=working machine=m1 skills=shoulder,neck
+      OPERATOR bo status=away machine=- skills=shoulder
+      MACHINE m1 station=shoulder status=ok
+      MACHINE m2 station=shoulder status=ok
+      OK
+      """
+    board = send("sam", "BOARD")
+    expect lines_of(board, "PIECES") == "PIECES cut=150 waiting=130 sewing=20 finished=0 scrapped=0"
+    expect lines_of(board, "PILE shoulder") == "PILE shoulder shirts=30 waiting=2 sewing=1"
+
+    run("sam", ["BACK bo", "OUT ann"])
+    restart(:signal)
+    sign_in("after")
+    run("after", ["BACK ann"])
+    crew = send("after", "CREW")
+    expect (place(crew, "ann"), place(crew, "bo")) == (at_m1, spare)
+  })
+}
+
+// ## Crashes and a bad disk
+
+// A command whose connection was lost may still be on its way to the disk. Changes are saved in
+// order, so it has landed once this one has. Ann is in already.
+fn finish_saving(connection: Str) { run(connection, ["IN ann"]) }
+
+test "a report that can't be saved isn't shown" {
+  with_server(() => {
+    watch("wall")
+    sign_in("line", "terminal")
+    set_disk_fault(:full)
+    expect send("line", "CUT 1 20") == "ERR down"
+    wait(10s)
+    expect last_board(receive("wall")).contains("PIECES cut=0 ")
+
+    set_disk_fault(:ok)
+    sign_in("again", "terminal")
+    run("again", ["CUT 1 20"])
+    expect last_board(receive("wall")).contains("PIECES cut=60 ")
+  })
+}
+
 test "a report that's sent again while the first is still being saved counts once" {
   with_server(() => {
     for name in ["before", "after"] { sign_in(name) }
@@ -572,10 +745,6 @@ test "a report that's sent again while the first is still being saved counts onc
     expect send("after", "BUNDLE 1").contains("scrapped=3")
   })
 }
-
-// A command whose connection was lost may still be on its way to the disk. Changes are saved in
-// order, so it has landed once this one has. Ann is in already.
-fn finish_saving(connection: Str) { run(connection, ["IN ann"]) }
 
 // This runs many times, each with a different fault inside `simulate`: a crash, a power loss, a
 // full disk or a failed sync, at each write and sync in turn.
@@ -638,100 +807,20 @@ test "whatever fails, a repeat that's refused as done already has been saved" {
   })
 }
 
-// ## The cutting plan
-
-test "the plan and its forecast survive a restart" {
+test "whatever fails, a spell whose end is reported twice is counted once" {
   with_server(() => {
-    set_clock("08:00")
     sign_in("before")
-    run("before", floor.staffing())
-    run("before", ["PLAN 1 6 10 2027-01-07T08:00:00Z 600"])
-    shown = "\nOUTPUT shirts=30\nCUTTING planned=6 expected=6 shirts=60 next=0 late=-\n"
-    expect send("before", "BOARD").contains(shown)
+    run("before", spare_ann)
+    run("before", ["MOVE ann m1", "TAKE ann 1"])
+    move_clock(100m)
+    _ = simulate(() => send("before", "PUTBACK ann 1"))
 
-    restart(each(Stop.all))
     sign_in("after")
-    expect send("after", "BOARD").contains(shown)
-    expect send("after", "BUNDLE 6") == "PLANNED 6 shirts=10 due=2027-01-07T08:50:00Z\nOK"
-  })
-}
-
-// The last build that had no plan wrote this data folder. Bundles 1 to 4 have 20, 30, 40 and 50
-// shirts. Ann has sewn 1 at the shoulder and has just taken 2, and 4 was written off.
-const before_plans = Sample { files: saved_0004, saved_at: Moment.from_ms(1_799_329_728_379) }
-const saved_0004 = embed "samples/saved-0004/"
-
-test "an earlier build's data opens with its piles and an empty plan, and its numbers stay cut" {
-  with_server(() => {
-    upgrade_from(before_plans)
-    board = send("sam", "BOARD")
-    expect lines_of(board, "PIECES")
-      == "PIECES cut=420 waiting=240 sewing=30 finished=0 scrapped=150"
-    expect lines_of(board, "PILE") == """
-      PILE shoulder shirts=40 waiting=3 sewing=2
-      PILE neck shirts=20 waiting=1 sewing=-
-      PILE cuff shirts=90 waiting=1,2,3 sewing=-
-      PILE join shirts=0 waiting=- sewing=-
-      PILE side shirts=0 waiting=- sewing=-
-      PILE hem shirts=0 waiting=- sewing=-
-      PILE check shirts=0 waiting=- sewing=-
-      """
-    expect lines_of(board, "CUTTING") == "CUTTING planned=0 expected=0 shirts=0 next=- late=-"
-
-    run("sam", ["PLAN 1 5 20 2027-01-07T13:45:00Z 0"])
-    expect lines_of(send("sam", "BOARD"), "CUTTING")
-      == "CUTTING planned=1 expected=1 shirts=20 next=0 late=-"
-  })
-}
-
-test "displays and suggestions follow a bundle that becomes expected and then late, unprompted" {
-  with_server(() => {
-    set_clock("08:00")
-    sign_in("sam")
-    run("sam", ["MACHINE m1 shoulder", "OPERATOR bo shoulder", "IN bo"])
-    watch("wall")
-    run("sam", ["PLAN 1 1 20 2027-01-07T09:30:00Z 0"])
-    expect last_board(receive("wall")).ends_with(" expected=0 shirts=0 next=89 late=-\nOK\n")
-
-    set_clock("08:30")
-    wait(10s)
-    expect last_board(receive("wall")).contains(" shirts=20 next=59 late=-\nSUGGEST 1 operator=bo ")
-
-    set_clock("09:40:01")
-    wait(10s)
-    expect last_board(receive("wall")).contains(" next=- late=1\nWITHDRAWN 1 operator=bo ")
-  })
-}
-
-test "a bundle that's planned and cut at once ends up cut, and not planned" {
-  with_server(() => {
-    set_clock("08:00")
-    sign_in("sam")
-    sign_in("line", "terminal")
-    replies = simulate(
-      only: [],
-      () => tasks.all(
-        () => send("sam", "PLAN 1 2 30 2027-01-07T08:00:00Z 0"),
-        () => send("line", "CUT 1 20"),
-      ),
-    )
-    expect replies.0 == "OK" and replies.1 == "OK"
-    expect send("sam", "BUNDLE 1").starts_with("BUNDLE 1 size=20 ")
-    expect lines_of(send("sam", "BOARD"), "CUTTING")
-      == "CUTTING planned=1 expected=1 shirts=30 next=0 late=-"
-  })
-}
-
-test "when two supervisors overfill the plan at once, one is refused and leaves nothing on it" {
-  with_server(() => {
-    set_clock("08:00")
-    for i in 0..2 { sign_in("client-{i}") }
-    replies = simulate(only: [], () => tasks.map_index(2, i => {
-      send("client-{i}", "PLAN {1_000 * i + 1} {1_000 * i + 501} 1 2027-01-08T08:00:00Z 0")
-    }))
-
-    expect replies.sorted() == ["ERR full", "OK"]
-    expect lines_of(send("client-0", "BOARD"), "CUTTING").starts_with("CUTTING planned=501 ")
+    expect send("after", "PUTBACK ann 1") is "OK" | "ERR unheld"
+    run("after", ["TAKE ann 1"])
+    move_clock(10m)
+    run("after", ["DONE ann 1"])
+    expect rate(send("after", "BOARD"), "shoulder") == 10
   })
 }
 
@@ -766,83 +855,6 @@ test "whatever fails, a planned bundle that's being cut is either on the plan or
     expect was_cut or reply != "OK"
     expect lines_of(send("after", "BOARD"), "CUTTING")
       .contains(if was_cut { " planned=0 " } else { " planned=1 " })
-  })
-}
-
-// ## Going back to one's own machine
-
-test "an operator's own machine survives a restart" {
-  with_server(() => {
-    sign_in("before")
-    run("before", spare_ann)
-    run("before", ["MOVE ann m1", "OUT ann"])
-
-    restart(each(Stop.all))
-    sign_in("line", "terminal")
-    run("line", ["BACK ann"])
-    expect place(send("line", "CREW"), "ann") == at_m1
-  })
-}
-
-// The last build that had no BACK wrote this data folder. Ann is at m1, sewing bundle 1's 20
-// shirts. Bo has clocked out from m2, which put bundle 2's 30 back on the pile.
-const before_back = Sample { files: saved_0005, saved_at: Moment.from_ms(1_799_331_338_888) }
-const saved_0005 = embed "samples/saved-0005/"
-
-test "an earlier build's data opens as it was, and only those who were in have a machine" {
-  with_server(() => {
-    upgrade_from(before_back)
-    expect send("sam", "CREW") == """
-      OPERATOR ann status=working machine=m1 skills=shoulder,neck
-      OPERATOR bo status=away machine=- skills=shoulder
-      MACHINE m1 station=shoulder status=ok
-      MACHINE m2 station=shoulder status=ok
-      OK
-      """
-    board = send("sam", "BOARD")
-    expect lines_of(board, "PIECES") == "PIECES cut=150 waiting=130 sewing=20 finished=0 scrapped=0"
-    expect lines_of(board, "PILE shoulder") == "PILE shoulder shirts=30 waiting=2 sewing=1"
-
-    run("sam", ["BACK bo", "OUT ann"])
-    restart(:signal)
-    sign_in("after")
-    run("after", ["BACK ann"])
-    crew = send("after", "CREW")
-    expect (place(crew, "ann"), place(crew, "bo")) == (at_m1, spare)
-  })
-}
-
-test "if an operator comes back as their machine is given away, only one of the two gets it" {
-  with_server(() => {
-    sign_in("sam")
-    sign_in("line", "terminal")
-    run("sam", spare_ann)
-    run("sam", ["ACCEPT 1", "OPERATOR bo shoulder", "IN bo", "OUT ann"])
-    (request, refusal) = each(("ACCEPT 2", "ERR outdated"), ("MOVE bo m1", "ERR occupied"))
-    (moved, back) = simulate(
-      only: [],
-      () => tasks.all(() => send("sam", request), () => send("line", "BACK ann")),
-    )
-    expect back == "OK"
-    expect moved == "OK" or moved == refusal
-    crew = send("sam", "CREW")
-    expect (place(crew, "ann"), place(crew, "bo"))
-      == if moved == "OK" { (spare, at_m1) } else { (at_m1, spare) }
-  })
-}
-
-test "when two who left the same machine come back at once, only one gets it" {
-  with_server(() => {
-    sign_in("sam")
-    run("sam", ["MACHINE m1 hem"])
-    for name in ["ann", "bo"] {
-      sign_in(name, "terminal")
-      run("sam", ["OPERATOR {name} hem", "IN {name}", "MOVE {name} m1", "OUT {name}"])
-    }
-
-    replies = simulate(only: [], () => tasks.map(["ann", "bo"], name => send(name, "BACK {name}")))
-    expect replies == ["OK", "OK"]
-    expect ["ann", "bo"].map(name => place(send("sam", "CREW"), name)).sorted() == [spare, at_m1]
   })
 }
 
