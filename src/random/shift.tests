@@ -1,12 +1,13 @@
 // Plays random shifts, and compares the board with a plain model of the bundles, the timings and
 // the plan. The model also says which reports have to be accepted, and which refused.
 import random
-import time
-import ./floor { Floor }
-import ./replies { field, line_of, number }
-import ./stations
+import ../floor { Floor }
+import ../replies { field, line_of, number }
+import ../stations
+import ./common { is_expected, machine_of, people, plan_request, position, random_line, route }
 
-const route: List<Str> = ["shoulder", "neck", "cuff", "join", "side", "hem", "check"]
+// ## The model
+
 const standards: List<Int> = [180, 100, 130, 70, 80, 120, 110]
 
 // Some bodies, sleeves or shirts that are tied together.
@@ -27,8 +28,6 @@ fn Lot.shirts(self) -> Int {
 fn Lot.can_go_back_to(self, station: Str) -> Bool {
   @part == "shirts" or (@part == "sleeves") == (station == "cuff")
 }
-
-fn position(station: Str) -> Int { route.find(station) else panic("no such station") }
 
 fn Lot.pieces(self) -> Int {
   if @part == "shirts" { 3 * @count } else { @count }
@@ -223,8 +222,6 @@ fn Model.break_machine(edit self, machine: Str) {
   }
 }
 
-fn is_expected(due: Moment, now: Moment) -> Bool { due - 1h <= now <= due + 10m }
-
 fn Model.cutting_line(self) -> Text {
   expected = @plan.values().filter(it => is_expected(it.1, @now)).map(it => it.0)
   late = @plan.filter_map((bundle, it) => if @now > it.1 + 10m { bundle } else { none }).sorted()
@@ -235,33 +232,13 @@ fn Model.cutting_line(self) -> Text {
   "CUTTING {counts} next={next} late={listed}"
 }
 
-// ## Reading replies
-
-fn machine_of(edit line: Floor, operator: Str) -> Text {
-  field(line_of(line.send("CREW"), "OPERATOR", operator), "machine")
-}
+// ## A shift
 
 // Returns "" for an operator who has no machine.
 fn station_of(edit line: Floor, operator: Str) -> Text {
   crew = line.send("CREW")
   machine = field(line_of(crew, "OPERATOR", operator), "machine")
   if machine == "-" { "" } else { field(line_of(crew, "MACHINE", machine), "station") }
-}
-
-// ## A shift
-
-const people = 10
-
-// Each station has two machines, and each operator knows two or three stations.
-fn random_line(edit rng: random.Rng) -> Floor {
-  var line = floor.after([])
-  for i in 0..14 { line.run(["MACHINE m{i} {route[i % 7]}"]) }
-  for i in 0..people {
-    skills = "{route[i % 7]} {route[rng.below(7)]} {route[rng.below(7)]}"
-    line.run(["OPERATOR o{i} {skills}", "IN o{i}", "MOVE o{i} m{i}"])
-  }
-
-  line
 }
 
 fn report_work(edit line: Floor, edit model: Model, edit rng: random.Rng, operator: Str) {
@@ -308,10 +285,6 @@ fn report_work(edit line: Floor, edit model: Model, edit rng: random.Rng, operat
 fn replace_operator(edit line: Floor, name: Str) {
   skills = field(line_of(line.send("CREW"), "OPERATOR", name), "skills").replace(",", " ")
   line.run(["OUT {name}", "REMOVE OPERATOR {name}", "OPERATOR {name} {skills}", "IN {name}"])
-}
-
-fn plan_request(first: Int, last: Int, shirts: Int, start: Moment, seconds: Int) -> Text {
-  "PLAN {first} {last} {shirts} {time.Timestamp.of(start)} {seconds}"
 }
 
 // Plans or drops a few numbers, around the next one to be cut.
@@ -405,240 +378,4 @@ test "a random shift agrees with the model, and its suggestions can be taken and
       if rng.below(2) == 0 { line.run(["ACCEPT {suggestion.words().list()[1]}"]) }
     }
   }
-}
-
-// ## Any commands at all
-
-// Returns a command that may make no sense, about so few things that they often clash.
-fn any_command(edit rng: random.Rng, line: Floor) -> Text {
-  state = line.state
-  (operator, machine, station) = ("o{rng.below(3)}", "m{rng.below(5)}", route[rng.below(5)])
-  bundle = state.held_by(operator) else rng.choice(state.open.all().keys()) else 1
-  part = ["bodies", "sleeves", "shirts"][rng.below(3)]
-  had = state.open.get(bundle)
-    .map(it => if part == "sleeves" { it.sleeves.pieces } else { it.bodies.pieces })
-  first = state.pieces_cut / 9 + rng.below(3)
-  start = line.now + 1m * (rng.below(120) - 30)
-  match rng.below(107) {
-    0..=4 if state.open.size() < 2 => "CUT {state.pieces_cut / 9 + rng.below(2)} 3"
-    5..=34 => "TAKE {operator} {bundle} {bundle}"
-    35..=44 => "DONE {operator} {bundle}"
-    45 => "PUTBACK {operator} {bundle}"
-    46..=55 => "REWORK {operator} {bundle} {station} {1 + rng.below(3)}"
-    56..=61 => "SCRAP {operator} {bundle} {part} 1 OF {had else 1}"
-    62 if rng.below(4) == 0 => "WRITEOFF {bundle}"
-    63 => "OPERATOR {operator} {station} {route[rng.below(5)]}"
-    64..=66 => "OPERATOR {operator} {route.join(" ")}"
-    67 | 68 => ["OUT {operator}", "BROKEN {machine}"][rng.below(2)]
-    69 | 70 => ["REMOVE OPERATOR {operator}", "REMOVE MACHINE {machine}"][rng.below(2)]
-    71..=75 => "IN {operator}"
-    76..=79 => "FIXED {machine}"
-    80..=83 => "MACHINE m{position(station)} {station}"
-    84..=89 => "ACCEPT {state.suggestions.open?.id else 1}"
-    100 | 101 => plan_request(first, first + rng.below(3), 3, start, rng.below(900))
-    102 | 103 => "UNPLAN {first} {first + rng.below(3)}"
-    104..=106 => "BACK {operator}"
-    else => "MOVE {operator} {machine}"
-  }
-}
-
-fn everything(edit line: Floor) -> List<Text> {
-  numbers = line.state.open.all().keys() + line.state.planned.all().keys()
-  bundles = numbers.map(number => line.send("BUNDLE {number}"))
-  [line.send("BOARD"), line.send("CREW")] + bundles
-}
-
-// A client that gets no reply can't tell whether its line was run, so it sends it again.
-test "after any commands the board can be drawn, and a repeated line changes nothing" (seed: u64) {
-  var rng = random.new(seed), line = floor.after([])
-  for _ in 0..1_000 {
-    line.now += 1s * (rng.below(400) - 40)  // Now and then the clock is set back.
-    command = any_command(edit rng, line)
-    if line.send(command) != "OK" { continue }
-    once = everything(edit line)
-    _ = line.send(command)
-    expect (command, everything(edit line)) == (command, once)
-  }
-}
-
-// ## Going back to one's own machine
-
-// Returns a command about three operators who share three machines, and often take breaks.
-fn break_time_command(edit rng: random.Rng) -> Text {
-  (operator, machine, bundle) = ("o{rng.below(3)}", "m{rng.below(3)}", 1 + rng.below(3))
-  match rng.below(40) {
-    0..=4 => "OUT {operator}"
-    5..=11 => "BACK {operator}"
-    12 => "IN {operator}"
-    13..=17 => "TAKE {operator} {bundle}"
-    18 => "PUTBACK {operator} {bundle}"
-    19 => "BROKEN {machine}"
-    20..=22 => "FIXED {machine}"
-    23 => ["REMOVE OPERATOR {operator}", "REMOVE MACHINE {machine}"][rng.below(2)]
-    24..=26 => "MACHINE {machine} {["shoulder", "cuff"][rng.below(2)]}"
-    27 => "OPERATOR {operator} {["shoulder", "cuff"][rng.below(2)]}"
-    28 | 29 => "OPERATOR {operator} shoulder cuff"
-    else => "MOVE {operator} {machine}"
-  }
-}
-
-// Returns what CREW should show after BACK. `loaded` is the machines that have bundles on them.
-fn crew_after_back(crew: Str, operator: Str, own: Str, loaded: [Text]) -> Text {
-  is_seated = own != "-"
-    and field(line_of(crew, "MACHINE", own), "status") == "ok"
-    and field(line_of(crew, "OPERATOR", operator), "skills")
-      .contains(field(line_of(crew, "MACHINE", own), "station"))
-    and not crew.contains(" machine={own} ")
-    and not loaded.has(own)
-  place: Text = if is_seated { "working machine={own}" } else { "spare machine=-" }
-  crew.replace("OPERATOR {operator} status=away machine=-", "OPERATOR {operator} status={place}")
-}
-
-test "after any breaks, BACK seats just whom the model says, and moves nothing else" (seed: u64) {
-  var rng = random.new(seed), line = floor.after(["CUT 1 3", "CUT 2 3", "CUT 3 3"])
-  var own = Map<Text, Text>(), took_at = Map<Text, Text>()
-  for _ in 0..600 {
-    (command, crew) = (break_time_command(edit rng), line.send("CREW"))
-    bundles = [1, 2, 3].map(bundle => line.send("BUNDLE {bundle}"))
-    reply = line.send(command)
-    match command.words().list()[..] {
-      ["BACK", operator] if crew.contains("OPERATOR {operator} ") => {
-        loaded = took_at.filter_map((holder, machine) => {
-          if bundles.any(it => it.contains(" operator={holder} ")) { copy machine } else { none }
-        })
-
-        expect reply == "OK"
-        expect line.send("CREW")
-          == crew_after_back(crew, operator, own.get(operator) else "-", loaded)
-        expect [1, 2, 3].map(bundle => line.send("BUNDLE {bundle}")) == bundles
-      }
-      _ if reply != "OK" => {}
-      ["OUT", operator] if not crew.contains("OPERATOR {operator} status=away") =>
-        own[operator] = field(line_of(crew, "OPERATOR", operator), "machine")
-      ["TAKE", operator, _] => took_at[operator] = machine_of(edit line, operator)
-      ["REMOVE", "OPERATOR", operator] => _ = own.swap_remove(operator)
-      ["REMOVE", "MACHINE", machine] => own.retain((_, it) => it != machine)
-      else => {}
-    }
-  }
-}
-
-// ## The forecast
-
-fn waiting_at(board: Str, station: Str) -> List<Int> {
-  field(line_of(board, "PILE", station), "waiting").split(',').filter_map(it => it.to_int())
-}
-
-fn size_of(edit line: Floor, bundle: Int) -> Int {
-  number(line.send("BUNDLE {bundle}").lines()[0], "size")
-}
-
-// Plans some bundles among those that were cut. Returns the expected ones' shirts and times.
-fn plan_cutting(edit line: Floor, edit rng: random.Rng) -> Map<Int, (Int, Moment)> {
-  var plan = Map<Int, (Int, Moment)>()
-  for _ in 0..rng.below(4) {
-    (first, shirts, seconds) = (1 + rng.below(40), 1 + rng.below(15), 20 * rng.below(30))
-    start = line.now + 1m * (rng.below(100) - 30)
-    _ = line.send(plan_request(first, first + 9, shirts, start, seconds))
-    for bundle in first..=first + 9 {
-      if line.send("BUNDLE {bundle}").starts_with("BUNDLE") { continue }
-      plan[bundle] = (shirts, start + 1s * ((bundle - first) * seconds))
-    }
-  }
-
-  plan.retain((_, it) => is_expected(it.1, line.now))
-  plan
-}
-
-// Times every station at 70, 140 or 210. No shirt then takes a whole number of microseconds, but
-// work often ends exactly on a minute, or just as other work does.
-fn time_for_ties(edit line: Floor, edit rng: random.Rng) {
-  line.run(["CUT 100 7"])
-  for i in 0..7 { line.sew_for(6m / (1 + rng.below(3)), "o{i}", 100) }
-}
-
-test "an hour that's cut and sewn as expected turns out as it was forecast" (seed: u64) {
-  var rng = random.new(seed)
-  var line = random_line(edit rng)
-  has_ties = rng.below(2) == 0
-  if has_ties { time_for_ties(edit line, edit rng) }
-  for bundle in 1..=rng.below(20) { line.run(["CUT {bundle} {1 + rng.below(15)}"]) }
-  for _ in 0..rng.below(150) {
-    (operator, bundle) = ("o{rng.below(people)}", 1 + rng.below(4))
-    if line.send("TAKE {operator} {bundle} {bundle}") != "OK" { continue }
-    if not has_ties { line.now += 1s * rng.below(300) }
-    line.run(["DONE {operator} {bundle}"])
-  }
-
-  // Some have had a bundle in hand for a few minutes.
-  var in_hand = Map<Int, Int>()
-  for i in 0..people {
-    bundle = rng.choice(waiting_at(line.board("PILE"), route[i % 7])) else continue
-    if rng.below(3) > 0 { continue }
-    line.run(["TAKE o{i} {bundle} {bundle}"])
-    in_hand[i] = bundle
-  }
-
-  minutes_held = rng.below(5)
-  line.now += 1m * minutes_held
-  plan = plan_cutting(edit line, edit rng)
-  (forecast, pace) = (line.send("BOARD"), line.state.balance(line.now).speeds)
-  speeds = List.filled_by(people, i => pace.expected("o{i}", stations.Station.all[i % 7]))
-
-  // These times are exact, since every speed divides the number that stands for a second.
-  var second: i128 = 1
-  for speed in speeds { second *= speed }
-  (minute, hour) = (60 * second, 3_600 * second)
-
-  var coming = Map<Int, (Int, i128)>(), jobs = Map<Int, (Int, i128)>()
-  for bundle, (shirts, due) in plan {
-    coming[bundle] = (shirts, second * (due - line.now).seconds())
-  }
-
-  for i, bundle in in_hand {
-    jobs[i] = (bundle, hour * size_of(edit line, bundle) / speeds[i] - minute * minutes_held)
-  }
-
-  var clock: i128 = 0, dry_in = Map<Text, Int>()
-  var idle = Map.of(route, station => (station, i128(0)))
-  while clock <= hour {
-    for bundle, (shirts, due) in coming {
-      if due <= clock { line.run(["CUT {bundle} {shirts}"]) }
-    }
-
-    coming.retain((_, it) => it.1 > clock)
-    for i, (bundle, ends) in jobs {
-      if ends <= clock { line.run(["DONE o{i} {bundle}"]) }
-    }
-
-    jobs.retain((_, job) => job.1 > clock)
-    for i in 0..people {
-      if jobs.has(i) { continue }
-      bundle = waiting_at(line.board("PILE"), route[i % 7]).min() else {
-        _ = dry_in.get_or_insert(route[i % 7], Int(clock / minute))
-        continue
-      }
-
-      line.run(["TAKE o{i} {bundle} {bundle}"])
-      jobs[i] = (bundle, clock + hour * size_of(edit line, bundle) / speeds[i])
-    }
-
-    next = (jobs.values() + coming.values()).map(it => it.1).min() else (2 * hour)
-    for i in 0..people {
-      if not jobs.has(i) { idle[route[i % 7]] += min(next, hour) - clock }
-    }
-
-    clock = next
-  }
-
-  board = line.send("BOARD")
-  for station in route {
-    expected = line_of(forecast, "FORECAST", station)
-    expect field(expected, "dry_in").to_int() == dry_in.get(station)
-    expect number(expected, "idle") == Int(idle[station] / minute)
-    expect field(expected, "pile") == field(line_of(board, "PILE", station), "shirts")
-  }
-
-  pieces = number(board.lines()[1], "finished") - number(forecast.lines()[1], "finished")
-  expect forecast.lines().has("OUTPUT shirts={pieces / 3}")
 }
