@@ -1,5 +1,19 @@
 import ./floor
 
+test "the board's lines come in a fixed order, and each station's in the order of the line" {
+  stations = ["shoulder", "neck", "cuff", "join", "side", "hem", "check"]
+  expected = ["BOARD", "PIECES"]
+    + stations.map(it => "PILE {it}")
+    + ["UNMATCHED"]
+    + stations.map(it => "STATION {it}")
+    + stations.map(it => "FORECAST {it}")
+    + ["OUTPUT", "CUTTING"]
+
+  var line = floor.ann_at_m1(["CUT 1 20"])
+  headings = line.send("BOARD").lines().map(it => it.words().filter(word => not word.has('=')))
+  expect headings.map(words => words.join(" ")) == expected
+}
+
 test "the board shows each pile, and the bundles that wait at the join for their other half" {
   var line = floor.staffed()
   for number in 1..=6 { line.run(["CUT {number} {10 * number}"]) }

@@ -2,7 +2,7 @@
 // the plan. The model also says which reports have to be accepted, and which refused.
 import random
 import ../floor { Floor }
-import ../replies { field, line_of, number }
+import ../replies { field, line_of, lines_of, rate }
 import ../stations
 import ./common { is_expected, machine_of, people, plan_request, position, random_line, route }
 
@@ -74,7 +74,7 @@ fn Model.listed(self, is_listed: fn(Lot) -> Bool) -> Text {
   if numbers.is_empty() { "-" } else { numbers.map(it => "{it}").join(",") }
 }
 
-fn Model.pile_lines(self) -> List<Text> {
+fn Model.pile_lines(self) -> Text {
   on_line = Set.of(@lots.map(lot => lot.bundle))
   piles = route.map(station => {
     shirts = on_line.filter_map(bundle => @waiting(station, bundle)).sum()
@@ -83,13 +83,17 @@ fn Model.pile_lines(self) -> List<Text> {
     "PILE {station} shirts={shirts} waiting={waiting} sewing={sewing}"
   })
 
+  piles.join("\n")
+}
+
+fn Model.unmatched_line(self) -> Text {
   alone = ["bodies", "sleeves"].map(part => @listed(lot => {
     lot.part == part
       and lot.at == "join"
       and @lots.any(it => it.bundle == lot.bundle and it.at != "join")
   }))
 
-  piles + ["UNMATCHED bodies={alone[0]} sleeves={alone[1]}"]
+  "UNMATCHED bodies={alone[0]} sleeves={alone[1]}"
 }
 
 fn Model.add_bundle(edit self, size: Int) {
@@ -319,11 +323,10 @@ fn try_suggestion(take line: Floor, suggestion: Str) {
   line.run(["ACCEPT {suggestion.words().list()[1]}"])
   after = line.board("STATION")
 
-  slowest = line_of(before, "STATION", target)
-  expect field(slowest, "slowest") == "yes"
-  expect number(line_of(after, "STATION", target), "rate") > number(slowest, "rate")
+  expect field(line_of(before, "STATION", target), "slowest") == "yes"
+  expect rate(after, target) > rate(before, target)
   if source != "" and field(line_of(after, "STATION", source), "slowest") == "yes" {
-    expect number(line_of(after, "STATION", source), "rate") > number(slowest, "rate")
+    expect rate(after, source) > rate(before, target)
   }
 }
 
@@ -363,17 +366,18 @@ test "a random shift agrees with the model, and its suggestions can be taken and
       else => report_work(edit line, edit model, edit rng, operator)
     }
 
-    board = line.send("BOARD").lines().map(it => copy it)
-    expect board[1] == model.pieces_line()
-    expect board[2..10] == model.pile_lines()
-    expect board[25] == model.cutting_line()
+    board = line.send("BOARD")
+    expect lines_of(board, "PIECES") == model.pieces_line()
+    expect lines_of(board, "PILE") == model.pile_lines()
+    expect lines_of(board, "UNMATCHED") == model.unmatched_line()
+    expect lines_of(board, "CUTTING") == model.cutting_line()
     own = line.state.balance(line.now).speeds.own
     for station in stations.Station.all {
       expect own.get((operator, station)) == model.speed(operator, station.name)
     }
 
-    if board.first_where(it => it.starts_with("SUGGEST")) is some(suggestion)
-        and rng.below(3) == 0 {
+    suggestion = lines_of(board, "SUGGEST")
+    if suggestion != "" and rng.below(3) == 0 {
       try_suggestion(copy line, suggestion)
       if rng.below(2) == 0 { line.run(["ACCEPT {suggestion.words().list()[1]}"]) }
     }
