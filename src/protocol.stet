@@ -73,67 +73,91 @@ pub fn parse_login(line: [u8]) -> (Role, Text)? {
   (try Role.from_name(role), token)
 }
 
-fn is_verb(word: Str) -> Bool {
-  word is "CUT" | "OPERATOR" | "MACHINE" | "REMOVE" | "IN" | "OUT" | "MOVE" | "BROKEN" | "FIXED"
-    | "BOARD" | "WATCH" | "CREW" | "BUNDLE" | "TAKE" | "DONE" | "PUTBACK" | "REWORK" | "SCRAP"
-    | "WRITEOFF" | "ACCEPT" | "PLAN" | "UNPLAN" | "BACK"
-}
-
+// Each verb has one arm, here or in `parse_command`, which returns if the arguments have its shape.
+// So only a word with no arm is `unknown`, which closes the connection.
 pub fn parse(line: [u8]) -> Request {
   text = line.utf8() else fail Rejection.unknown
-  match text.words().list()[..] {
-    ["BOARD"] => :query(:board)
-    ["WATCH"] => :watch
-    ["CREW"] => :query(:crew)
-    ["BUNDLE", bundle] => :query(:bundle(parse_bundle(bundle)))
-    words => :command(parse_command(words))
+  words = text.words().list()
+  verb = words.first() else fail Rejection.unknown
+  args = words[1..]
+  match verb {
+    "BOARD" => if args is [] { return :query(:board) }
+    "WATCH" => if args is [] { return :watch }
+    "BUNDLE" => if args is [bundle] { return :query(:bundle(parse_bundle(bundle))) }
+    "CREW" => if args is [] { return :query(:crew) }
+    else => if parse_command(verb, args) is some(command) { return :command(command) }
   }
+
+  fail Rejection.args
 }
 
-fn parse_command(words: [Str]) -> Command {
-  match words {
-    ["CUT", bundle, size] => :cut(parse_bundle(bundle), parse_shirts(size))
-    ["TAKE", operator, bundle] => :pick_up(parse_name(operator), parse_bundle(bundle), none)
-    ["TAKE", operator, bodies, sleeves] =>
-      :pick_up(parse_name(operator), parse_bundle(bodies), parse_bundle(sleeves))
-    ["DONE", operator, bundle] => :pass_on(parse_name(operator), parse_bundle(bundle))
-    ["PUTBACK", operator, bundle] => :put_back(parse_name(operator), parse_bundle(bundle))
-    ["REWORK", operator, bundle, to, shirts] => :send_back(
-      parse_name(operator),
-      parse_bundle(bundle),
-      parse_station(to),
-      parse_shirts(shirts),
-    )
-    ["SCRAP", operator, bundle, part, count, "OF", had] => :scrap(
-      parse_name(operator),
-      parse_bundle(bundle),
-      Part.from_name(part) else fail Rejection.bad,
-      parse_pieces(count),
-      parse_pieces(had),
-    )
-    ["WRITEOFF", bundle] => :write_off(parse_bundle(bundle))
-    ["PLAN", first, last, shirts, start, gap] => :plan(Batch {
-      first: parse_bundle(first),
-      last: parse_bundle(last),
-      shirts: parse_shirts(shirts),
-      start: cutting.parse_time(start) else fail Rejection.bad,
-      gap: Gap.of(parse_number(gap)) else fail Rejection.bad,
-    })
-    ["UNPLAN", first, last] => :unplan(parse_bundle(first), parse_bundle(last))
-    ["OPERATOR", operator, _, ..] => :set_skills(parse_name(operator), parse_skills(words[2..]))
-    ["REMOVE", "OPERATOR", operator] => :remove_operator(parse_name(operator))
-    ["IN", operator] => :clock_in(parse_name(operator))
-    ["OUT", operator] => :clock_out(parse_name(operator))
-    ["BACK", operator] => :come_back(parse_name(operator))
-    ["MOVE", operator, machine] => :move(parse_name(operator), parse_name(machine))
-    ["ACCEPT", id] => :accept(parse_number(id))
-    ["MACHINE", machine, station] => :add_machine(parse_name(machine), parse_station(station))
-    ["REMOVE", "MACHINE", machine] => :remove_machine(parse_name(machine))
-    ["BROKEN", machine] => :mark_broken(parse_name(machine))
-    ["FIXED", machine] => :mark_fixed(parse_name(machine))
-    [verb, ..] if is_verb(verb) => fail Rejection.args
+// Returns none if the arguments don't have the verb's shape. The verbs are in README.md's order.
+fn parse_command(verb: Str, args: [Str]) -> Command? {
+  match verb {
+    "CUT" => if args is [bundle, size] { return :cut(parse_bundle(bundle), parse_shirts(size)) }
+    "TAKE" => if args is [operator, bundle] {
+      return :pick_up(parse_name(operator), parse_bundle(bundle), none)
+    } else if args is [operator, bodies, sleeves] {
+      return :pick_up(parse_name(operator), parse_bundle(bodies), parse_bundle(sleeves))
+    }
+    "DONE" => if args is [operator, bundle] {
+      return :pass_on(parse_name(operator), parse_bundle(bundle))
+    }
+    "PUTBACK" => if args is [operator, bundle] {
+      return :put_back(parse_name(operator), parse_bundle(bundle))
+    }
+    "REWORK" => if args is [operator, bundle, to, shirts] {
+      return :send_back(
+        parse_name(operator),
+        parse_bundle(bundle),
+        parse_station(to),
+        parse_shirts(shirts),
+      )
+    }
+    "SCRAP" => if args is [operator, bundle, part, count, "OF", had] {
+      return :scrap(
+        parse_name(operator),
+        parse_bundle(bundle),
+        Part.from_name(part) else fail Rejection.bad,
+        parse_pieces(count),
+        parse_pieces(had),
+      )
+    }
+    "IN" => if args is [operator] { return :clock_in(parse_name(operator)) }
+    "OUT" => if args is [operator] { return :clock_out(parse_name(operator)) }
+    "BACK" => if args is [operator] { return :come_back(parse_name(operator)) }
+    "BROKEN" => if args is [machine] { return :mark_broken(parse_name(machine)) }
+    "FIXED" => if args is [machine] { return :mark_fixed(parse_name(machine)) }
+    "ACCEPT" => if args is [id] { return :accept(parse_number(id)) }
+    "MOVE" => if args is [operator, machine] {
+      return :move(parse_name(operator), parse_name(machine))
+    }
+    "WRITEOFF" => if args is [bundle] { return :write_off(parse_bundle(bundle)) }
+    "PLAN" => if args is [first, last, shirts, start, gap] {
+      return :plan(Batch {
+        first: parse_bundle(first),
+        last: parse_bundle(last),
+        shirts: parse_shirts(shirts),
+        start: cutting.parse_time(start) else fail Rejection.bad,
+        gap: Gap.of(parse_number(gap)) else fail Rejection.bad,
+      })
+    }
+    "UNPLAN" => if args is [first, last] { return :unplan(parse_bundle(first), parse_bundle(last)) }
+    "OPERATOR" => if args is [operator, _, ..] {
+      return :set_skills(parse_name(operator), parse_skills(args[1..]))
+    }
+    "MACHINE" => if args is [machine, station] {
+      return :add_machine(parse_name(machine), parse_station(station))
+    }
+    "REMOVE" => if args is ["OPERATOR", operator] {
+      return :remove_operator(parse_name(operator))
+    } else if args is ["MACHINE", machine] {
+      return :remove_machine(parse_name(machine))
+    }
     else => fail Rejection.unknown
   }
+
+  none
 }
 
 fn parse_number(word: Str) -> Int { word.parse_digits(10) else fail Rejection.bad }

@@ -10,6 +10,11 @@ test "a malformed request is told what's wrong with it" {
   ) fails :bad
 }
 
+test "a request with the wrong shape is told so, even if its arguments are malformed too" {
+  request = each("IN Ann Bo", "TAKE Ann 0 0 0", "REMOVE BUNDLE 0", "SCRAP Ann 0 bodies 1 of 2")
+  expect parse(request) fails :args
+}
+
 test "no line makes the parser panic" (line: List<u8>) {
   _ = parse(line) catch _ { return }
 }
