@@ -15,9 +15,9 @@ const horizon = 1h
 pub data Outlook {
   // How long it is until one of the station's operators has nothing to sew, if that's within the
   // hour.
-  dry_in: Duration? = none,
-  pile: Int = 0,        // The shirts that are waiting there at the end of the hour.
-  idle: Duration = 0s,  // The time that its operators have no bundle in hand, added together.
+  dry_in: Duration?,
+  pile: Int,       // The shirts that are waiting there at the end of the hour.
+  idle: Duration,  // The time that its operators have no bundle in hand, added together.
 }
 
 pub data Forecast { outlooks: Map<Station, Outlook>, shirts_finished: Int }
@@ -39,38 +39,42 @@ pub fn project(
     run.clock = next
   }
 
-  on_line = run.bundles.values()
-  for station, edit outlook in run.outlooks {
-    outlook.pile = on_line.sum(bundle => bundle.shirts_waiting_at(station))
-    outlook.idle = run.scale.duration(run.idle[station])
+  finished = run.bundles.values().filter(bundle => bundle.stage is :finished)
+  Forecast {
+    outlooks: Map.of(Station.all, station => (station, run.outlook(station))),
+    shirts_finished: finished.sum(it => it.bodies.pieces),
   }
-
-  finished = on_line.filter(bundle => bundle.stage is :finished)
-  Forecast { outlooks: run.outlooks, shirts_finished: finished.sum(it => it.bodies.pieces) }
 }
 
-data Job { bundle: BundleNumber, ends: Ticks }
-
-data Seat { machine: Name, station: Station, per_shirt: Ticks }
-
-data Arrival { bundle: BundleNumber, shirts: Shirts, due: Ticks }
-
-// An operator who was just moved may have a job from their old machine, whatever their seat is now.
-data Worker { name: Name, seat: Seat?, job: Job? }
-
-// Its ticks count from `start`.
+// The line as the hour is played out. Its ticks count from the moment of the forecast.
 type Run {
-  start: Moment,
   scale: Scale,
   clock: Ticks,
   end: Ticks,
   bundles: Map<BundleNumber, Bundle>,
+  piles: Map<Station, Pile>,
   coming: List<Arrival>,  // The one that's due first is last.
-  workers: List<Worker>,
-  piles: Map<Station, Heap<BundleNumber>>,
-  idle: Map<Station, Ticks>,
-  outlooks: Map<Station, Outlook>,
+  workers: List<Worker>,  // In the order that they were added, which is who takes first.
 }
+
+type Pile = Heap<BundleNumber>
+
+data Arrival { bundle: BundleNumber, shirts: Shirts, due: Ticks }
+
+// An operator who was just moved may have a job from their old machine, whatever their seat is now.
+data Worker {
+  name: Name,
+  seat: Seat?,
+  task: Task,
+  idle: Ticks,                // Their time with no bundle in hand, before the current task.
+  ran_dry_at: Ticks? = none,  // When they first found their pile empty.
+}
+
+data Seat { machine: Name, station: Station, per_shirt: Ticks }
+
+type Task = job(bundle: BundleNumber, ends: Ticks) | free(since: Ticks)
+
+// ## Setting up
 
 fn Run.new(
   take open: Map<BundleNumber, Bundle>,
@@ -80,11 +84,43 @@ fn Run.new(
   now: Moment,
 ) -> Run {
   scale = Scale(pace.all())
+  piles = piles_of(open)
+  coming = arrivals(expected, scale, now)
+  jobs = jobs_in_hand(open, pace, scale, now)
+  workers = people.operators.map((name, _) => Worker {
+    name,
+    seat: seat_of(name, people, pace, scale),
+    task: jobs.get(name) else Task.free(scale.ticks(0s)),
+    idle: scale.ticks(0s),
+  })
+
   (clock, end) = (scale.ticks(0s), scale.ticks(horizon))
-  var jobs = Map<Name, Job>()
-  var piles = Map.of(Station.all, station => (station, Heap<BundleNumber>()))
+  Run { scale, clock, end, bundles: open, piles, coming, workers }
+}
+
+fn piles_of(open: Map<BundleNumber, Bundle>) -> Map<Station, Pile> {
+  var piles = Map.of(Station.all, station => (station, Pile()))
   for number, bundle in open {
     for station in ready_stations(bundle) { piles[station].push(number, is_lower) }
+  }
+
+  piles
+}
+
+fn arrivals(expected: [(BundleNumber, Planned)], scale: Scale, now: Moment) -> List<Arrival> {
+  expected.sorted_by(row => row.1.due).reversed().map(((bundle, planned)) => {
+    Arrival { bundle, shirts: planned.shirts, due: scale.ticks(planned.due - now) }
+  })
+}
+
+fn jobs_in_hand(
+  open: Map<BundleNumber, Bundle>,
+  pace: Speeds,
+  scale: Scale,
+  now: Moment,
+) -> Map<Name, Task> {
+  var jobs = Map<Name, Task>()
+  for number, bundle in open {
     for place in bundle.places() {
       hand = place.hand else continue
       per_shirt = scale.per_shirt(pace.expected(hand.operator, place.station))
@@ -93,45 +129,28 @@ fn Run.new(
       // A bundle that's overdue is taken to end now. One can only start later than now if the clock
       // was set back.
       ends = time.sub(scale.ticks(max(now - hand.since, 0s)))
-      jobs[hand.operator] = Job { bundle: number, ends: ticks.later(ends, clock) }
+      jobs[hand.operator] = :job(number, ticks.later(ends, scale.ticks(0s)))
     }
   }
 
-  workers = people.operators.map((name, operator) => {
-    seat: Seat? = match operator.post {
-      :at(machine) => {
-        station = people.machines[machine].station
-        Seat { machine, station, per_shirt: scale.per_shirt(pace.expected(name, station)) }
-      }
-      :away | :spare => none
-    }
-
-    Worker { name, seat, job: jobs.get(name) }
-  })
-
-  // An operator is idle for all of the hour that no job takes up.
-  var idle = Map.of(Station.all, station => (station, scale.ticks(0s)))
-  for worker in workers {
-    seat = worker.seat else continue
-    free_from = ticks.earlier(worker.job?.ends else clock, end)
-    idle[seat.station] = idle[seat.station].add(end.sub(free_from))
-  }
-
-  coming = expected.sorted_by(row => row.1.due).reversed().map(((bundle, planned)) => {
-    Arrival { bundle, shirts: planned.shirts, due: scale.ticks(planned.due - now) }
-  })
-
-  outlooks = Map.of(Station.all, station => (station, Outlook {}))
-  Run { start: now, scale, clock, end, bundles: open, coming, workers, piles, idle, outlooks }
+  jobs
 }
+
+fn seat_of(operator: Name, people: Crew, pace: Speeds, scale: Scale) -> Seat? {
+  :at(machine) = people.operators[operator].post else return none
+  station = people.machines[machine].station
+  Seat { machine, station, per_shirt: scale.per_shirt(pace.expected(operator, station)) }
+}
+
+// ## Playing the hour
 
 // When the next job ends or the next bundle arrives.
 fn Run.next_event(self) -> Ticks? {
   var next = @coming.last()?.due
   for worker in @workers {
-    job = worker.job else continue
-    if next is some(time) and not is_before(job.ends, time) { continue }
-    next = job.ends
+    :job(_, ends) = worker.task else continue
+    if next is some(time) and not is_before(ends, time) { continue }
+    next = ends
   }
 
   next
@@ -148,35 +167,43 @@ fn Run.receive_cutting(edit self) {
 
 fn Run.finish_jobs(edit self) {
   for edit worker in @workers {
-    job = worker.job else continue
-    if is_before(@clock, job.ends) { continue }
-    worker.job = none
+    :job(number, ends) = worker.task else continue
+    if is_before(@clock, ends) { continue }
 
-    edit bundle = @bundles[job.bundle]
+    edit bundle = @bundles[number]
     already_piled = ready_stations(bundle)
     bundle.pass_on(worker.name) catch _ { panic("a worker holds the bundle of their job") }
     for station in ready_stations(bundle) {
-      if not already_piled.has(station) { @piles[station].push(job.bundle, is_lower) }
+      if not already_piled.has(station) { @piles[station].push(number, is_lower) }
     }
+
+    worker.task = :free(@clock)
   }
 }
 
 fn Run.start_jobs(edit self) {
   for edit worker in @workers {
-    if worker.job is not none { continue }
+    if worker.task is not :free(_) { continue }
     seat = worker.seat else continue
     number = @piles[seat.station].pop(is_lower) else {
-      edit outlook = @outlooks[seat.station]
-      if outlook.dry_in is none { outlook.dry_in = @scale.duration(@clock) }
+      if worker.ran_dry_at is none { worker.ran_dry_at = @clock }
       continue
     }
 
+    // Any `since` will do. It's for timing the operator, and the forecast times nobody.
+    hand = Hand { operator: worker.name, machine: seat.machine, since: Moment.epoch() }
     edit bundle = @bundles[number]
-    hand = Hand { operator: worker.name, machine: seat.machine, since: @start }
     bundle.pick_up(seat.station, hand) catch _ { panic("a pile only has bundles that are ready") }
     ends = @clock.add(seat.per_shirt.mul_int(bundle.shirts_to_sew(seat.station)))
-    @idle[seat.station] = @idle[seat.station].sub(ticks.earlier(ends, @end).sub(@clock))
-    worker.job = Job { bundle: number, ends }
+    worker.idle = worker.idle_until(@clock)
+    worker.task = :job(number, ends)
+  }
+}
+
+fn Worker.idle_until(self, time: Ticks) -> Ticks {
+  match @task {
+    :free(since) => @idle.add(time.sub(since))
+    :job(..) => @idle
   }
 }
 
@@ -185,3 +212,17 @@ fn ready_stations(bundle: Bundle) -> List<Station> {
 }
 
 fn is_lower(a: BundleNumber, b: BundleNumber) -> Bool { a < b }
+
+// ## Reading the result
+
+fn Run.outlook(self, station: Station) -> Outlook {
+  team = @workers.filter(worker => worker.seat?.station == station)
+  var idle = @scale.ticks(0s)
+  for worker in team { idle = idle.add(worker.idle_until(@end)) }
+
+  Outlook {
+    dry_in: team.filter_map(worker => worker.ran_dry_at.map(it => @scale.duration(it))).min(),
+    pile: @bundles.map((_, bundle) => bundle.shirts_waiting_at(station)).sum(),
+    idle: @scale.duration(idle),
+  }
+}

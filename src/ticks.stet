@@ -36,10 +36,6 @@ pub fn Scale.duration(self, time: Ticks) -> Duration {
 
 pub fn is_before(time: Ticks, other: Ticks) -> Bool { time.compare(other) < 0 }
 
-pub fn earlier(time: Ticks, other: Ticks) -> Ticks {
-  if is_before(other, time) { other } else { time }
-}
-
 pub fn later(time: Ticks, other: Ticks) -> Ticks {
   if is_before(time, other) { other } else { time }
 }
