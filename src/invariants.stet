@@ -149,39 +149,6 @@ spec fn State.has_timing(self, operator: Name, station: Station, timing: Timing)
   @histories.row((station.name, operator)) is some(history) and history.timings.has(timing)
 }
 
-// An operator's timings count as they did at the TAKE, at a station where they have a bundle in
-// hand. Anywhere else, they count as of now.
-spec fn is_own_speed(
-  found: Speed?,
-  open: OpenBundles,
-  histories: Histories,
-  operator: Name,
-  station: Station,
-  now: Moment,
-) -> Bool {
-  opaque
-  history = histories.row((station.name, operator)) else return found is none
-  if any since: Moment { has_in_hand(open, operator, station, since) } {
-    any since: Moment {
-      has_in_hand(open, operator, station, since) and found == history.speed(since)
-    }
-  } else {
-    found == history.speed(now)
-  }
-}
-
-// The operator has a bundle in hand at the station, and its latest TAKE was at `since`.
-spec fn has_in_hand(open: OpenBundles, operator: Name, station: Station, since: Moment) -> Bool {
-  any number: BundleNumber, place: Place {
-    open.row(number) is some(bundle)
-      and bundle.is_sewn_in(place)
-      and place.station == station
-      and place.hand is some(hand)
-      and hand.operator == operator
-      and hand.since == since
-  }
-}
-
 // ## Suggestions
 
 // The operator is in and is trained for the machine, which works and has nobody and nothing on it.

@@ -1,5 +1,6 @@
 // How fast each operator sews, judging by the bundles that they finished lately.
-import ./bundles { Shirts }
+import server/store
+import ./bundles { Bundle, Place, Shirts }
 import ./crew { Name }
 import ./stations { Station }
 
@@ -14,6 +15,9 @@ pub data Timing { at: Moment, speed: Speed }
 
 // One operator's latest timings at one station, oldest first.
 pub data History { timings: List<Timing> = [] }
+
+// The key is a station's name, and then an operator's.
+pub type Histories = store.Table<(Text, Name), History>
 
 // A timing that's too fast for the station, or too slow for a Speed, is left out. It's from a
 // ticket that was scanned twice in a row or forgotten, and not from sewing.
@@ -35,13 +39,123 @@ pub fn History.record(edit self, station: Station, shirts: Shirts, spent: Durati
   @timings.push(Timing { at: now, speed })
 }
 
-// It's the median, so that one bundle that was held over a break doesn't count for much.
-pub fn History.speed(self, now: Moment) -> Speed? {
-  // Only timings from within two hours count.
-  claim is_median(result, @timings.filter(it => now - 2h <= it.at <= now + 2h).map(it => it.speed))
+// ## An operator's own speed
 
-  // If the clock was set back, a timing can be in the future.
-  median(@timings.filter(it => now - recent <= it.at <= now + recent).map(it => it.speed))
+// Returns each operator's speed at each station where they have a recent timing. A timing's age is
+// measured from their TAKE while they have a bundle in hand there, so that a slow station isn't
+// forgotten during a long bundle. Otherwise it's measured from now.
+pub fn own_speeds(
+  open: [Bundle],
+  histories: Histories,
+  now: Moment,
+) -> Map<(Name, Station), Speed> {
+  claim every name: Name, station: Station {
+    is_own_speed(result.get((name, station)), open, histories, name, station, now)
+  }
+
+  taken = take_times(open)
+  var own = Map<(Name, Station), Speed>()
+  for at, station in Station.all {
+    invariant every name: Name, each: Station {
+      found = own.get((name, each))
+      if Int(each) < at {
+        is_own_speed(found, open, histories, name, each, now)
+      } else {
+        found is none
+      }
+    }
+
+    for row in histories.all().under(station.name) {
+      invariant every name: Name, each: Station {
+        found = own.get((name, each))
+        is_done =
+          Int(each) < at or (each == station and not _rest.rows_left().has((each.name, name)))
+        if is_done { is_own_speed(found, open, histories, name, each, now) } else { found is none }
+      }
+
+      operator = row.key().1
+      as_of = taken.get((operator, station)) else now
+      timed = row.value().speed(as_of)
+      prove is_own_speed(timed, open, histories, operator, station, now)
+      if timed is some(speed) { own[(operator, station)] = speed }
+    }
+  }
+
+  own
+}
+
+// When each operator took the bundle that they have in hand, and at which station.
+fn take_times(open: [Bundle]) -> Map<(Name, Station), Moment> {
+  claim every name: Name, station: Station {
+    if result.get((name, station)) is some(since) { has_in_hand(open, name, station, since) }
+  }
+
+  claim every name: Name, station: Station, since: Moment {
+    if has_in_hand(open, name, station, since) { result.has((name, station)) }
+  }
+
+  var times = Map<(Name, Station), Moment>()
+  for at, bundle in open {
+    invariant every done in open[..at] {
+      every place: Place {
+        if done.is_sewn_in(place) and place.hand is some(hand) {
+          times.has((hand.operator, place.station))
+        }
+      }
+    }
+
+    for place in bundle.places() {
+      if place.hand is some(hand) { times[(hand.operator, place.station)] = hand.since }
+    }
+  }
+
+  times
+}
+
+// An operator's timings count as they did at the TAKE, at a station where they have a bundle in
+// hand. Anywhere else, they count as of now.
+pub spec fn is_own_speed(
+  found: Speed?,
+  open: [Bundle],
+  histories: Histories,
+  operator: Name,
+  station: Station,
+  now: Moment,
+) -> Bool {
+  opaque
+  history = histories.row((station.name, operator)) else return found is none
+  if any since: Moment { has_in_hand(open, operator, station, since) } {
+    any since: Moment {
+      has_in_hand(open, operator, station, since) and found == history.speed(since)
+    }
+  } else {
+    found == history.speed(now)
+  }
+}
+
+// The operator has a bundle in hand at the station, and its latest TAKE was at `since`.
+spec fn has_in_hand(open: [Bundle], operator: Name, station: Station, since: Moment) -> Bool {
+  any bundle in open {
+    any place: Place {
+      bundle.is_sewn_in(place)
+        and place.station == station
+        and place.hand is some(hand)
+        and hand.operator == operator
+        and hand.since == since
+    }
+  }
+}
+
+// It's the median, so that one bundle that was held over a break doesn't count for much.
+fn History.speed(self, as_of: Moment) -> Speed? {
+  // Only timings from within two hours of that moment count.
+  claim is_median(
+    result,
+    @timings.filter(it => as_of - 2h <= it.at <= as_of + 2h).map(it => it.speed),
+  )
+
+  // If the clock was set back, a timing can be later than that moment.
+  median(@timings.filter(it => as_of - recent <= it.at <= as_of + recent).map(it => it.speed))
 }
 
 // Of two in the middle, this returns the slower.
@@ -58,6 +172,8 @@ spec fn is_median(found: Speed?, speeds: [Speed]) -> Bool {
     and 2 * speeds.count(it => it < middle) < speeds.size
     and 2 * speeds.count(it => it > middle) <= speeds.size
 }
+
+// ## What to expect of anyone
 
 // The speeds to expect at one moment.
 pub type Speeds { pub readonly own: Map<(Name, Station), Speed>, typical: Map<Station, Speed> }

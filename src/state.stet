@@ -9,7 +9,7 @@ import ./bundles { Bundle, BundleNumber, Hand, Place, Shirts, Tally }
 import ./crew { Crew, Name, Operator }
 import ./cutting { Batch, Plan }
 import ./rejection { Rejection }
-import ./speeds { History, Speed, Speeds, Timing }
+import ./speeds { Histories, History, Speeds, Timing }
 import ./stations { Station }
 import ./suggestions { Suggestions }
 
@@ -38,9 +38,6 @@ pub ByHand is store.Indexes<BundleNumber, Bundle> {
 }
 
 pub type OpenBundles = store.Table<BundleNumber, Bundle, store.InMemory, ByHand>
-
-// The key is a station's name, and then an operator's.
-type Histories = store.Table<(Text, Name), History>
 
 pub type State {
   // The bundles that are on the line.
@@ -502,84 +499,16 @@ fn balance_of(
       == any number: BundleNumber { open.row(number) is some(it) and it.is_held_by(operator) }
   }
 
+  spec rows = open.entries().map(row => row.1)
   claim every operator: Name, station: Station {
-    is_own_speed(
-      result.speeds.own.get((operator, station)),
-      open,
-      histories,
-      operator,
-      station,
-      now,
-    )
+    found = result.speeds.own.get((operator, station))
+    speeds.is_own_speed(found, rows, histories, operator, station, now)
   }
 
   expects_cutting = not cutting.expected(planned, now).is_empty()
-  pace = Speeds(own_speeds(open, histories, now))
-  Balance(people, pace, open.all().values(), expects_cutting)
-}
-
-fn own_speeds(open: OpenBundles, histories: Histories, now: Moment) -> Map<(Name, Station), Speed> {
-  claim every name: Name, station: Station {
-    is_own_speed(result.get((name, station)), open, histories, name, station, now)
-  }
-
-  taken = take_times(open)
-  var own = Map<(Name, Station), Speed>()
-  for at, station in Station.all {
-    invariant every name: Name, each: Station {
-      found = own.get((name, each))
-      if Int(each) < at {
-        is_own_speed(found, open, histories, name, each, now)
-      } else {
-        found is none
-      }
-    }
-
-    for row in histories.all().under(station.name) {
-      invariant every name: Name, each: Station {
-        found = own.get((name, each))
-        is_done =
-          Int(each) < at or (each == station and not _rest.rows_left().has((each.name, name)))
-        if is_done { is_own_speed(found, open, histories, name, each, now) } else { found is none }
-      }
-
-      operator = row.key().1
-      timed = row.value().speed(taken.get((operator, station)) else now)
-      prove is_own_speed(timed, open, histories, operator, station, now)
-      if timed is some(speed) { own[(operator, station)] = speed }
-    }
-  }
-
-  own
-}
-
-// When each operator took the bundle that they have in hand, and at which station.
-fn take_times(open: OpenBundles) -> Map<(Name, Station), Moment> {
-  claim every name: Name, station: Station {
-    if result.get((name, station)) is some(since) { has_in_hand(open, name, station, since) }
-  }
-
-  claim every name: Name, station: Station, since: Moment {
-    if has_in_hand(open, name, station, since) { result.has((name, station)) }
-  }
-
-  var times = Map<(Name, Station), Moment>()
   on_line = open.all().values()
-  for at, bundle in on_line {
-    invariant every done in on_line[..at] {
-      every place: Place {
-        if done.is_sewn_in(place) and place.hand is some(hand) {
-          times.has((hand.operator, place.station))
-        }
-      }
-    }
-
-    for place in bundle.places() {
-      if place.hand is some(hand) { times[(hand.operator, place.station)] = hand.since }
-    }
-  }
-
-  times
+  pace = Speeds(speeds.own_speeds(on_line, histories, now))
+  Balance(people, pace, on_line, expects_cutting)
 }
 
 // ## Moves and suggestions
