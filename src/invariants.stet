@@ -123,17 +123,6 @@ spec fn State.has_started_nothing(self, was: State) -> Bool {
   }
 }
 
-// The operator is trained for the machine, which works and has nobody and nothing on it.
-spec fn State.is_open_to(self, operator: Operator, name: Name) -> Bool {
-  @crew.machines.get(name) is some(machine)
-    and operator.skills.has(machine.station)
-    and not machine.is_broken
-    and (every _, anyone in @crew.operators { anyone.post != :at(name) })
-    and every number: BundleNumber {
-      if @open.row(number) is some(it) { not it.is_on(name) }
-    }
-}
-
 // ## Speeds
 
 // No new timing is over four times its station's standard. One from an earlier build may be.
@@ -150,19 +139,6 @@ spec fn State.has_timing(self, operator: Name, station: Station, timing: Timing)
 }
 
 // ## Suggestions
-
-// The operator is in and is trained for the machine, which works and has nobody and nothing on it.
-spec fn State.can_be_made(self, move: Move) -> Bool {
-  @crew.operators.get(move.operator) is some(operator)
-    and @crew.machines.get(move.to) is some(machine)
-    and operator.post is not :away
-    and operator.skills.has(machine.station)
-    and not machine.is_broken
-    and (every _, anyone in @crew.operators { anyone.post != :at(move.to) })
-    and every number: BundleNumber {
-      if @open.row(number) is some(it) { not it.is_on(move.to) }
-    }
-}
 
 // The suggestion is up to date with the crew, the bundles, the plan and the timings as they are
 // now.

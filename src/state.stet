@@ -89,8 +89,9 @@ pub State is saved_state.Stored {
   }
 }
 
-// This reads the tables and not a Balance, so that the rules also catch a change with no review
-// after it.
+// Whether the operator can be put on the machine. BACK seats people by this, and the rules check
+// the open suggestion by it. It reads the tables and not a Balance, so that the rules also catch a
+// change with no review after it.
 fn State.can_seat(self, name: Name, to: Name) -> Bool {
   operator = @crew.operators.get(name) else return false
   machine = @crew.machines.get(to) else return false
@@ -99,6 +100,25 @@ fn State.can_seat(self, name: Name, to: Name) -> Bool {
     and not machine.is_broken
     and not @crew.is_staffed(to)
     and @sewing_on(to) is none
+}
+
+// The operator is in, and the move's machine is open to them.
+spec fn State.can_be_made(self, move: Move) -> Bool {
+  @crew.operators.get(move.operator) is some(operator)
+    and operator.post is not :away
+    and @is_open_to(operator, move.to)
+}
+
+// The operator is trained for the machine, which works and has nobody and nothing on it. This is
+// what the claims go by, so it mustn't share any code with `can_seat`.
+spec fn State.is_open_to(self, operator: Operator, name: Name) -> Bool {
+  @crew.machines.get(name) is some(machine)
+    and operator.skills.has(machine.station)
+    and not machine.is_broken
+    and (every _, anyone in @crew.operators { anyone.post != :at(name) })
+    and every number: BundleNumber {
+      if @open.row(number) is some(it) { not it.is_on(name) }
+    }
 }
 
 // ## Bundles
