@@ -112,7 +112,6 @@ pub type Objection =
 
 // Returns why a move shouldn't be suggested, or none if it's sound.
 pub fn Balance.objection(self, move: Move) -> Objection? {
-  claim if result is none { is_possible(self, move) and shifts_no_trouble(self, move) }
   claim (result is none) == is_sound(self, move)
 
   operator = @crew.operators.get(move.operator) else return :operator
@@ -192,6 +191,19 @@ fn Balance.rate_left_by(self, operator: Name) -> Int? {
   @rate(station) - @speeds.expected(operator, station)
 }
 
+// ## Which moves are sound
+
+// This is the rule: all that a move needs to be suggested, and to stay on the board.
+pub spec fn is_sound(line: Balance, move: Move) -> Bool {
+  is_possible(line, move)
+    and line.crew.operators.get(move.operator)?.post == move.from
+    and line.crew.machines.get(move.to)?.station == move.station
+    and is_bottleneck(line, move.station)
+    and if left_behind(line, move.operator) is some(left) {
+      10 * left > 11 * line.rate(move.station)
+    }
+}
+
 // The operator is in and is trained for the machine, which works and has nobody and nothing on it.
 pub spec fn is_possible(line: Balance, move: Move) -> Bool {
   line.crew.operators.get(move.operator) is some(operator)
@@ -203,34 +215,9 @@ pub spec fn is_possible(line: Balance, move: Move) -> Bool {
     and every _, anyone in line.crew.operators { anyone.post != :at(move.to) }
 }
 
-// The move goes to a station that has work to come. Afterward no other such station is slower than
-// that one was, and the one that the operator leaves is still faster.
-pub spec fn shifts_no_trouble(line: Balance, move: Move) -> Bool {
-  line.crew.machines.get(move.to)?.station == move.station
-    and line.needed.has(move.station)
-    and every station in line.needed {
-      if line.crew.station_of(move.operator) == station {
-        line.rate(station) - line.speeds.expected(move.operator, station) > line.rate(move.station)
-      } else {
-        line.rate(station) >= line.rate(move.station)
-      }
-    }
-}
-
 // It has work to come, and no station that does is slower.
 spec fn is_bottleneck(line: Balance, station: Station) -> Bool {
   line.needed.has(station) and every other in line.needed { line.rate(other) >= line.rate(station) }
-}
-
-// All that a move needs to be suggested, and to stay on the board.
-pub spec fn is_sound(line: Balance, move: Move) -> Bool {
-  is_possible(line, move)
-    and line.crew.operators.get(move.operator)?.post == move.from
-    and line.crew.machines.get(move.to)?.station == move.station
-    and is_bottleneck(line, move.station)
-    and if left_behind(line, move.operator) is some(left) {
-      10 * left > 11 * line.rate(move.station)
-    }
 }
 
 // The rate that the operator's station would have without them, if it has work to come.
@@ -242,6 +229,28 @@ spec fn left_behind(line: Balance, operator: Name) -> Int? {
     none
   }
 }
+
+// This follows from the rule, and is the reason for it. It has to hold however the rule is changed.
+pub proof fn sound_move_shifts_no_trouble(line: Balance, move: Move) {
+  require is_sound(line, move)
+  claim shifts_no_trouble(line, move)
+}
+
+// The move goes to a station that has work to come. Afterward no other such station is slower than
+// that one was, and the one that the operator leaves is still faster.
+spec fn shifts_no_trouble(line: Balance, move: Move) -> Bool {
+  line.crew.machines.get(move.to)?.station == move.station
+    and line.needed.has(move.station)
+    and every station in line.needed {
+      if line.crew.station_of(move.operator) == station {
+        line.rate(station) - line.speeds.expected(move.operator, station) > line.rate(move.station)
+      } else {
+        line.rate(station) >= line.rate(move.station)
+      }
+    }
+}
+
+// ## Which move is best
 
 // The rate of the slower of the two stations after the move.
 spec fn rate_after(line: Balance, move: Move) -> Int {

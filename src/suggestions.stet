@@ -48,10 +48,6 @@ pub spec fn Suggestions.is_up_to_date(self, line: Balance) -> Bool {
 
 // Withdraws the open suggestion if it's outdated, and makes one if there's none.
 pub fn Suggestions.review(edit self, line: Balance, now: Moment) {
-  claim if @open is some(current) {
-    balance.is_possible(line, current.move) and balance.shifts_no_trouble(line, current.move)
-  }
-
   claim @is_up_to_date(line)
 
   // One that's withdrawn is shown as withdrawn, and none is shown as taken that wasn't.
