@@ -116,13 +116,6 @@ spec fn State.has_crew_for_hands(self) -> Bool {
   }
 }
 
-// Nobody has started on anything since, and the crew is the same.
-spec fn State.has_started_nothing(self, was: State) -> Bool {
-  @is_filed() and identical(@crew, was.crew) and every number: BundleNumber, place: Place {
-    if @is_sewing(number, place) { was.is_sewing(number, place) }
-  }
-}
-
 // ## Speeds
 
 // No new timing is over four times its station's standard. One from an earlier build may be.
