@@ -1,15 +1,19 @@
 # Sewing Line Balance Board
 
-A TCP server that mirrors the bundles on one T-shirt line. Operators report their work, and the
-server projects the next hour, shows which station will run dry, and suggests whom to move to the
-slowest one. Supervisors can give it the cutting room's plan, so that it allows for the bundles that
-are still to come. Floor displays are sent the board as it changes.
+This is a TCP server that helps the supervisors of one T-shirt line keep it balanced. Bundles of cut
+cloth pass through seven stations, and each bundle's bodies and sleeves meet again at the join.
 
     bodies:   shoulder - neck \
                                join - side - hem - check
     sleeves:             cuff /
 
+Operators report each bundle that they take and pass on. From those reports, and the cutting room's
+plan if it's given one, the server projects the next hour, shows which station will run dry, and
+suggests whom to move to the slowest one. Floor displays are sent this board as it changes.
+
 ## Running it
+These commands build the server and start it, with its data in the folder `data`.
+
     stet build
     SUPERVISOR_TOKENS=sam:change-this-token tmp/main --listen 127.0.0.1:7000 --data data
 
@@ -18,15 +22,57 @@ are still to come. Floor displays are sent the board as it changes.
 encrypted, so keep the server on the plant's own network. A new build opens an earlier one's data,
 but the earlier one may then refuse it, so back up the data folder before you upgrade.
 
-In another bash, this staffs the shoulder, cuts two bundles, and prints the board. It suggests
-putting Bo on the idle cuff machine, and the second board shows that taken.
+## An example
+Start the server as above, with no data yet, and paste this into another bash. It defines `send`,
+which prints any reply but `OK`, and `hire`, which seats a new operator at a new machine.
 
     exec 3<> /dev/tcp/127.0.0.1/7000
-    printf '%s\n' 'LOGIN supervisor change-this-token' \
-      'MACHINE m1 shoulder' 'OPERATOR ann shoulder' 'IN ann' 'MOVE ann m1' \
-      'MACHINE m2 cuff' 'OPERATOR bo cuff neck' 'IN bo' \
-      'CUT 1 20' 'CUT 2 20' 'TAKE ann 1' BOARD 'ACCEPT 1' BOARD >&3
-    timeout 1 cat <&3
+    send() {
+      for request; do
+        echo "$request" >&3
+        while read -r line <&3 && [[ $line != OK ]]; do
+          echo "$line"
+          [[ $line == ERR* ]] && break
+        done
+      done
+    }
+    hire() { send "MACHINE $2 $3" "OPERATOR $1 ${*:3}" "IN $1" "MOVE $1 $2"; }
+
+Now staff the line, with two operators at the shoulder, of whom Bo can also sew the join. Then cut
+15 bundles of 10 shirts, pass the first one on as far as the join, and add a free machine there.
+
+    send 'LOGIN supervisor change-this-token'
+    hire ann m1 shoulder; hire bo m2 shoulder join; hire cy m3 neck; hire di m4 cuff
+    hire ed m5 join; hire flo m6 side; hire gus m7 hem; hire hal m8 check
+    for number in {1..15}; do send "CUT $number 10"; done
+    send 'TAKE ann 1' 'DONE ann 1' 'TAKE cy 1' 'DONE cy 1' 'TAKE di 1' 'DONE di 1'
+    send 'MACHINE m9 join' BOARD
+
+Look for these lines on the board.
+
+    PILE join shirts=10 waiting=1 sewing=-
+    STATION join operators=1 rate=70 slowest=yes
+    FORECAST shoulder dry_in=23 pile=0 idle=73
+    FORECAST join dry_in=8 pile=30 idle=0
+    OUTPUT shirts=40
+    SUGGEST 1 operator=bo from=m2 to=m9 station=join
+
+Both halves of bundle 1 are waiting at the join. Those scans were too quick to count as sewing, so
+everyone is taken to work at their station's standard speed. The join holds the line back, at 70
+shirts an hour. It will wait briefly for its second bundle, but 30 shirts will be piled there in an
+hour. Meanwhile the shoulder will run dry in 23 minutes, and its two operators will be idle for 73
+minutes between them. So the board suggests moving Bo, and a supervisor who agrees accepts that.
+
+    send 'ACCEPT 1' BOARD
+
+The board now has these lines, and a `TAKEN 1` line in place of the suggestion.
+
+    STATION join operators=2 rate=140 slowest=no
+    STATION side operators=1 rate=80 slowest=yes
+    OUTPUT shirts=50
+
+Ten more shirts will be finished within the hour. The side is now the slowest, but it has no free
+machine and nobody else is trained for it, so nothing more is suggested.
 
 ## The protocol
 A request is one line of words. The reply is `ERR word`, or else any lines of data and then `OK`.
