@@ -164,109 +164,42 @@ out.
 - After a kill, a data file that was cut short, as by a bad copy, may open with reports missing.
 
 ## What's proved
-The proofs start from a request that has been parsed and a client that has signed in, and stop at
-the values that the board's text is made from. They take the store's word for its tables and its
-disk. A rule about the whole line is proved for a new server and for every change after that,
-including a command that's added later. Data from an earlier build is taken to follow it already.
-What's said of one command is proved of the function that carries it out. That the command reaches
-that function, with the right arguments, is only tested.
+`stet prove` proves these rules, and `stet prove --list-claims` gives their exact terms. A rule
+about the whole line holds on a new server and after every change. A rule about one command is
+proved of the function that carries it out. The proofs trust the store that holds the data, and
+assume that an earlier build's data follows the rules already.
 
-Pieces
-- The whole line's waiting, sewing, finished and scrapped pieces add up to those that were cut, and
-  so do each bundle's. Each of the line's four figures is the sum of its bundles' own.
-- A piece is being sewn exactly when it's in an operator's hand, and is finished once it has been
-  passed on from the check.
-- `TAKE`, `PUTBACK` and `REWORK` scrap nothing, and `DONE` only scraps what's left over at the join.
-  `SCRAP` scraps just what it names, unless too little is left for a shirt.
-- `OUT` and `BROKEN` take a bundle out of its operator's hands. That they do so as `PUTBACK` would,
-  returning it whole to its pile and ending the spell at that moment, is only tested.
-- No bundle vanishes or changes its size, and one that has left the line stays as it was. `CUT` is
-  accepted exactly when its number is new and the line has room.
-- The join refuses tickets from two bundles, and starts only when both halves of the one bundle are
-  waiting there. No bundle passes it unjoined, and a joined one has two of its own sleeves for each
-  body.
-- Passing a bundle on or sending it back skips no station that it had yet to reach.
-- A bundle's work for a station is the shirts that are left after scrap, or as many of those as were
-  sent back. Adding that up for the piles and the forecast is only tested.
+- Every piece that was cut is counted once, as waiting, being sewn, finished or scrapped. No bundle
+  vanishes or changes its size, and one that has left the line stays as it was.
+- The join refuses tickets from two bundles, and no bundle gets past it without its own sleeves.
+- No machine has two operators, and whoever is at one is trained for it. Whatever is being sewn has
+  an operator who is in and a machine that works, and neither has a second bundle.
+- `BACK` seats someone who was out exactly when their own machine works, is free, and is one that
+  they're trained for. It moves nobody else and no bundle.
+- No bundle is both planned and cut. `PLAN` and `UNPLAN` change only the numbers that they name, and
+  the forecast is given just the expected bundles from the plan.
+- `DONE` times an operator only if all the bundle's recorded spells at that station were theirs, and
+  by the sum of those. No new timing is faster than four times the standard.
+- An operator's own speed is the median of their saved timings from within two hours, which are
+  measured from the `TAKE` at a station where they have a bundle in hand.
+- After every change, the suggested move uses a trained operator who is in, and a free machine that
+  works. Given each operator's speed, it goes to the slowest station with work to come, and never
+  just shifts the trouble. There's a suggestion if any move is sound, and a new one is the best.
+- Only the open suggestion can be accepted, and one that was taken or withdrawn never reopens.
+- A display can't change anything, and a terminal can only send its own commands. A command's `OK`
+  waits until the store has said that the change is saved.
 
-The cutting plan
-- No bundle is ever both planned and cut. So a planned one isn't counted in `PIECES` or the piles,
-  nobody has it in hand, and a floor report can't find it.
-- `PLAN` is accepted exactly when its range and time are within the limits, some number in it was
-  never cut, and the plan is left with at most 1,000. It gives each such number its size and its own
-  time, and changes no other. Which `ERR` a refusal gets, and that it's then undone, are only
-  tested.
-- `UNPLAN` is accepted unless its range is backward, and drops just the planned bundles in it. An
-  accepted `CUT` takes just its own number off the plan. No other command changes the plan.
-- A bundle is expected exactly from an hour before it's due until ten minutes after, and is late
-  exactly after that.
-- The forecast is handed the expected bundles, and no others from the plan. What it does with them,
-  its idle times and the `CUTTING` line are only tested.
+## What's only tested
+`stet test --scripts` runs the tests, which include random shifts against plain models, simulated
+crashes, and the built server at its limits. Only they cover the following.
 
-People and machines
-- No machine has two operators, and whoever is at one is trained for it and it isn't broken.
-- Whatever is being sewn has an operator who is in, and a working machine of that station with
-  nobody else at it. No operator or machine has two bundles.
-- `OUT` records the machine that the operator was at as their own, or none if they were spare. A new
-  operator has none. Nothing else changes it but removing that machine or that operator, which
-  forgets it. That it survives a restart, and that older data has none, are only tested.
-- `BACK` is accepted for every operator on the crew. Someone who was out is put at their own machine
-  exactly when it works, they're trained for it, and it has nobody at it and no bundle on it.
-  Otherwise they're spare. It changes no other operator, no machine and no bundle.
-- A second `OUT` or `BACK` in a row changes no operator, machine or bundle. That it leaves the
-  suggestion alone is only tested.
-
-Speeds
-- A spell runs from a `TAKE` until the bundle leaves that operator's hands. A bundle starts with no
-  spells at each station, and its bodies and sleeves have their own. `PUTBACK` and `REWORK` add the
-  spell that has just ended, unless it was spent sewing rework. `TAKE` and `SCRAP` leave the earlier
-  ones alone. That other commands do, and that spells survive a restart or an upgrade, are only
-  tested.
-- Removing an operator leaves no spells under that name. That it spares everyone else's is only
-  tested.
-- `DONE` times a bundle exactly when it isn't rework, one operator had all its spells at that
-  station, and none was over 12 hours or ended before it began, as when the clock is set back. The
-  time is their sum.
-- A timing counts the shirts that are left after scrap, dates from the `DONE`, and is kept exactly
-  when it's no faster than four times the station's standard, and no slower than ten minutes a
-  shirt. No change adds a speed of over four times the standard to the saved timings.
-- An operator's own speed at a station is the median of their saved timings there from within two
-  hours. That's two hours of the `TAKE` while they have a bundle in hand there, and of now
-  otherwise. A station's rate is the sum of its operators' speeds. The steps between these are only
-  tested: filing a timing under the right operator and station, keeping the last five, that other
-  commands leave them alone, using an operator's own speed when they have one, and choosing one when
-  they don't. The proofs about suggestions take each operator's speed as given.
-
-Suggestions
-- After every change, the open suggestion is sound. That means that it names an operator who is in
-  and trained, and a working machine that has nobody at it and no bundle on it. Its station is the
-  slowest of those with work to come. If the operator's own station has work to come, it stays over
-  10% faster than the slowest was.
-- A station has work to come exactly when some bundle on the line has yet to be started at it, or
-  any planned bundle is expected. The rest of the plan makes no difference to that.
-- After every change, there's a suggestion if any move at all is sound. When one is made, no sound
-  move is better, by the measure in NOTES.md. If its operator has a bundle in hand, so has the
-  operator of every sound move that's as good.
-- The suggestion is reviewed with each command, and a review withdraws it exactly when it's no
-  longer sound. One that has been taken or withdrawn is never open again.
-- Only the open suggestion can be accepted, while its operator is in and trained and its machine is
-  free and works. Accepting it makes that move.
-- Time alone can make a suggestion unsound, as timings get old or planned bundles come due. That a
-  review every 10 s then withdraws it, and that `ACCEPT` refuses it meanwhile, are only tested.
-
-Clients
-- A display can't change anything, and a terminal can only send the commands that are listed for it
-  above. Nothing but commands and timed reviews changes the data.
-- A command's `OK` waits until the store has said that it's saved. That a refusal or a failed save
-  is answered with `ERR`, and never `OK`, is only tested.
-
-As a second defense, these are also checked on every change, and nothing is saved if one fails: the
-whole line's pieces add up, a bundle that has left the line stays as it was, no operator or machine
-has two bundles, and the open suggestion uses a trained operator and a free machine.
-
-The rest is only tested. That includes:
-- the forecast, the board's text, parsing and sign-in
-- that a valid command is accepted, apart from `CUT`, `PLAN`, `UNPLAN` and `BACK`
-- that a command is safe to send again, apart from `OUT` and `BACK`
-- that a display is sent the latest board, and only shows what's saved
-- that confirmed reports and plans survive crashes and a bad disk
+- The forecast is right, and so are the piles' totals and all the text of the board.
+- Requests are parsed correctly and reach the right function, and sign-in keeps strangers out.
+- Valid commands are accepted, though that's also proved of `CUT`, `PLAN`, `UNPLAN` and `BACK`. A
+  refused one gets the right `ERR` and changes nothing, and any command is safe to send again.
+- `OUT` and `BROKEN` return a bundle whole to its pile, and end its spell at that moment.
+- Each timing is filed under the right operator and station, and the last five are kept. The rates
+  use an operator's own speed if there is one, and otherwise their colleagues' or the standard.
+- A suggestion that time alone has outdated is withdrawn within 10 s, and is refused meanwhile.
+- Displays are sent the latest board, and only show what has been saved.
+- Whatever was confirmed survives a restart, a crash, a bad disk and an upgrade.
