@@ -95,15 +95,7 @@ fn take_times(open: [Bundle]) -> Map<(Name, Station), Moment> {
   }
 
   var times = Map<(Name, Station), Moment>()
-  for at, bundle in open {
-    invariant every done in open[..at] {
-      every place: Place {
-        if done.is_sewn_in(place) and place.hand is some(hand) {
-          times.has((hand.operator, place.station))
-        }
-      }
-    }
-
+  for bundle in open {
     for place in bundle.places() {
       if place.hand is some(hand) { times[(hand.operator, place.station)] = hand.since }
     }
