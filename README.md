@@ -191,12 +191,12 @@ assume that an earlier build's data follows the rules already.
 
 ## What's only tested
 `stet test --scripts` runs the tests, which include random shifts against plain models, simulated
-crashes, and the built server at its limits. Only they cover the following.
+crashes, and the built server at its limits. These rules rest on them.
 
 - The forecast is right, and so are the piles' totals and all the text of the board.
 - Requests are parsed correctly and reach the right function, and sign-in keeps strangers out.
-- Valid commands are accepted, though that's also proved of `CUT`, `PLAN`, `UNPLAN` and `BACK`. A
-  refused one gets the right `ERR` and changes nothing, and any command is safe to send again.
+- A valid command is accepted, a refused one gets the right `ERR` and changes nothing, and any
+  command is safe to send again.
 - `OUT` and `BROKEN` return a bundle whole to its pile, and end its spell at that moment.
 - Each timing is filed under the right operator and station, and the last five are kept. The rates
   use an operator's own speed if there is one, and otherwise their colleagues' or the standard.
